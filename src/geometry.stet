@@ -1,0 +1,19 @@
+// Places on the table. x runs right and y runs down, and a piece is 100 units across.
+pub const max_coordinate = 10_000  // The largest table fits inside this.
+
+pub type Coordinate = Int where 0 <= it <= max_coordinate
+pub type Shift = Int where -max_coordinate <= it <= max_coordinate
+pub type Distance = Int where 0 <= it <= max_coordinate
+
+pub data Point { x: Coordinate, y: Coordinate }
+pub data Offset { x: Shift, y: Shift }
+
+pub fn Point.offset_from(self, other: Point) -> Offset {
+  Offset { x: @x - other.x, y: @y - other.y }
+}
+
+pub fn Offset.is_near(self, other: Offset, limit: Distance) -> Bool {
+  across = @x - other.x
+  down = @y - other.y
+  across * across + down * down <= limit * limit
+}
