@@ -1,15 +1,20 @@
-// The pieces on the table: which are joined, and where they lie. Other modules can only change it
-// through these methods, so their guesses about a shaky hand can't break its rules.
+// The pieces on the table: which are joined, where they lie and whose they are. Other modules can
+// only change it through these methods, so their guesses about a shaky hand can't break its rules.
 import ./cutting { Cut, Piece, half_piece }
 import ./geometry { Distance, Offset, Point }
+import ./player { Name }
+
+// A cluster belongs to a player while they carry it, and for a grace period after they let go.
+pub data Hold { owner: Name, grace_ends: Duration? = none }
 
 // Pieces that are joined, or one loose piece. Each lies at its home in the picture plus `offset`,
 // so two clusters line up exactly when their offsets are equal.
-data Cluster { offset: Offset }
+data Cluster { offset: Offset, hold: Hold? = none }
 
 // A cluster is named after one of its pieces, which is its leader.
 pub type Board {
   pub readonly cut: Cut,
+  pub readonly now: Duration = 0s,
   pub readonly leaders: List<Piece>,  // for each piece
   clusters: Map<Piece, Cluster>,      // for each leader
 }
@@ -32,6 +37,45 @@ pub type Board {
 
   // Only `join` joins them.
   claim every pub method except [join] { @leaders == old @leaders }
+
+  // A piece stays its owner's until their grace period is over, whatever anyone does.
+  claim every pub method {
+    every piece in 0..@leaders.size {
+      if (old self).hold(piece) is some(was) and (was.grace_ends else @now) >= @now {
+        @hold(piece)?.owner == was.owner
+      }
+    }
+  }
+
+  // Nothing cuts a grace period short, though its owner can start a new one.
+  claim every pub method except [pass_time] { @now == old @now }
+  claim every pub method except [pick_up, let_go] {
+    every piece in 0..@leaders.size {
+      if (old self).hold(piece) is some(was) and @hold(piece) is some(hold) {
+        if hold.grace_ends is some(end) { was.grace_ends is some(old_end) and old_end <= end }
+      }
+    }
+  }
+
+// Whether the pieces of everyone but `player` are where they were, held as they were, and joined to
+// nothing new.
+spec fn spares_others(before: Board, after: Board, player: Name) -> Bool {
+  before.leaders.size == after.leaders.size and every piece, leader in before.leaders {
+    if before.hold(piece) is some(hold) and hold.owner != player {
+      after.leaders[piece] == leader
+        and after.clusters[leader] == before.clusters[leader]
+        and every other, its_leader in after.leaders {
+          if its_leader == leader { before.leaders[other] == leader }
+        }
+    }
+  }
+}
+
+spec fn changes_one_cluster(before: Board, after: Board, changed: Piece) -> Bool {
+  every leader, cluster in before.clusters {
+    leader == changed or after.clusters.get(leader) == cluster
+  }
+}
 
 spec fn stays_on_table(cut: Cut, piece: Piece, offset: Offset) -> Bool {
   piece < cut.piece_count()
@@ -103,12 +147,76 @@ pub fn Board.fits(self, a: Piece, b: Piece, tolerance: Distance) -> Bool {
     and @cluster_of(a).offset.is_near(@cluster_of(b).offset, tolerance)
 }
 
+// ## Holding
+
+pub fn Board.hold(self, piece: Piece) -> read Hold? {
+  require piece < @piece_count()
+
+  hold = try @cluster_of(piece).hold
+  if hold.grace_ends is some(end) and end < @now { none } else { hold }
+}
+
+pub fn Board.is_available(self, player: Name, piece: Piece) -> Bool {
+  require piece < @piece_count()
+
+  hold = @hold(piece) else return true
+  hold.owner == player
+}
+
+pub fn Board.is_owner(self, player: Name, piece: Piece) -> Bool {
+  require piece < @piece_count()
+
+  @hold(piece) is some(hold) and hold.owner == player
+}
+
+pub fn Board.is_carried(self, piece: Piece) -> Bool {
+  require piece < @piece_count()
+
+  @hold(piece) is some(hold) and hold.grace_ends is none
+}
+
+pub fn Board.pass_time(edit self, elapsed: Duration) {
+  require elapsed >= 0s
+  claim @now <= old @now + elapsed and identical(@clusters, old @clusters)
+
+  @now += elapsed
+}
+
+// Returns false if the piece is someone else's.
+pub fn Board.pick_up(edit self, player: Name, piece: Piece) -> Bool {
+  require piece < @piece_count()
+  claim spares_others(old self, self, player)
+  claim changes_one_cluster(old self, self, @leaders[piece])
+  claim result == (old self).is_available(player, piece)
+  claim if result { @hold(piece) == Hold { owner: player } }
+
+  if not @is_available(player, piece) { return false }
+  @clusters[@leaders[piece]].hold = Hold { owner: player }
+  true
+}
+
+// Starts the grace period, if the piece is this player's.
+pub fn Board.let_go(edit self, player: Name, piece: Piece, grace: Duration) {
+  require piece < @piece_count(), grace >= 0s
+  claim spares_others(old self, self, player)
+  claim changes_one_cluster(old self, self, @leaders[piece])
+  claim if (old self).is_owner(player, piece) {
+    @hold(piece) == Hold { owner: player, grace_ends: @now + grace }
+  }
+
+  if not @is_owner(player, piece) { return }
+  @clusters[@leaders[piece]].hold = Hold { owner: player, grace_ends: @now + grace }
+}
+
 // ## Moving and joining
 
 // Moves a piece's cluster so that the piece is at `center`, or as near as the table's edges allow.
-pub fn Board.move(edit self, piece: Piece, center: Point) {
+// Only its owner can.
+pub fn Board.move(edit self, player: Name, piece: Piece, center: Point) {
   require piece < @piece_count()
+  claim spares_others(old self, self, player)
 
+  if not @is_owner(player, piece) { return }
   leader = @leaders[piece]
   wanted = center.offset_from(@cut.home(piece))
   @clusters[leader].offset = @cluster_kept_on_table(leader, wanted)
@@ -129,12 +237,27 @@ fn Board.cluster_kept_on_table(self, leader: Piece, wanted: Offset) -> Offset {
   offset
 }
 
-// Joins the clusters of two pieces if they fit, and returns whether it did. The smaller cluster
-// moves to the larger, or on a tie `a` moves to `b`.
-pub fn Board.join(edit self, a: Piece, b: Piece, tolerance: Distance) -> Bool {
+// A player can't join a piece that's someone else's, or one that's being carried.
+pub fn Board.may_join(self, player: Name, piece: Piece) -> Bool {
+  require piece < @piece_count()
+
+  @is_available(player, piece) and not @is_carried(piece)
+}
+
+// Joins the clusters of two pieces if they fit and the player may, and returns whether it did. The
+// smaller cluster moves to the larger, or on a tie `a` moves to `b`.
+pub fn Board.join(edit self, player: Name, a: Piece, b: Piece, tolerance: Distance) -> Bool {
   require a < @piece_count(), b < @piece_count()
-  claim result == (old self).fits(a, b, tolerance)
+  claim spares_others(old self, self, player)
+  claim result == old (@fits(a, b, tolerance) and @may_join(player, a) and @may_join(player, b))
   claim if result { @leaders[a] == @leaders[b] } else { identical(self, old self) }
+
+  // The two share an edge in the finished picture, and now lie just as they do there.
+  claim if result {
+    apart = @cut.home(a).offset_from(@cut.home(b))
+    apart.x.abs() + apart.y.abs() == cutting.piece_size
+      and @center(a).offset_from(@center(b)) == apart
+  }
 
   // No third cluster is drawn in.
   claim every piece, leader in old @leaders {
@@ -143,15 +266,25 @@ pub fn Board.join(edit self, a: Piece, b: Piece, tolerance: Distance) -> Bool {
     }
   }
 
-  if not @fits(a, b, tolerance) { return false }
+  if not (@fits(a, b, tolerance) and @may_join(player, a) and @may_join(player, b)) { return false }
   (staying, moving) = if @cluster_size(a) > @cluster_size(b) {
     (@leaders[a], @leaders[b])
   } else {
     (@leaders[b], @leaders[a])
   }
 
-  @clusters[staying].offset = @cluster_kept_on_table(moving, @clusters[staying].offset)
+  @clusters[staying] = Cluster {
+    offset: @cluster_kept_on_table(moving, @clusters[staying].offset),
+    hold: longer_hold(@hold(a), @hold(b)),
+  }
+
   _ = @clusters.swap_remove(moving)
   @leaders = @leaders.map(leader => if leader == moving { staying } else { leader })
   true
+}
+
+fn longer_hold(a: Hold?, b: Hold?) -> Hold? {
+  a_ends = a?.grace_ends else return b
+  b_ends = b?.grace_ends else return a
+  if a_ends >= b_ends { a } else { b }
 }
