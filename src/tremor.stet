@@ -1,0 +1,127 @@
+// Measures the shake in one person's pointer, and smooths it away.
+//
+// Speed doesn't tell a tremor from a child's quick hand, but rhythm does: a tremor turns back
+// several times a second, and keeps doing so. So shake is measured from runs of brief swings. The
+// smoothing is only as strong as that shake needs, which leaves a steady hand with no lag.
+import math { pi }
+import ./geometry { Point, max_coordinate }
+
+// How far a pointer strays to either side of where it's meant to be. Any more than a whole piece
+// counts as a whole piece.
+pub const max_shake = 100
+
+pub type Shake = Int where 0 <= it <= max_shake
+
+const longest_swing = 200ms  // Tremors are from 3 to 12 Hz, with two swings in each cycle.
+const sensor_noise = 2.0     // A turn this small doesn't end a swing.
+const calm_shake = 1.5       // The smoothing aims to leave this much.
+const swing_weight = 0.3     // How far each swing moves the measurement.
+const forgetting_time = 20s  // A measurement fades over about this much steady movement.
+
+// A longer gap between samples says nothing about what the hand did in it.
+const longest_step = 50ms
+
+data Swing { size: F64, seconds: F64 }
+
+// The measurement along one axis.
+type Meter {
+  turned_at: F64,          // where the current swing began
+  furthest: F64,           // and how far it has reached
+  direction: F64 = 1.0,    // 1 or -1
+  elapsed: Duration = 0s,  // since it began
+  run: List<Swing> = [],   // the latest brief swings in a row
+  amplitude: F64 = 0.0,
+  swing_seconds: F64 = 0.1,
+}
+
+fn Meter.add(edit self, position: F64, step: Duration) {
+  @elapsed += step
+  progress = (position - @furthest) * @direction
+  if progress > 0.0 {
+    @furthest = position
+
+    // Only movement counts as steady. A pointer at rest may have no hand on it.
+    if @elapsed > longest_swing {
+      @amplitude *= 1.0 - step.float_seconds() / forgetting_time.float_seconds()
+    }
+  } else if progress < -sensor_noise {
+    @end_swing()
+    @turned_at = @furthest
+    @furthest = position
+    @direction = -@direction
+    @elapsed = 0s
+  }
+}
+
+fn Meter.end_swing(edit self) {
+  if @elapsed > longest_swing { return @run.clear() }
+  @run.push(Swing { size: (@furthest - @turned_at).abs(), seconds: @elapsed.float_seconds() })
+  [a, b, c] = @run[..] else return
+
+  // The median leaves out a deliberate dash between two swings.
+  @amplitude += swing_weight * (median(a.size, b.size, c.size) / 2.0 - @amplitude)
+  @swing_seconds += swing_weight * (median(a.seconds, b.seconds, c.seconds) - @swing_seconds)
+  _ = @run.remove(0)
+}
+
+fn median(a: F64, b: F64, c: F64) -> F64 { max(min(a, b), min(max(a, b), c)) }
+
+// The time constant, in seconds, with which a Filter would bring this shake down to `calm_shake`.
+// It divides a wave of angular frequency w by 1 + (w * time constant)².
+fn Meter.time_constant(self) -> F64 {
+  if @amplitude <= calm_shake { return 0.0 }
+  (@amplitude / calm_shake - 1.0).sqrt() * @swing_seconds / pi
+}
+
+// Two low-pass stages in a row, along one axis. It never overshoots.
+type Filter { halfway: F64, output: F64 }
+
+fn Filter.add(edit self, position: F64, weight: F64) {
+  @halfway += weight * (position - @halfway)
+  @output += weight * (@halfway - @output)
+}
+
+type Axis { meter: Meter, filter: Filter }
+
+fn Axis.new(start: F64) -> Axis {
+  Axis {
+    meter: Meter { turned_at: start, furthest: start },
+    filter: Filter { halfway: start, output: start },
+  }
+}
+
+pub type Steadier { x: Axis, y: Axis }
+
+pub fn Steadier.new(start: Point) -> Steadier {
+  Steadier { x: Axis(F64(start.x)), y: Axis(F64(start.y)) }
+}
+
+// Takes the pointer's next position, which came `gap` after the last.
+pub fn Steadier.add(edit self, position: Point, gap: Duration) {
+  step = min(gap, longest_step)
+  @x.meter.add(F64(position.x), step)
+  @y.meter.add(F64(position.y), step)
+
+  // Both axes lag equally, or a straight move would come out curved.
+  time_constant = max(@x.meter.time_constant(), @y.meter.time_constant())
+  weight = if time_constant > 0.0 {
+    1.0 - (-step.float_seconds() / time_constant).exp()
+  } else {
+    1.0
+  }
+
+  @x.filter.add(F64(position.x), weight)
+  @y.filter.add(F64(position.y), weight)
+}
+
+pub fn Steadier.shake(self) -> Shake {
+  @x.meter.amplitude.hypot(@y.meter.amplitude).round().to_int_clamped(0, max_shake)
+}
+
+// Where the person means to point.
+pub fn Steadier.position(self) -> Point {
+  Point {
+    x: @x.filter.output.round().to_int_clamped(0, max_coordinate),
+    y: @y.filter.output.round().to_int_clamped(0, max_coordinate),
+  }
+}

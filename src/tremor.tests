@@ -1,0 +1,67 @@
+const middle = Point { x: 1000, y: 1000 }
+
+// Follows a path, which gives x's distance from the middle at each time in seconds, and returns the
+// smoothed distances.
+fn Steadier.follow(
+  edit self,
+  time: Duration,
+  path: fn(F64) -> F64,
+  step: Duration = 16ms,
+) -> List<Int> {
+  var smoothed = List<Int>()
+  for i in 1..=time / step {
+    distance = path((step * i).float_seconds()).round().to_int() else panic("the path is finite")
+    @add(Point { x: middle.x + distance, y: middle.y }, step)
+    smoothed.push(@position().x - middle.x)
+  }
+
+  smoothed
+}
+
+fn wave(amplitude: Int, hertz: Int, time: F64) -> F64 {
+  F64(amplitude) * (2.0 * pi * F64(hertz) * time).sin()
+}
+
+test "any tremor is measured and calmed within two seconds, or nine cycles if it's slow" {
+  amplitude = each(5, 15, 40, 100)
+  hertz = each(3, 5, 8, 12)
+  step = each(4ms, 16ms, 20ms)
+  var steadier = Steadier(middle)
+  _ = steadier.follow(2s, time => wave(amplitude, hertz, time), step)
+  expect (steadier.shake() - amplitude).abs() <= 1 + amplitude / 5
+
+  // The strongest smoothing takes this long to drift back from the swings that it first let by.
+  _ = steadier.follow(max(9s / hertz - 2s, 0s), time => wave(amplitude, hertz, time), step)
+  expect steadier.follow(2s, time => wave(amplitude, hertz, time), step).all(x => x.abs() <= 3)
+}
+
+test "a quick hand that overshoots and corrects has no shake and no lag" {
+  var steadier = Steadier(middle)
+  for _ in 0..10 {
+    expect steadier.follow(160ms, time => time * 3250.0).last() == 520
+    expect steadier.follow(80ms, time => 520.0 - time * 250.0).last() == 500
+    _ = steadier.follow(96ms, _ => 500.0)
+    expect steadier.follow(160ms, time => 500.0 - time * 3250.0).last() == -20
+    expect steadier.follow(80ms, time => time * 250.0 - 20.0).last() == 0
+    _ = steadier.follow(96ms, _ => 0.0)
+  }
+
+  expect steadier.shake() == 0
+}
+
+test "a shaky drag never goes backward, and ends where it was meant to" {
+  var steadier = Steadier(middle)
+  _ = steadier.follow(2s, time => wave(40, 5, time))
+  expect steadier.follow(2s, time => 200.0 * time + wave(40, 5, time)).is_sorted()
+  _ = steadier.follow(1s, time => 400.0 + wave(40, 5, time))
+  expect (steadier.position().x - 1400).abs() <= 3
+}
+
+test "shake is remembered through a rest, and fades with steady movement" {
+  var steadier = Steadier(middle)
+  _ = steadier.follow(3s, time => wave(30, 5, time))
+  _ = steadier.follow(60s, _ => 0.0)
+  expect steadier.shake() >= 28
+  _ = steadier.follow(60s, time => wave(500, 1, time / 4.0))
+  expect steadier.shake() <= 4
+}
