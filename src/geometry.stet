@@ -17,3 +17,13 @@ pub fn Offset.is_near(self, other: Offset, limit: Distance) -> Bool {
   down = @y - other.y
   across * across + down * down <= limit * limit
 }
+
+// Stops at the edge of the coordinates, as a dragged piece stops at the edge of the table.
+pub fn Point.moved_by(self, offset: Offset) -> Point {
+  Point { x: (@x + offset.x).clamp(0, max_coordinate), y: (@y + offset.y).clamp(0, max_coordinate) }
+}
+
+// Rounds toward the target, so that repeating it gets there.
+pub fn Point.halfway_to(self, target: Point) -> Point {
+  Point { x: target.x + (@x - target.x) / 2, y: target.y + (@y - target.y) / 2 }
+}

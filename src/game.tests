@@ -1,0 +1,179 @@
+import math { tau }
+import ./cutting { Cut, Piece }
+import ./geometry { Coordinate, Point }
+
+// Someone who means to point at `aim`, and whose hand circles around it five times a second.
+data Person { name: Name, shake: F64, aim: Point, is_pressed: Bool = false, is_online: Bool = true }
+
+fn Person.sample(self, time: Duration) -> Sample {
+  angle = tau * 5.0 * time.float_seconds()
+  x = @aim.x + (@shake * 0.8 * angle.sin()).to_int_clamped(-100, 100)
+  y = @aim.y + (@shake * 0.6 * angle.cos()).to_int_clamped(-100, 100)
+  Sample { time, position: Point { x, y }, is_pressed: @is_pressed }
+}
+
+data Family { game: Game, gran: Person, kid: Person }
+
+fn at(x: Coordinate) -> Point { Point { x, y: 200 } }
+
+// Three pieces in a row, with Gran over the first and the kid over the last.
+fn Family.new() -> Family {
+  var family = Family {
+    game: Game(Board(Cut { columns: 3, rows: 1 }, [at(150), at(400), at(650)])),
+    gran: Person { name: "gran", shake: 40.0, aim: at(150) },
+    kid: Person { name: "kid", shake: 0.0, aim: at(650) },
+  }
+
+  family.play(3s)
+  family
+}
+
+fn Family.play(edit self, time: Duration) {
+  for _ in 0..time / tick_length {
+    for person in [@kid, @gran] {
+      if person.is_online {
+        @game.add_sample(person.name, person.sample(@game.board.now))
+      }
+    }
+
+    @game.tick()
+  }
+}
+
+fn Family.gran_drags_to(edit self, x: Coordinate) {
+  @gran.is_pressed = true
+  @play(100ms)
+  @gran.aim = at(x)
+  @play(1500ms)
+}
+
+fn Family.kid_drags_to(edit self, x: Coordinate) {
+  @kid.is_pressed = true
+  @play(20ms)
+  @kid.aim = at(x)
+  @play(20ms)
+}
+
+// The kid clicks on a piece as fast as he can. Returns whether he got it.
+fn Family.kid_snatches(edit self, piece: Piece, time: Duration) -> Bool {
+  for _ in 0..time / tick_length {
+    @kid.aim = @game.board.center(piece)
+    @kid.is_pressed = not @kid.is_pressed
+    @play(tick_length)
+    if @game.board.is_owner("kid", piece) { return true }
+  }
+
+  false
+}
+
+fn Family.activity(self, name: Name) -> hand.Activity { @game.hands[name].activity(@game.board) }
+
+fn Family.is_near(self, piece: Piece, x: Coordinate) -> Bool {
+  center = @game.board.center(piece)
+  (center.x - x).abs() <= 4 and (center.y - 200).abs() <= 4
+}
+
+test "a piece is calm in a shaking hand" {
+  var family = Family()
+  expect family.activity("gran") == :aiming(0)
+  family.gran_drags_to(220)
+  for _ in 0..50 {
+    family.play(tick_length)
+    expect family.is_near(0, 220)
+  }
+}
+
+test "the same near miss picks up a piece for Gran, and not for the kid" {
+  var family = Family()
+  family.gran.aim = at(235)
+  family.kid.aim = at(565)
+  family.play(2s)
+  family.gran.is_pressed = true
+  family.kid.is_pressed = true
+  family.play(100ms)
+  expect family.activity("gran") == :carrying(0) and family.is_near(0, 150)
+  expect family.activity("kid") == :idle
+}
+
+test "a press that comes before the smoothed pointer arrives still finds its piece" {
+  var family = Family()
+  family.gran.aim = at(270)
+  family.play(2s)
+  family.gran.aim = at(400)
+  family.gran.is_pressed = true
+  family.play(500ms)
+  expect family.activity("gran") == :carrying(1)
+}
+
+test "a brief release is forgiven, even if the next press is over another piece" {
+  var family = Family()
+  family.gran_drags_to(200)
+  family.gran.is_pressed = false
+  family.gran.aim = at(400)
+  family.play(600ms)
+  expect family.activity("gran") == :slipped(0) and family.is_near(0, 203)
+  family.gran_drags_to(520)
+  expect family.is_near(0, 520) and family.is_near(1, 400)
+}
+
+test "a quick hand can drop one piece and take the next at once" {
+  var family = Family()
+  family.kid_drags_to(600)
+  family.kid.is_pressed = false
+  family.play(100ms)
+  family.kid.aim = at(400)
+  family.kid_drags_to(400)
+  expect family.activity("kid") == :carrying(1) and family.game.board.center(2) == at(600)
+}
+
+test "the kid can't have Gran's piece until her grace period is over" {
+  var family = Family()
+  family.gran_drags_to(200)
+  expect not family.kid_snatches(0, 10s)
+  family.gran.is_pressed = false
+  expect not family.kid_snatches(0, 2300ms)
+  expect family.kid_snatches(0, 300ms)
+}
+
+test "picking up the wrong piece after a slip doesn't give the first one away" {
+  var family = Family()
+  family.gran_drags_to(200)
+  family.gran.is_pressed = false
+  family.gran.aim = at(400)
+  family.play(1s)
+  family.gran.is_pressed = true
+  expect not family.kid_snatches(0, 1300ms)
+  expect family.activity("gran") == :carrying(1)
+}
+
+test "a gap in Gran's connection is a slip" {
+  var family = Family()
+  family.gran_drags_to(200)
+  family.gran.is_online = false
+  expect not family.kid_snatches(0, 3s)
+  family.gran.is_online = true
+  expect not family.kid_snatches(0, 3s)
+  expect family.activity("gran") == :carrying(0)
+
+  family.gran.is_online = false
+  expect family.kid_snatches(0, 4s)
+  family.gran.is_online = true
+  family.play(1s)
+  expect family.activity("kid") == :carrying(0) and family.activity("gran") == :idle
+}
+
+test "a release that arrives late or twice doesn't drop the piece" {
+  var family = Family()
+  stale = family.kid.sample(family.game.board.now)
+  family.kid_drags_to(600)
+  family.game.add_sample("kid", stale)
+  expect family.activity("kid") == :carrying(2)
+}
+
+test "a player who leaves doesn't take their piece with them" {
+  var family = Family()
+  family.gran_drags_to(200)
+  family.gran.is_online = false
+  family.game.remove_player("gran")
+  expect family.kid_snatches(0, 3s)
+}

@@ -1,0 +1,151 @@
+// Turns one player's pointer samples into what they meant to do on the board.
+//
+// The length of a release is judged by the times in the samples, so a delay on the network can't
+// turn a slip into a drop. Grace periods run on the board's clock, which everyone shares.
+import ./aim
+import ./board { Board }
+import ./cutting { Piece }
+import ./geometry { Offset, Point }
+import ./help
+import ./player { Name }
+import ./tremor { Shake, Steadier }
+
+// Going this long without a new sample counts as a slip.
+pub const max_silence = 1s
+
+// `time` is on the client's own clock.
+pub data Sample { time: Duration, position: Point, is_pressed: Bool }
+
+type Contact =
+  | firm
+  | released(at: Duration)  // It's too soon to say whether this was meant.
+  | cut_off                 // The samples stopped while the button was down.
+
+data Grip {
+  piece: Piece,
+  from_pointer: Offset,  // so that a piece doesn't jump when it's picked up
+  target: Point,         // where its center is gliding to
+  contact: Contact = :firm,
+}
+
+pub type Activity = idle | aiming(Piece) | carrying(Piece) | slipped(Piece)
+
+pub type Hand {
+  name: Name,
+  steadier: Steadier,
+  latest: Sample,
+  heard_at: Duration,
+  pub readonly pointer: Point,  // as everyone sees it
+  grip: Grip? = none,
+  reaching_until: Duration? = none,  // A press that found nothing keeps trying until then.
+  dropped: Piece? = none,
+}
+
+pub fn Hand.new(name: Name, first: Sample, edit board: Board) -> Hand {
+  var hand = Hand {
+    name,
+    steadier: Steadier(first.position),
+    latest: first,
+    heard_at: board.now,
+    pointer: first.position,
+  }
+
+  hand.reach(edit board, was_pressed: false)
+  hand
+}
+
+pub fn Hand.shake(self) -> Shake { @steadier.shake() }
+
+pub fn Hand.activity(self, board: Board) -> Activity {
+  if @grip is some(grip) {
+    return if grip.contact is :firm { :carrying(grip.piece) } else { :slipped(grip.piece) }
+  }
+
+  :aiming(@intended_piece(board) else return :idle)
+}
+
+fn Hand.intended_piece(self, board: Board) -> Piece? {
+  aim.intended_piece(board, @name, @steadier.position(), help.reach(@shake()), @dropped)
+}
+
+// ## Samples
+
+// Returns the piece that this sample shows to have been set down, if any. A sample that's a repeat
+// or out of order is ignored.
+pub fn Hand.add(edit self, sample: Sample, edit board: Board) -> Piece? {
+  if sample.time <= @latest.time { return none }
+  previous = replace(edit @latest, sample)
+  @heard_at = board.now
+  @steadier.add(sample.position, sample.time - previous.time)
+
+  placed = if @meant_to_release() { @set_down(edit board) } else { none }
+  if @grip is none {
+    @reach(edit board, previous.is_pressed)
+  } else if sample.is_pressed {
+    @carry(edit board)
+  } else {
+    @slip(edit board, :released(sample.time))
+  }
+
+  placed
+}
+
+fn Hand.meant_to_release(self) -> Bool {
+  @grip?.contact is some(:released(at)) and @latest.time - at > help.brief_release(@shake())
+}
+
+// The smoothed pointer trails the hand, so a press may come a little before it reaches the piece.
+fn Hand.reach(edit self, edit board: Board, was_pressed: Bool) {
+  if not @latest.is_pressed { return }
+  if not was_pressed {
+    @reaching_until = @latest.time + help.brief_release(@shake())
+  }
+
+  until = @reaching_until else return
+  if @latest.time > until { return }
+
+  piece = @intended_piece(board) else return
+  if not board.pick_up(@name, piece) { panic("the intended piece is available") }
+  center = board.center(piece)
+  @grip = Grip { piece, from_pointer: center.offset_from(@steadier.position()), target: center }
+  @reaching_until = none
+}
+
+fn Hand.carry(edit self, edit board: Board) {
+  edit grip = @grip else return
+  if not board.pick_up(@name, grip.piece) { panic("a grip ends with its grace period") }
+  grip.contact = :firm
+  grip.target = @steadier.position().moved_by(grip.from_pointer)
+}
+
+fn Hand.slip(edit self, edit board: Board, contact: Contact) {
+  edit grip = @grip else return
+  if grip.contact is :released(_) or grip.contact == contact { return }
+  grip.contact = contact
+  board.let_go(@name, grip.piece, help.grace(@shake()))
+}
+
+// The grace period carries on, in case this was a long slip.
+fn Hand.set_down(edit self, edit board: Board) -> Piece? {
+  grip = try @grip.take()
+  board.move(@name, grip.piece, grip.target)
+  @dropped = grip.piece
+  grip.piece
+}
+
+// ## Time
+
+// Call this whenever time has passed on the board. Returns the piece that was set down, if any.
+//
+// Things glide here instead of moving with each sample, since samples may arrive in bursts.
+pub fn Hand.tick(edit self, edit board: Board) -> Piece? {
+  @pointer = @pointer.halfway_to(@steadier.position())
+  if board.now - @heard_at > max_silence { @lose_contact(edit board) }
+
+  grip = try @grip
+  if not board.is_owner(@name, grip.piece) { return @set_down(edit board) }
+  board.move(@name, grip.piece, board.center(grip.piece).halfway_to(grip.target))
+  none
+}
+
+pub fn Hand.lose_contact(edit self, edit board: Board) { @slip(edit board, :cut_off) }
