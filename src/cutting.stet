@@ -37,6 +37,17 @@ pub fn Cut.are_neighbors(self, a: Piece, b: Piece) -> Bool {
   (a % @columns - b % @columns).abs() + (a / @columns - b / @columns).abs() == 1
 }
 
+pub fn Cut.neighbors(self, piece: Piece) -> List<Piece> {
+  claim every other in result { other < @piece_count() }
+
+  var found = List<Piece>()
+  for other in [piece - @columns, piece - 1, piece + 1, piece + @columns] {
+    if 0 <= other < @piece_count() and @are_neighbors(piece, other) { found.push_unique(other) }
+  }
+
+  found
+}
+
 // The table is about twice as wide and as high as the picture.
 fn places_along(side: Side) -> Int { side + side.ceil_div(3) + 1 }
 

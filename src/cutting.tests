@@ -21,3 +21,11 @@ test "the middle has room for the picture" {
       or (center.y - cut.table_height() / 2).abs() >= cut.rows * 50 + 50
   }
 }
+
+test "a piece's neighbors are all listed, once each" {
+  cut = Cut { columns: each(1, 2, 5), rows: each(1, 2, 4) }
+  pieces = List.filled_by(cut.piece_count(), i => Piece(i))
+  for piece in pieces {
+    expect cut.neighbors(piece) == pieces.filter(other => cut.are_neighbors(piece, other))
+  }
+}

@@ -2,10 +2,15 @@
 import ./board { Board }
 import ./hand { Hand, Sample }
 import ./player { Name }
+import ./snapping { Placements }
 
 pub const tick_length = 20ms
 
-pub type Game { pub readonly board: Board, pub readonly hands: Map<Name, Hand> = Map() }
+pub type Game {
+  pub readonly board: Board,
+  pub readonly hands: Map<Name, Hand> = Map(),
+  placements: Placements = Placements(),
+}
 
 pub fn Game.new(take board: Board) -> Game { Game { board } }
 
@@ -15,7 +20,7 @@ pub fn Game.add_sample(edit self, player: Name, sample: Sample) {
     return
   }
 
-  _ = hand.add(sample, edit @board)
+  if hand.add(sample, edit @board) is some(placement) { @placements.add(placement, @board) }
 }
 
 pub fn Game.remove_player(edit self, player: Name) {
@@ -25,5 +30,9 @@ pub fn Game.remove_player(edit self, player: Name) {
 
 pub fn Game.tick(edit self) {
   @board.pass_time(tick_length)
-  for _, edit hand in @hands { _ = hand.tick(edit @board) }
+  for _, edit hand in @hands {
+    if hand.tick(edit @board) is some(placement) { @placements.add(placement, @board) }
+  }
+
+  @placements.snap(edit @board)
 }

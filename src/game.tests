@@ -177,3 +177,95 @@ test "a player who leaves doesn't take their piece with them" {
   family.game.remove_player("gran")
   expect family.kid_snatches(0, 3s)
 }
+
+test "the same gap snaps shut for Gran, and not for the kid" {
+  var family = Family()
+  family.kid_drags_to(530)
+  family.kid.is_pressed = false
+  family.play(1s)
+  expect family.game.board.cluster_count() == 3
+  family.kid_drags_to(650)
+
+  family.gran_drags_to(270)
+  family.gran.is_pressed = false
+  family.play(1s)
+  expect family.game.board.leaders == [1, 1, 2] and family.game.board.center(0) == at(300)
+}
+
+test "a slip on the way past a neighbor joins nothing" {
+  var family = Family()
+  family.gran_drags_to(300)
+  family.gran.is_pressed = false
+  family.play(300ms)
+  family.gran_drags_to(200)
+  expect family.game.board.cluster_count() == 3
+}
+
+test "one piece bridges the gap between two clusters" {
+  var family = Family()
+  family.kid_drags_to(355)
+  family.kid.is_pressed = false
+  family.kid.aim = at(440)
+  family.play(1s)
+  family.kid_drags_to(292)
+  family.kid.is_pressed = false
+  family.play(200ms)
+  expect family.game.board.cluster_count() == 1
+}
+
+test "two players who add to a cluster at once both get their join" {
+  var family = Family()
+  family.gran_drags_to(270)
+  family.kid_drags_to(505)
+  family.gran.is_pressed = false
+  family.play(each(0..50) * tick_length)
+  family.kid.is_pressed = false
+  family.play(3s)
+  expect family.game.board.leaders == [1, 1, 1]
+}
+
+test "the kid can't take Gran's piece by joining his own to it" {
+  var family = Family()
+  family.gran.aim = at(400)
+  family.play(2s)
+  family.gran_drags_to(400)
+  family.kid_drags_to(500)
+  family.gran.is_pressed = false
+  family.kid.is_pressed = false
+  family.play(400ms)
+  expect family.game.board.cluster_count() == 3
+
+  family.gran_drags_to(330)
+  family.gran.is_pressed = false
+  family.play(5s)
+  expect family.game.board.cluster_count() == 3 and family.is_near(1, 330)
+}
+
+// Few players and few places, so that random moves often collide.
+type Mover = ann | bo | cy
+type Spot = Int where 0 <= it < 5
+type Ticks = Int where 0 <= it <= 40
+
+data Move { mover: Mover, spot: Spot, is_pressed: Bool, ticks: Ticks }
+
+test "no scramble takes a piece early, or leaves one stuck" (moves: List<Move>) {
+  var game = Game(Board(Cut { columns: 3, rows: 1 }, [at(100), at(300), at(500)])), time = 0s
+  for move in moves + moves.reversed() + moves {
+    before = copy game.board
+    time += 1ms + move.ticks * tick_length
+    sample = Sample { time, position: at(100 + 100 * move.spot), is_pressed: move.is_pressed }
+    game.add_sample(move.mover.name, sample)
+    for _ in 0..move.ticks { game.tick() }
+
+    for piece in 0..3 {
+      hold = before.hold(piece) else continue
+      if game.board.now <= (hold.grace_ends else (before.now + 500ms)) {
+        expect game.board.is_owner(hold.owner, piece)
+      }
+    }
+  }
+
+  for _ in 0..7s / tick_length { game.tick() }
+  for piece in 0..3 { expect game.board.hold(piece) is none }
+  expect game.placements == Placements()
+}

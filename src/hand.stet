@@ -8,6 +8,7 @@ import ./cutting { Piece }
 import ./geometry { Offset, Point }
 import ./help
 import ./player { Name }
+import ./snapping { Placement }
 import ./tremor { Shake, Steadier }
 
 // Going this long without a new sample counts as a slip.
@@ -70,9 +71,9 @@ fn Hand.intended_piece(self, board: Board) -> Piece? {
 
 // ## Samples
 
-// Returns the piece that this sample shows to have been set down, if any. A sample that's a repeat
+// Returns a placement if this sample shows that a release was meant. A sample that's a repeat
 // or out of order is ignored.
-pub fn Hand.add(edit self, sample: Sample, edit board: Board) -> Piece? {
+pub fn Hand.add(edit self, sample: Sample, edit board: Board) -> Placement? {
   if sample.time <= @latest.time { return none }
   previous = replace(edit @latest, sample)
   @heard_at = board.now
@@ -126,19 +127,19 @@ fn Hand.slip(edit self, edit board: Board, contact: Contact) {
 }
 
 // The grace period carries on, in case this was a long slip.
-fn Hand.set_down(edit self, edit board: Board) -> Piece? {
+fn Hand.set_down(edit self, edit board: Board) -> Placement? {
   grip = try @grip.take()
   board.move(@name, grip.piece, grip.target)
   @dropped = grip.piece
-  grip.piece
+  Placement { player: @name, piece: grip.piece, tolerance: help.tolerance(@shake()) }
 }
 
 // ## Time
 
-// Call this whenever time has passed on the board. Returns the piece that was set down, if any.
+// Call this whenever time has passed on the board. Returns a placement if a slip has run out.
 //
 // Things glide here instead of moving with each sample, since samples may arrive in bursts.
-pub fn Hand.tick(edit self, edit board: Board) -> Piece? {
+pub fn Hand.tick(edit self, edit board: Board) -> Placement? {
   @pointer = @pointer.halfway_to(@steadier.position())
   if board.now - @heard_at > max_silence { @lose_contact(edit board) }
 
