@@ -1,4 +1,4 @@
-// jigsaw --listen HOST:PORT
+// jigsaw --listen HOST:PORT [--columns N] [--rows N]
 //
 // A UDP server for a shared jigsaw. Players need the key that's in FAMILY_KEY.
 
@@ -8,10 +8,14 @@ import net
 import serving
 import tasks
 import server/config
+import ./board { Board }
+import ./cutting { Cut, Side }
 import ./server
 
 data Options is cli.Cli {
   listen: net.Address,  // where players send their datagrams
+  columns: Side = 8,    // how many pieces wide a new jigsaw is
+  rows: Side = 6,       // how many pieces high a new jigsaw is
 }
 
 fn read_family_key() -> keys.Key {
@@ -26,8 +30,13 @@ fn read_family_key() -> keys.Key {
 fn main() {
   options = cli.read<Options>("jigsaw")
   family_key = read_family_key()
+  cut = Cut { columns: options.columns, rows: options.rows }
+  board = Board(cut, cut.scatter(seed: Random.below(1 << 32)))
   _serving = serving.begin()
   socket = net.listen_udp(options.listen.host, options.listen.port)
   Console.line("listening on {options.listen}")
-  tasks.cancel_when(() => server.run(socket, family_key), () => { _ = Signal.wait_for_term() })
+  tasks.cancel_when(
+    () => server.run(socket, family_key, board),
+    () => { _ = Signal.wait_for_term() },
+  )
 }

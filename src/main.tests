@@ -1,5 +1,6 @@
 // These tests run the real main on a simulated network and clock.
-import server/scenarios { checkpoint, send_sigterm, start, udp_connect_to, write_bytes }
+import tasks
+import server/scenarios { checkpoint, send_sigterm, start, udp_connect_to, wait, write_bytes }
 import ./seats
 
 with scenarios
@@ -7,13 +8,66 @@ with scenarios
 const key = "0123456789abcdef0123456789abcdef"
 
 fn with_server(scene: fn()) {
-  scenarios.run(main, settings: ["FAMILY_KEY={key}", "--listen", "127.0.0.1:8090"], scene)
+  scenarios.run(
+    main,
+    settings: ["FAMILY_KEY={key}", "--listen", "127.0.0.1:8090", "--columns", "3", "--rows", "1"],
+    scene,
+  )
 }
 
 // Sends a datagram from the named socket, and returns the next one to arrive, or "" for silence.
 fn ask(socket: Str, datagram: [u8]) -> Text {
   udp_connect_to(socket, 8090)
   write_bytes(socket, datagram, 100ms).bytes().utf8_lossy()
+}
+
+// A client with a steady hand. It has its own socket, since `ask` can't keep up with the stream.
+data Player { name: Text, socket: net.Socket, token: Text = "" }
+
+fn sit_down(name: Str) -> Player {
+  :ok(socket) = Udp.connect("127.0.0.1", 8090) else panic("{name} has no socket")
+  var player = Player { name, socket }
+  [reply] = player.exchange("join {name} {key}")[..] else panic("{name} didn't get one reply")
+  player.token = reply.strip_prefix("seat ") else panic("{name} has no seat")
+  player
+}
+
+// Sends a datagram, and returns the lines that arrive in the next 200 ms.
+fn Player.exchange(self, datagram: Str) -> List<Text> {
+  expect Udp.write(@socket, datagram) is :sent
+  var received = List<u8>()
+  tasks.limit_waits(200ms, () => {
+    while Udp.receive(@socket, edit received, 1200) is :ok(_, _) {}
+  })
+
+  received.utf8_lossy().lines().map(line => copy line)
+}
+
+fn Player.point(self, place: Str, button: Str) {
+  _ = @exchange("play {@token} 0\n{checkpoint().at} {place} {button}")
+}
+
+// Returns the rest of the latest line that begins with these words.
+fn Player.sees(self, words: Str) -> Text {
+  line =
+    @exchange("play {@token} 0").last_where(line => line.starts_with("{words} ")) else return ""
+  line.trim_prefix("{words} ")
+}
+
+// Returns the row of each piece.
+fn Player.sees_table(self) -> List<Text> {
+  lines = @exchange("play {@token} 0")
+  header = lines.find_last_where(line => line.starts_with("pieces 0 ")) else return []
+  lines[header + 1..header + 4].sorted()
+}
+
+fn Player.drag(self, piece: Int, place: Str) {
+  @point(@sees("at {piece}"), "down")
+  @point(place, "down")
+}
+
+fn Player.release(self, place: Str) {
+  for _ in 0..2 { @point(place, "up") }
 }
 
 test "a player who asks twice gets the same seat, and nobody else can have their name" {
@@ -61,5 +115,75 @@ test "a shutdown doesn't wait for the players" {
 test "the server doesn't start with a short key" {
   scenarios.run(main, autostart: false, settings: ["FAMILY_KEY=biscuit"], () => {
     expect scenarios.run_command("--listen 127.0.0.1:8090").exit_code == 2
+  })
+}
+
+test "nothing is streamed until the token comes back from the address that it was sent to" {
+  with_server(() => {
+    gran = sit_down("gran")
+    expect ask("kid", "play {gran.token} 0") == "refused no_seat\n"
+    expect gran.exchange("play {"0".repeat(32)} 0") == ["refused no_seat"]
+    expect gran.sees("jigsaw") == "3 1 750 450"
+  })
+}
+
+test "everyone sees the same hand carry the same piece, even a latecomer" {
+  with_server(() => {
+    gran = sit_down("gran")
+    gran.drag(0, "300 225")
+    players = [gran, sit_down("kid")]
+    for player in players {
+      players[0].point("300 225", "down")  // A second without a sample would be a slip.
+      expect player.sees("at 0") == "300 225"
+      expect player.sees("hand gran") == "300 225 0 carrying 0"
+    }
+  })
+}
+
+test "a dropped piece can be taken only after its grace period" {
+  with_server(() => {
+    (gran, kid) = (sit_down("gran"), sit_down("kid"))
+    gran.drag(0, "300 225")
+    gran.point("300 225", "up")
+    kid.point("300 225", "down")
+    expect kid.sees("hand kid") == "300 225 0 aiming 0"
+    kid.release("300 225")
+    kid.point("300 225", "down")
+    expect gran.sees("hand kid") == "300 225 0 carrying 0"
+  })
+}
+
+test "of those who grab a piece at once, exactly one gets it" {
+  with_server(() => {
+    players = ["ann", "bo", "cy"].map(name => sit_down(name))
+    place = players[0].sees("at 1")
+    _ = simulate(only: [], () => tasks.map(players, player => player.point(place, "down")))
+    expect players.count(player => player.sees("hand {player.name}").ends_with("carrying 1")) == 1
+  })
+}
+
+test "three players who join their pieces at once make one cluster" {
+  with_server(() => {
+    players = ["ann", "bo", "cy"].map(name => sit_down(name))
+    places = ["270 225", "375 225", "480 225"]
+    for piece, player in players { player.drag(piece, places[piece]) }
+    _ = simulate(only: [], () => tasks.map_index(3, i => players[i].release(places[i])))
+    wait(1s)
+
+    tables = players.map(player => player.sees_table())
+    expect tables.all(rows => rows == tables[0])
+    expect tables[0].count(row => row.starts_with("joined")) == 2
+  })
+}
+
+test "a silent player's seat and piece are freed" {
+  with_server(() => {
+    gran = sit_down("gran")
+    gran.drag(0, "300 225")
+    wait(11s)
+    kid = sit_down("kid")
+    kid.drag(0, "400 225")
+    expect kid.sees("at 0") == "400 225" and kid.sees("hand gran") == ""
+    expect ask("tablet", "join gran {key}").starts_with("seat ")
   })
 }

@@ -1,14 +1,82 @@
-// The text of the datagrams.
+// The text of the datagrams, which README.md describes.
+import ./feed { Page }
+import ./game { Game }
+import ./geometry { Coordinate, Point }
+import ./hand { Activity, Sample }
 import ./player { Name }
+import ./seats { Refusal, Token }
 
 // Small enough to cross the internet without being split into fragments.
 pub const max_datagram_size = 1200
 
-pub type Request = join(name: Name, key: Text)
+// Any count of milliseconds from a real clock is in this range, and so is exact as a Duration.
+type Milliseconds = Int where 0 <= it <= 1_000_000_000_000_000
+
+pub type Request =
+  | join(name: Name, key: Text)
+  | play(token: Token, seen: Int, samples: List<Sample>)
 
 pub fn parse(datagram: [u8]) -> Request? {
-  match (try datagram.utf8()).words().list() {
-    ["join", name, key] => :join(try Name.of(name), key)
+  lines = (try datagram.utf8()).lines()
+  match (try lines.first()).words().list() {
+    ["join", name, key] if lines.size == 1 => :join(try Name.of(name), key)
+    ["play", token, seen] => {
+      var samples = List<Sample>()
+      for line in lines[1..] { samples.push(try parse_sample(line)) }
+      :play(try Token.of(token), try seen.parse_digits(10), samples)
+    }
     else => none
   }
+}
+
+fn parse_sample(line: Str) -> Sample? {
+  [time, x, y, button] = line.words().list()[..] else return none
+  if button is not "down" | "up" { return none }
+  Sample {
+    time: Duration.from_ms(try Milliseconds.of(try time.parse_digits(10))),
+    position: Point { x: try parse_coordinate(x), y: try parse_coordinate(y) },
+    is_pressed: button == "down",
+  }
+}
+
+// A shaky hand on a piece at the edge strays off the table, and that mustn't lose its sample. So
+// the pointer stops at the edge of the coordinates, as it would at the edge of a screen.
+fn parse_coordinate(word: Str) -> Coordinate? {
+  (try word.to_int()).clamp(0, geometry.max_coordinate)
+}
+
+pub fn seat(token: Token) -> Text { "seat {token}\n" }
+pub fn refusal(reason: Refusal) -> Text { "refused {reason.name}\n" }
+
+pub fn frame(game: Game, revision: Int) -> Text {
+  cut = game.board.cut
+  var text = "frame {game.board.now.ms()} {revision}\n"
+  text.add("jigsaw {cut.columns} {cut.rows} {cut.table_width()} {cut.table_height()}\n")
+  for name, hand in game.hands {
+    activity = describe(hand.activity(game.board))
+    text.add("hand {name} {hand.pointer.x} {hand.pointer.y} {hand.shake()} {activity}\n")
+  }
+
+  text
+}
+
+fn describe(activity: Activity) -> Text {
+  match activity {
+    :idle => "idle"
+    :aiming(piece) => "aiming {piece}"
+    :carrying(piece) => "carrying {piece}"
+    :slipped(piece) => "slipped {piece}"
+  }
+}
+
+pub fn pieces(page: Page) -> Text {
+  var text = "pieces {page.from} {page.to}\n"
+  for entry in page.entries {
+    text.add(match entry.row {
+      :at(center) => "at {entry.piece} {center.x} {center.y}\n"
+      :joined(other) => "joined {entry.piece} {other}\n"
+    })
+  }
+
+  text
 }

@@ -1,26 +1,65 @@
 // Who is at the table, and at which address.
 import net
+import sha256
+import ./hand
+import ./help
 import ./player { Name }
+import ./tremor { Shake }
 
 pub const max_players = 16
 
-pub type Refusal = wrong_key | name_in_use | full
+// A seat is given up after this much silence.
+const seat_timeout = 10s
 
-pub data Seat { name: Name, peer: net.Peer, token: Text }
+// So a name isn't free for someone else until its last grace period is over.
+claim every shake: Shake { hand.max_silence + help.grace(shake) < seat_timeout }
+
+pub type Token = Text where it.size == 32
+pub type Refusal = wrong_key | name_in_use | full | no_seat
+
+pub data Seat {
+  name: Name,
+  peer: net.Peer,
+  token: Token,
+  heard_at: Duration,
+
+  // The revision that the client has. It's none until the token comes back, which shows that the
+  // address isn't forged, and nothing is streamed to it before then.
+  seen: Int? = none,
+}
 
 pub type Seats { pub readonly all: List<Seat> = [] }
 
 pub fn Seats.new() -> Seats { Seats {} }
 
 // Returns the seat's token. A client whose reply was lost asks again, and gets the same one.
-pub fn Seats.join(edit self, name: Name, peer: net.Peer, new_token: Str) -> Text fails Refusal {
-  if @all.first_where(seat => seat.name == name) is some(seat) {
+pub fn Seats.join(edit self, name: Name, peer: net.Peer, new_token: Token, now: Duration) -> Token
+    fails Refusal {
+  if edit @all.first_where(seat => seat.name == name) is some(seat) {
     // Otherwise, anyone could take a player's piece by taking their name.
     if seat.peer != peer { fail :name_in_use }
+    seat.heard_at = now
     return seat.token
   }
 
   if @all.size >= max_players { fail :full }
-  @all.push(Seat { name, peer, token: new_token })
+  @all.push(Seat { name, peer, token: new_token, heard_at: now })
   new_token
+}
+
+// Notes that a client is still there and what it has seen, and returns its player's name.
+pub fn Seats.hear_from(edit self, peer: net.Peer, token: Token, seen: Int, now: Duration) -> Name? {
+  edit seat = @all.first_where(
+    seat => seat.peer == peer and sha256.constant_time_eq(seat.token, token)
+  ) else return none
+  seat.heard_at = now
+  seat.seen = seen
+  seat.name
+}
+
+// Returns the names of those who lost their seats.
+pub fn Seats.remove_silent(edit self, now: Duration) -> List<Name> {
+  silent = @all.filter(seat => now - seat.heard_at > seat_timeout).map(seat => seat.name)
+  @all.retain(seat => not silent.has(seat.name))
+  silent
 }

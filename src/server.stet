@@ -3,6 +3,10 @@ import codec
 import error
 import keys
 import net
+import tasks
+import ./board { Board }
+import ./feed { Feed }
+import ./game { Game }
 import ./player { Name }
 import ./protocol
 import ./seats { Refusal, Seats }
@@ -11,19 +15,57 @@ import ./seats { Refusal, Seats }
 // address can't be used to flood someone else.
 pub const min_key_size = 32
 
-type Server { socket: read net.Socket, family_key: read keys.Key, seats: Seats = Seats() }
+type Server {
+  socket: read net.Socket,
+  family_key: read keys.Key,
+  feed: Feed,
+  game: Game,
+  seats: Seats = Seats(),
+}
 
 // Serves until it's canceled.
-pub fn run(socket: net.Socket, family_key: keys.Key) {
-  var server = Server { socket, family_key }
+pub fn run(socket: net.Socket, family_key: keys.Key, board: Board) {
+  var server = Server { socket, family_key, feed: Feed(board), game: Game(board) }
+
+  // A late tick isn't made up for, so a stall of the server doesn't use up anyone's grace period.
+  while not tasks.is_canceled() {
+    server.receive_until(Clock.monotonic() + game.tick_length)
+    server.tick()
+  }
+}
+
+fn Server.receive_until(edit self, deadline: MonotonicTime) {
   loop {
+    time_left = deadline - Clock.monotonic()
+    if time_left <= 0s { return }
+
     var datagram = List<u8>()
-    match Udp.receive(server.socket, edit datagram, protocol.max_datagram_size) {
-      :ok(_, sender) => server.handle(datagram, sender)
-      :refused | :timed_out => {}
-      :canceled => return
+    received = tasks.limit_waits(
+      time_left,
+      () => Udp.receive(@socket, edit datagram, protocol.max_datagram_size),
+    )
+    match received {
+      :ok(_, sender) => @handle(datagram, sender)
+      :refused => {}
+      :timed_out | :canceled => return
       :closed | :malformed => fail error.other("the socket failed")
     }
+  }
+}
+
+fn Server.tick(edit self) {
+  for name in @seats.remove_silent(@game.board.now) { @game.remove_player(name) }
+  @game.tick()
+  @broadcast()
+}
+
+fn Server.broadcast(edit self) {
+  @feed.update(@game.board)
+  frame = protocol.frame(@game, @feed.revision)
+  for seat in @seats.all {
+    seen = seat.seen else continue
+    for page in @feed.pages_after(seen) { @send(seat.peer, protocol.pieces(page)) }
+    @send(seat.peer, frame)
   }
 }
 
@@ -32,6 +74,11 @@ fn Server.handle(edit self, datagram: [u8], sender: net.Peer) {
   request = protocol.parse(datagram) else return
   match request {
     :join(name, key) => @join(name, key, sender)
+    :play(token, seen, samples) => {
+      name =
+        @seats.hear_from(sender, token, seen, @game.board.now) else return @refuse(sender, :no_seat)
+      for sample in samples { @game.add_sample(name, sample) }
+    }
   }
 }
 
@@ -42,14 +89,14 @@ fn Server.join(edit self, name: Name, key: Str, sender: net.Peer) {
   }
 
   if matched is none { return @refuse(sender, :wrong_key) }
-  token = @seats.join(name, sender, codec.hex(Random.bytes(16))) catch refusal {
+  token = @seats.join(name, sender, codec.hex(Random.bytes(16)), @game.board.now) catch refusal {
     return @refuse(sender, refusal)
   }
 
-  @send(sender, "seat {token}\n")
+  @send(sender, protocol.seat(token))
 }
 
-fn Server.refuse(self, peer: net.Peer, refusal: Refusal) { @send(peer, "refused {refusal.name}\n") }
+fn Server.refuse(self, peer: net.Peer, refusal: Refusal) { @send(peer, protocol.refusal(refusal)) }
 
 // A datagram that can't be sent is no worse than one that's lost, which the protocol allows for.
 fn Server.send(self, peer: net.Peer, datagram: Str) { _ = Udp.reply(@socket, peer, datagram) }

@@ -1,0 +1,42 @@
+import ./board { Board }
+import ./cutting { Cut }
+
+const token = "0123456789abcdef0123456789abcdef"
+
+test "a play has any number of samples, and they may stray off the table" {
+  expect parse("play {token} 7") == :play(token, 7, [])
+  expect parse("play {token} 0\n16 5 6 up\n32 -9 20000 down\n") == :play(token, 0, [
+    Sample { time: 16ms, position: Point { x: 5, y: 6 }, is_pressed: false },
+    Sample { time: 32ms, position: Point { x: 0, y: 10_000 }, is_pressed: true },
+  ])
+}
+
+test "one bad line spoils a datagram" {
+  line = each("1 2 3", "1 2 3 held", "-1 2 3 up", "1 2.5 3 up", "9000000000000000000 2 3 up")
+  expect parse("play {token} 0\n0 1 1 up\n{line}") is none
+}
+
+expect parse("") is none
+expect parse("play short 0") is none
+expect parse("play {token} -1") is none
+
+test "the largest frame and page fit in a datagram" {
+  cut = Cut { columns: 40, rows: 40 }
+  var board = Board(cut, List.filled(1600, Point { x: 8000, y: 8000 }))
+  board.pass_time(24h * 365_000)
+  for piece in 0..1000 { expect board.pick_up("other", piece) }
+
+  var game = Game(board)
+  sample = Sample { time: 0s, position: Point { x: 8000, y: 8000 }, is_pressed: true }
+  for i in 0..seats.max_players { game.add_sample(i.zero_pad(player.max_name_size), sample) }
+
+  // Each hand could have another digit in x and in y, and two more in its shake.
+  text = frame(game, Int.max_value())
+  expect text.count(" 8000 8000 0 carrying 10") == seats.max_players
+  expect text.size + 4 * seats.max_players <= max_datagram_size
+
+  entry = feed.Entry { piece: 1599, row: :at(Point { x: 10_000, y: 10_000 }), revision: 0 }
+  entries = List.filled(feed.rows_per_page, entry)
+  expect pieces(Page { from: Int.max_value(), to: Int.max_value(), entries }).size
+    <= max_datagram_size
+}
