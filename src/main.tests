@@ -1,6 +1,8 @@
 // These tests run the real main on a simulated network and clock.
 import tasks
-import server/scenarios { checkpoint, send_sigterm, start, udp_connect_to, wait, write_bytes }
+import server/scenarios {
+  checkpoint, power_loss, send_sigterm, set_disk_fault, start, udp_connect_to, wait, write_bytes,
+}
 import ./seats
 
 with scenarios
@@ -185,5 +187,57 @@ test "a silent player's seat and piece are freed" {
     kid.drag(0, "400 225")
     expect kid.sees("at 0") == "400 225" and kid.sees("hand gran") == ""
     expect ask("tablet", "join gran {key}").starts_with("seat ")
+  })
+}
+
+// Puts piece 0 down, and brings piece 1 up to it without letting go.
+fn Player.line_up_two_pieces(self) {
+  @drag(0, "270 225")
+  @release("270 225")
+  @drag(1, "375 225")
+}
+
+fn is_join(line: Str) -> Bool { line.starts_with("joined ") }
+
+test "a join that anyone has seen outlasts a crash, a bad disk or a power cut" {
+  with_server(() => {
+    gran = sit_down("gran")
+    gran.line_up_two_pieces()
+    now = checkpoint().at
+    release = "play {gran.token} 0\n{now} 375 225 up\n{now + 100} 375 225 up"
+    was_seen = simulate(() => gran.exchange(release)).any(is_join)
+    power_loss()
+    start([])
+    rows = sit_down("kid").sees_table()
+    expect rows.size == 3 and (rows.any(is_join) or not was_seen)
+  })
+}
+
+test "a join that can't be saved isn't shown, and stops the server" {
+  with_server(() => {
+    gran = sit_down("gran")
+    gran.line_up_two_pieces()
+    gran.point("375 225", "up")
+    since = checkpoint()
+    set_disk_fault(:error)
+    expect not gran.exchange("play {gran.token} 0\n{since.at} 375 225 up").any(is_join)
+    wait(5s)  // The store spends a few seconds on the bad disk before it closes.
+    expect since.exit_codes() == [1]
+  })
+}
+
+test "a move is saved by a shutdown, or within five seconds" {
+  with_server(() => {
+    sit_down("gran").drag(0, "300 225")
+    send_sigterm()
+    start([])
+    gran = sit_down("gran")
+    expect gran.sees("at 0") == "300 225"
+
+    gran.drag(0, "400 225")
+    wait(5s)
+    power_loss()
+    start([])
+    expect sit_down("gran").sees("at 0") == "400 225"
   })
 }

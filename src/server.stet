@@ -9,29 +9,44 @@ import ./feed { Feed }
 import ./game { Game }
 import ./player { Name }
 import ./protocol
+import ./saving { Layout }
 import ./seats { Refusal, Seats }
 
 // With a key this long, no reply to a `join` is larger than the request. So a forged sender's
 // address can't be used to flood someone else.
 pub const min_key_size = 32
 
+// A crash may undo this much moving of pieces, but never a join.
+const save_interval = 5s
+const save_timeout = 30s
+
 type Server {
   socket: read net.Socket,
   family_key: read keys.Key,
   feed: Feed,
   game: Game,
+  saved: Layout,
+  saved_at: Duration = 0s,
   seats: Seats = Seats(),
 }
 
 // Serves until it's canceled.
 pub fn run(socket: net.Socket, family_key: keys.Key, board: Board) {
-  var server = Server { socket, family_key, feed: Feed(board), game: Game(board) }
+  var server = Server {
+    socket,
+    family_key,
+    feed: Feed(board),
+    game: Game(board),
+    saved: Layout(board),
+  }
 
   // A late tick isn't made up for, so a stall of the server doesn't use up anyone's grace period.
   while not tasks.is_canceled() {
     server.receive_until(Clock.monotonic() + game.tick_length)
     server.tick()
   }
+
+  server.save()
 }
 
 fn Server.receive_until(edit self, deadline: MonotonicTime) {
@@ -56,7 +71,21 @@ fn Server.receive_until(edit self, deadline: MonotonicTime) {
 fn Server.tick(edit self) {
   for name in @seats.remove_silent(@game.board.now) { @game.remove_player(name) }
   @game.tick()
+
+  // Nobody sees a join until it's on disk.
+  if @game.board.leaders != @saved.leaders or @game.board.now - @saved_at >= save_interval {
+    @save()
+  }
+
   @broadcast()
+}
+
+// A failure stops the server, since play would otherwise go on with joins that could come apart.
+fn Server.save(edit self) {
+  layout = Layout(@game.board)
+  if layout != @saved { tasks.uncanceled(save_timeout, () => saving.save(layout)) }
+  @saved = layout
+  @saved_at = @game.board.now
 }
 
 fn Server.broadcast(edit self) {

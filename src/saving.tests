@@ -1,0 +1,22 @@
+type SmallPiece = Int where 0 <= it < 12
+
+const cut = Cut { columns: 4, rows: 3 }
+
+test "a saved jigsaw comes back as it was" (seed: u8, joins: List<(SmallPiece, Bool)>) {
+  var board = Board(cut, cut.scatter(seed))
+  for (piece, is_across) in joins {
+    _ = board.join("gran", piece, (piece + if is_across { 1 } else { 4 }) % 12, 10_000)
+  }
+
+  saved = Layout(board)
+  restored = Layout(saved.to_board())
+  expect restored.centers == saved.centers
+  expect keeps_joins(saved, restored) and keeps_joins(restored, saved)
+}
+
+test "a save may add a join, but not undo one" {
+  var board = Board(cut, cut.scatter(1))
+  loose = Layout(board)
+  expect board.join("gran", 0, 1, 10_000)
+  expect keeps_joins(loose, Layout(board)) and not keeps_joins(Layout(board), loose)
+}
