@@ -59,7 +59,7 @@ pub type Board {
 
 // Whether the pieces of everyone but `player` are where they were, held as they were, and joined to
 // nothing new.
-spec fn spares_others(before: Board, after: Board, player: Name) -> Bool {
+pub spec fn spares_others(before: Board, after: Board, player: Name) -> Bool {
   before.leaders.size == after.leaders.size and every piece, leader in before.leaders {
     if before.hold(piece) is some(hold) and hold.owner != player {
       after.leaders[piece] == leader

@@ -61,6 +61,8 @@ pub spec fn Cut.is_on_table(self, x: Int, y: Int) -> Bool {
 
 // Returns a center for each piece. They're shuffled around the edge, to leave the middle clear.
 pub fn Cut.scatter(self, seed: Int) -> List<Point> {
+  claim result.size == @piece_count()
+
   var places = List<Point>()
   for y in spacing / 2..@table_height() by spacing {
     for x in spacing / 2..@table_width() by spacing { places.push(Point { x, y }) }
@@ -69,6 +71,7 @@ pub fn Cut.scatter(self, seed: Int) -> List<Point> {
   var rng = random.new(seed)
   rng.shuffle(edit places)  // This spreads out the gaps in the innermost ring.
   places.sort_by(place => @distance_to_edge(place))
+  if places.size < @piece_count() { panic("the table has a place for every piece") }
   places.truncate(@piece_count())
   rng.shuffle(edit places)
   places

@@ -19,34 +19,36 @@ pub data Entry { piece: Piece, row: Row, revision: Int }
 // Takes a client from any revision in `from..to` up to `to`.
 pub data Page { from: Int, to: Int, entries: List<Entry> }
 
-pub type Feed { entries: List<Entry>, pub readonly revision: Int }
+pub type Feed { entries: Map<Piece, Entry> = Map(), pub readonly revision: Int = 0 }
 
 pub fn Feed.new(board: Board) -> Feed {
-  var entries = List<Entry>()
-  for piece in 0..board.piece_count() {
-    entries.push(Entry { piece, row: row_of(board, piece), revision: piece + 1 })
-  }
-
-  Feed { entries, revision: board.piece_count() }
+  var feed = Feed {}
+  feed.update(board)
+  feed
 }
 
 fn row_of(board: Board, piece: Piece) -> Row {
+  require piece < board.piece_count()
+
   leader = board.leaders[piece]
   if leader == piece { :at(board.center(piece)) } else { :joined(leader) }
 }
 
 pub fn Feed.update(edit self, board: Board) {
-  for edit entry in @entries {
-    if entry.row is :joined(_) { continue }
-    row = row_of(board, entry.piece)
-    if row == entry.row { continue }
+  for piece in 0..board.piece_count() {
+    row = row_of(board, piece)
+    if @entries.get(piece) is some(known) and (known.row == row or known.row is :joined(_)) {
+      continue
+    }
+
     @revision += 1
-    entry = Entry { piece: entry.piece, row, revision: @revision }
+    @entries[piece] = Entry { piece, row, revision: @revision }
   }
 }
 
 pub fn Feed.pages_after(self, seen: Int) -> List<Page> {
-  changed = @entries.filter(entry => entry.revision > seen).sorted_by(entry => entry.revision)
+  changed =
+    @entries.values().filter(entry => entry.revision > seen).sorted_by(entry => entry.revision)
   var pages = List<Page>(), from = seen
   for entries in changed.first_items(max_pages * rows_per_page).chunks(rows_per_page) {
     to = entries[entries.size - 1].revision

@@ -1,5 +1,5 @@
 // A board and the hands that are playing on it. Nothing here waits or reads a clock.
-import ./board { Board }
+import ./board { Board, spares_others }
 import ./hand { Hand, Sample }
 import ./player { Name }
 import ./snapping { Placements }
@@ -11,10 +11,14 @@ pub type Game {
   pub readonly hands: Map<Name, Hand> = Map(),
   placements: Placements = Placements(),
 }
+  claim every name, hand in @hands { hand.name == name and hand.is_playing_on(@board) }
+  claim @placements.are_on(@board)
 
 pub fn Game.new(take board: Board) -> Game { Game { board } }
 
 pub fn Game.add_sample(edit self, player: Name, sample: Sample) {
+  claim spares_others(old @board, @board, player)
+
   edit hand = @hands.get(player) else {
     @hands[player] = Hand(player, sample, edit @board)
     return

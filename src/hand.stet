@@ -32,7 +32,7 @@ data Grip {
 pub type Activity = idle | aiming(Piece) | carrying(Piece) | slipped(Piece)
 
 pub type Hand {
-  name: Name,
+  pub readonly name: Name,
   steadier: Steadier,
   latest: Sample,
   heard_at: Duration,
@@ -55,6 +55,11 @@ pub fn Hand.new(name: Name, first: Sample, edit board: Board) -> Hand {
   hand
 }
 
+pub fn Hand.is_playing_on(self, board: Board) -> Bool {
+  grip = @grip else return true
+  grip.piece < board.piece_count()
+}
+
 pub fn Hand.shake(self) -> Shake { @steadier.shake() }
 
 pub fn Hand.activity(self, board: Board) -> Activity {
@@ -74,6 +79,9 @@ fn Hand.intended_piece(self, board: Board) -> Piece? {
 // Returns a placement if this sample shows that a release was meant. A sample that's a repeat
 // or out of order is ignored.
 pub fn Hand.add(edit self, sample: Sample, edit board: Board) -> Placement? {
+  require @is_playing_on(board)
+  claim if result is some(placement) { placement.piece < board.piece_count() }
+
   if sample.time <= @latest.time { return none }
   previous = replace(edit @latest, sample)
   @heard_at = board.now
@@ -97,6 +105,8 @@ fn Hand.meant_to_release(self) -> Bool {
 
 // The smoothed pointer trails the hand, so a press may come a little before it reaches the piece.
 fn Hand.reach(edit self, edit board: Board, was_pressed: Bool) {
+  require @is_playing_on(board)
+
   if not @latest.is_pressed { return }
   if not was_pressed {
     @reaching_until = @latest.time + help.brief_release(@shake())
@@ -113,6 +123,8 @@ fn Hand.reach(edit self, edit board: Board, was_pressed: Bool) {
 }
 
 fn Hand.carry(edit self, edit board: Board) {
+  require @is_playing_on(board)
+
   edit grip = @grip else return
   if not board.pick_up(@name, grip.piece) { panic("a grip ends with its grace period") }
   grip.contact = :firm
@@ -120,6 +132,8 @@ fn Hand.carry(edit self, edit board: Board) {
 }
 
 fn Hand.slip(edit self, edit board: Board, contact: Contact) {
+  require @is_playing_on(board)
+
   edit grip = @grip else return
   if grip.contact is :released(_) or grip.contact == contact { return }
   grip.contact = contact
@@ -128,6 +142,9 @@ fn Hand.slip(edit self, edit board: Board, contact: Contact) {
 
 // The grace period carries on, in case this was a long slip.
 fn Hand.set_down(edit self, edit board: Board) -> Placement? {
+  require @is_playing_on(board)
+  claim if result is some(placement) { placement.piece < board.piece_count() }
+
   grip = try @grip.take()
   board.move(@name, grip.piece, grip.target)
   @dropped = grip.piece
@@ -140,6 +157,9 @@ fn Hand.set_down(edit self, edit board: Board) -> Placement? {
 //
 // Things glide here instead of moving with each sample, since samples may arrive in bursts.
 pub fn Hand.tick(edit self, edit board: Board) -> Placement? {
+  require @is_playing_on(board)
+  claim if result is some(placement) { placement.piece < board.piece_count() }
+
   @pointer = @pointer.halfway_to(@steadier.position())
   if board.now - @heard_at > max_silence { @lose_contact(edit board) }
 
@@ -149,4 +169,8 @@ pub fn Hand.tick(edit self, edit board: Board) -> Placement? {
   none
 }
 
-pub fn Hand.lose_contact(edit self, edit board: Board) { @slip(edit board, :cut_off) }
+pub fn Hand.lose_contact(edit self, edit board: Board) {
+  require @is_playing_on(board)
+
+  @slip(edit board, :cut_off)
+}

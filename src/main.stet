@@ -2,6 +2,9 @@
 //
 // A UDP server for a shared jigsaw. Players need the key that's in FAMILY_KEY.
 
+// One loop serves everyone, so a panic would end the game for all of them.
+must only panic explicitly
+
 import cli
 import keys
 import net

@@ -2,7 +2,7 @@
 //
 // A neighbor may be in someone else's hand or grace period, as when two players bring their
 // clusters together at once. Then the placement waits, so that nobody has to make it twice.
-import ./board { Board }
+import ./board { Board, spares_others }
 import ./cutting { Piece }
 import ./geometry { Distance }
 import ./player { Name }
@@ -14,13 +14,22 @@ pub type Placements { waiting: List<Placement> = [] }
 
 pub fn Placements.new() -> Placements { Placements {} }
 
+pub fn Placements.are_on(self, board: Board) -> Bool {
+  @waiting.all(placement => placement.piece < board.piece_count())
+}
+
 // This replaces any earlier placement of the same cluster.
 pub fn Placements.add(edit self, take placement: Placement, board: Board) {
+  require @are_on(board), placement.piece < board.piece_count()
+
   @waiting.retain(earlier => board.leaders[earlier.piece] != board.leaders[placement.piece])
   @waiting.push(placement)
 }
 
 pub fn Placements.snap(edit self, edit board: Board) {
+  require @are_on(board)
+  claim @are_on(board) and board.cut == old board.cut
+
   for placement in replace(edit @waiting, []) {
     if placement.snap(edit board) is :must_wait { @waiting.push(placement) }
   }
@@ -29,6 +38,10 @@ pub fn Placements.snap(edit self, edit board: Board) {
 type Outcome = done | must_wait
 
 fn Placement.snap(self, edit board: Board) -> Outcome {
+  require @piece < board.piece_count()
+  claim board.cut == old board.cut
+  claim spares_others(old board, board, @player)
+
   if board.is_carried(@piece) { return :done }  // Someone has picked it up again.
 
   // Each join may bring more neighbors into line, as when a piece bridges a gap.
@@ -44,6 +57,9 @@ fn Placement.snap(self, edit board: Board) -> Outcome {
 
 // Each piece of the placed cluster, paired with each outside piece that it fits.
 fn Placement.fitting_pairs(self, board: Board) -> List<(Piece, Piece)> {
+  require @piece < board.piece_count()
+  claim every pair in result { max(pair.0, pair.1) < board.piece_count() }
+
   var pairs = List<(Piece, Piece)>()
   for piece, leader in board.leaders {
     if leader != board.leaders[@piece] { continue }
