@@ -34,15 +34,15 @@ type Meter {
   swing_seconds: F64 = 0.1,
 }
 
-fn Meter.add(edit self, position: F64, step: Duration) {
-  @elapsed += step
+fn Meter.add(edit self, position: F64, gap: Duration) {
+  @elapsed += gap
   progress = (position - @furthest) * @direction
   if progress > 0.0 {
     @furthest = position
 
     // Only movement counts as steady. A pointer at rest may have no hand on it.
     if @elapsed > longest_swing {
-      @amplitude *= 1.0 - step.float_seconds() / forgetting_time.float_seconds()
+      @amplitude *= 1.0 - min(gap, longest_step).float_seconds() / forgetting_time.float_seconds()
     }
   } else if progress < -sensor_noise {
     @end_swing()
@@ -98,12 +98,12 @@ pub fn Steadier.new(start: Point) -> Steadier {
 
 // Takes the pointer's next position, which came `gap` after the last.
 pub fn Steadier.add(edit self, position: Point, gap: Duration) {
-  step = min(gap, longest_step)
-  @x.meter.add(F64(position.x), step)
-  @y.meter.add(F64(position.y), step)
+  @x.meter.add(F64(position.x), gap)
+  @y.meter.add(F64(position.y), gap)
 
   // Both axes lag equally, or a straight move would come out curved.
   time_constant = max(@x.meter.time_constant(), @y.meter.time_constant())
+  step = min(gap, longest_step)
   weight = if time_constant > 0.0 {
     1.0 - (-step.float_seconds() / time_constant).exp()
   } else {

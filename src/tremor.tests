@@ -65,3 +65,9 @@ test "shake is remembered through a rest, and fades with steady movement" {
   _ = steadier.follow(60s, time => wave(500, 1, time / 4.0))
   expect steadier.shake() <= 4
 }
+
+test "taps on a touch screen, with no samples between them, aren't a tremor" {
+  var steadier = Steadier(middle)
+  for i in 0..20 { steadier.add(Point { x: 500 + i % 2 * 900, y: 1000 }, 1s) }
+  expect steadier.shake() == 0
+}
