@@ -1,0 +1,137 @@
+// A full table of players finishes the largest jigsaw on the built server, over real sockets.
+import exec
+import net
+import settings
+import tasks
+
+const key = "0123456789abcdef0123456789abcdef"
+const player_count = 16
+const side = 40
+const piece_count = side * side
+const corner = 2175  // Where piece 0 goes, for the picture to be in the middle of the table.
+
+type Row = at(x: Int, y: Int) | joined(Int)
+
+type Client {
+  socket: net.Socket,
+  token: Text,
+  time: Int = 0,
+  seen: Int = 0,
+  rows: Map<Int, Row> = Map(),
+}
+
+fn number(word: Str) -> Int { word.to_int() else panic("{word} isn't a number") }
+
+fn send(socket: net.Socket, text: Str) {
+  if Udp.write(socket, text) is not :sent { panic("the server has gone") }
+}
+
+fn Client.new(port: net.Port, name: Str) -> Client {
+  :ok(socket) = Udp.connect("127.0.0.1", port) else panic("there's no socket")
+  send(socket, "join {name} {key}")
+  var reply = List<u8>()
+  _ = tasks.limit_waits(10s, () => Udp.receive(socket, edit reply, 1200))
+  token = reply.trim().strip_prefix("seat ") else panic("{name} has no seat")
+  Client { socket, token: token.utf8_lossy() }
+}
+
+fn Client.read_datagram(edit self, text: Str) {
+  lines = text.lines()
+  ["pieces", from, to] = lines[0].words().list()[..] else return
+  if not (number(from) <= @seen < number(to)) { return }
+  @seen = number(to)
+  for line in lines[1..] {
+    match line.words().list() {
+      ["at", piece, x, y] => @rows[number(piece)] = :at(number(x), number(y))
+      ["joined", piece, other] => @rows[number(piece)] = :joined(number(other))
+      else => panic("{line} isn't a row")
+    }
+  }
+}
+
+fn Client.catch_up(edit self) {
+  var datagram = List<u8>()
+  while Udp.receive_now(@socket, edit datagram, 1200) is :ok(_, _) {
+    @read_datagram(datagram.utf8_lossy())
+    datagram.clear()
+  }
+
+  send(@socket, "play {@token} {@seen}")
+}
+
+// Sends a whole drag in one datagram, so that the jigsaw takes seconds instead of days.
+fn Client.place(edit self, piece: Int) {
+  :at(x, y) = @rows[piece] else panic("piece {piece} was joined before anyone moved it")
+  target = "{corner + piece % side * 100} {corner + piece / side * 100}"
+  var text = "play {@token} {@seen}\n"
+  for sample in ["{x} {y} down", "{target} down", "{target} up", "{target} up"] {
+    @time += 300
+    text.add("{@time} {sample}\n")
+  }
+
+  send(@socket, text)
+}
+
+fn Client.has_every_piece(self) -> Bool { @rows.size == piece_count }
+
+fn Client.sees_it_finished(self) -> Bool {
+  @has_every_piece() and @rows.count((_, row) => row is :at(_, _)) == 1
+}
+
+fn wait_until(edit clients: [Client], what: Str, is_ready: fn(Client) -> Bool) {
+  began = Clock.monotonic()
+  while not clients.all(is_ready) {
+    if Clock.monotonic() - began > 40s { panic("timed out before {what}") }
+    for edit client in clients { client.catch_up() }
+    _ = tasks.sleep(20ms)
+  }
+
+  Console.print("{what} after {Clock.monotonic() - began}")
+}
+
+fn start_server(port: net.Port) -> exec.Child {
+  program = Env.get("PROGRAM") else panic("PROGRAM isn't set")
+  command = exec.any_program(program, [
+    "--listen",
+    "127.0.0.1:{port}",
+    "--columns",
+    "{side}",
+    "--rows",
+    "{side}",
+  ])
+  options = exec.Start {
+    output: :pipe,
+    error: :inherit,
+    settings: [exec.EnvVar { name: "FAMILY_KEY", value: key }],
+  }
+
+  :started(server) = exec.start(command, options) else panic("the server didn't start")
+  if Exec.stream(server, :output)?.next() is none { panic("the server didn't start") }
+  server
+}
+
+fn main() {
+  port = settings.port("PORT") else panic("PORT isn't set")
+  server = start_server(port)
+  var clients = List.filled_by(player_count, i => Client(port, "player{i}"))
+  wait_until(edit clients, "everyone had the table", Client.has_every_piece)
+
+  for round in 0..piece_count / player_count {
+    for i, edit client in clients {
+      // This stride visits every piece, and makes many islands that have to join up later.
+      client.place((round * player_count + i) * 777 % piece_count)
+      client.catch_up()
+    }
+
+    _ = tasks.sleep(20ms)
+  }
+
+  wait_until(edit clients, "the last join was seen", Client.sees_it_finished)
+  if clients.any(client => client.rows != clients[0].rows) { panic("the tables differ") }
+
+  _ = exec.stop(server, :kill, 10s)
+  restarted = start_server(port)
+  clients = [Client(port, "gran")]
+  wait_until(edit clients, "the finished jigsaw came back", Client.sees_it_finished)
+  if exec.stop(restarted, :term, 10s) is not :exited(0) { panic("the server didn't stop cleanly") }
+}
