@@ -26,3 +26,12 @@ test "a loose piece is on top of a cluster" {
   expect board.join("kid", 0, 1, 0)
   expect intended_piece(board, "kid", at(200), 10) == 2
 }
+
+test "a grab at Gran's piece doesn't go through to the one beneath it" {
+  var board = in_a_row()
+  expect board.pick_up("gran", 1)
+  board.move("gran", 1, at(230))
+  if each(false, true) { board.let_go("gran", 1, 1s) }
+  expect intended_piece(board, "kid", at(200), 10) is none
+  expect intended_piece(board, "kid", at(175), 10) == 0
+}

@@ -22,17 +22,18 @@ expect parse("play {token} -1") is none
 
 test "the largest frame and page fit in a datagram" {
   cut = Cut { columns: 40, rows: 40 }
-  var board = Board(cut, List.filled(1600, Point { x: 8000, y: 8000 }))
+  var board = Board(cut, List.filled_by(1600, piece => cut.home(piece)))
   board.pass_time(24h * 365_000)
-  for piece in 0..1000 { expect board.pick_up("other", piece) }
 
   var game = Game(board)
-  sample = Sample { time: 0s, position: Point { x: 8000, y: 8000 }, is_pressed: true }
-  for i in 0..seats.max_players { game.add_sample(i.zero_pad(player.max_name_size), sample) }
+  for i in 0..seats.max_players {
+    sample = Sample { time: 0s, position: cut.home(1580 + i), is_pressed: true }
+    game.add_sample(i.zero_pad(player.max_name_size), sample)
+  }
 
   // Each hand could have another digit in x and in y, and two more in its shake.
   text = frame(game, Int.max_value())
-  expect text.count(" 8000 8000 0 carrying 10") == seats.max_players
+  expect text.count("50 3950 0 carrying 15") == seats.max_players
   expect text.size + 4 * seats.max_players <= max_datagram_size
 
   entry = feed.Entry { piece: 1599, row: :at(Point { x: 10_000, y: 10_000 }), revision: 0 }
