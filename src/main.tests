@@ -178,6 +178,16 @@ test "three players who join their pieces at once make one cluster" {
   })
 }
 
+test "a client that restarts at the same address can start its clock again" {
+  with_server(() => {
+    gran = sit_down("gran")
+    gran.point("300 225", "up")
+    _ = gran.exchange("join gran {key}")
+    _ = gran.exchange("play {gran.token} 0\n0 400 225 up")
+    expect gran.sees("hand gran") == "400 225 0 idle"
+  })
+}
+
 test "a silent player's seat and piece are freed" {
   with_server(() => {
     gran = sit_down("gran")

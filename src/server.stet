@@ -122,6 +122,8 @@ fn Server.join(edit self, name: Name, key: Str, sender: net.Peer) {
     return @refuse(sender, refusal)
   }
 
+  // The client may have restarted, and its samples' clock with it.
+  @game.remove_player(name)
   @send(sender, protocol.seat(token))
 }
 
