@@ -18,3 +18,21 @@
 5. We all see the same table, even if the network loses, repeats or reorders datagrams.
 6. My shake doesn't shake the piece, and shaking more never gets me less help.
 7. No piece is lost off the edge of the table.
+
+## Other rules
+- A hold and its grace period cover the whole cluster, and carry on if the player picks up another.
+- A piece snaps only once its release has lasted too long to be forgiven, so a slip joins nothing.
+- In a join, the smaller cluster moves to the larger. Any other neighbor that then fits joins too.
+- A join that's waiting is forgotten if its cluster is picked up, or if it no longer fits.
+- A second with no new sample is a slip. If the button is still down when the samples return within
+  the grace period, the drag goes on.
+- A press that finds no piece keeps trying for as long as a release would be forgiven.
+- The piece that a player just dropped is preferred to a nearer one, while it's theirs and in reach.
+- A press on someone else's piece picks up nothing, not even what's beneath it.
+- A piece can be carried for as long as its player likes.
+- Shake is measured afresh at each `join`, which takes about a second. It fades with steady
+  movement, but not with rest.
+- A pointer outside 0 to 10,000 counts as being at that edge.
+- A name can't be used from another address until its seat has been silent for 10 seconds.
+- A restart frees every piece, and a crash may undo the last five seconds of moves.
+- If the jigsaw can't be saved, the server stops with exit code 1.
