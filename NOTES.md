@@ -30,8 +30,9 @@
 - The piece that a player just dropped is preferred to a nearer one, while it's theirs and in reach.
 - A press on someone else's piece picks up nothing, not even what's beneath it.
 - A piece can be carried for as long as its player likes.
-- Shake is measured afresh at each `join`, which takes about a second. It fades with steady
+- Shake is measured afresh for each new seat, which takes about a second. It fades with steady
   movement, but not with rest.
+- A client that restarts in its seat keeps its shake, and the restart counts as a slip.
 - A pointer outside 0 to 10,000 counts as being at that edge.
 - A name can't be used from another address until its seat has been silent for 10 seconds.
 - A restart frees every piece, and a crash may undo the last five seconds of moves.

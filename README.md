@@ -55,7 +55,9 @@ A datagram is up to 1,200 bytes of UTF-8 lines, and numbers are integers. x runs
 down. Pieces are numbered from 0, row by row in the finished picture. A malformed datagram is ignored.
 
 **To sit down,** send `join NAME KEY` until you get `seat TOKEN`, or `refused` and one of `wrong_key`,
-`name_in_use` and `full`. A name is one word of up to 32 bytes.
+`name_in_use` and `full`. A name is one word of up to 32 bytes. A `join` that's repeated during play
+changes nothing, but its reply has a new token. Playing with that one says that your client has
+restarted, with a new clock, and retires the old one.
 
 **To play,** send this about 60 times a second from the same socket, even if the pointer is still:
 

@@ -27,6 +27,11 @@ pub fn Game.add_sample(edit self, player: Name, sample: Sample) {
   if hand.add(sample, edit @board) is some(placement) { @placements.add(placement, @board) }
 }
 
+pub fn Game.restart_clock(edit self, player: Name) {
+  edit hand = @hands.get(player) else return
+  hand.restart_clock(edit @board)
+}
+
 pub fn Game.remove_player(edit self, player: Name) {
   var hand = @hands.swap_remove(player) else return
   hand.lose_contact(edit @board)

@@ -162,6 +162,16 @@ test "a gap in Gran's connection is a slip" {
   expect family.activity("kid") == :carrying(0) and family.activity("gran") == :idle
 }
 
+test "a drag outlasts a restart of Gran's client, even in the middle of a slip" {
+  var family = Family()
+  family.gran_drags_to(200)
+  family.gran.is_pressed = each(true, false)
+  family.play(100ms)
+  family.game.restart_clock("gran")
+  family.game.add_sample("gran", Sample { time: each(0s, 1h), position: at(200), is_pressed: true })
+  expect family.activity("gran") == :carrying(0) and family.game.placements == Placements()
+}
+
 test "a release that arrives late or twice doesn't drop the piece" {
   var family = Family()
   stale = family.kid.sample(family.game.board.now)

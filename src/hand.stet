@@ -174,3 +174,15 @@ pub fn Hand.lose_contact(edit self, edit board: Board) {
 
   @slip(edit board, :cut_off)
 }
+
+// A client that restarts has a new clock, but it's the same person with the same shake. So this is
+// only a gap in the connection, after which a sample may have any time.
+pub fn Hand.restart_clock(edit self, edit board: Board) {
+  require @is_playing_on(board)
+  claim @shake() == old @shake()
+
+  @lose_contact(edit board)
+  if edit @grip is some(grip) { grip.contact = :cut_off }  // A release can no longer be timed.
+  @reaching_until = none
+  @latest.time = -1ms
+}

@@ -45,6 +45,13 @@ fn Player.exchange(self, datagram: Str) -> List<Text> {
   received.utf8_lossy().lines().map(line => copy line)
 }
 
+// Returns the token in the reply.
+fn Player.join_again(self) -> Text {
+  lines = @exchange("join {@name} {key}")
+  reply = lines.first_where(line => line.starts_with("seat ")) else panic("{@name} has no seat")
+  reply.trim_prefix("seat ")
+}
+
 fn Player.point(self, place: Str, button: Str) {
   _ = @exchange("play {@token} 0\n{checkpoint().at} {place} {button}")
 }
@@ -180,11 +187,65 @@ test "three players who join their pieces at once make one cluster" {
 
 test "a client that restarts at the same address can start its clock again" {
   with_server(() => {
-    gran = sit_down("gran")
+    var gran = sit_down("gran")
     gran.point("300 225", "up")
-    _ = gran.exchange("join gran {key}")
+    straggler = "play {gran.token} 0\n9000000 300 225 up"
+    gran.token = gran.join_again()
+    expect gran.join_again() == gran.token
     _ = gran.exchange("play {gran.token} 0\n0 400 225 up")
     expect gran.sees("hand gran") == "400 225 0 idle"
+
+    // A late sample from the old clock would make all of the new ones look stale.
+    _ = gran.exchange(straggler)
+    _ = gran.exchange("play {gran.token} 0\n900 350 225 up")
+    expect gran.sees("hand gran") == "350 225 0 idle"
+  })
+}
+
+// Swings 40 to either side of 300 225, five times a second.
+fn Player.tremble(self, button: Str, time: Duration) {
+  for _ in 0..time / 200ms {
+    now = checkpoint().at
+    _ = @exchange("play {@token} 0\n{now} 260 225 {button}\n{now + 100} 340 225 {button}")
+  }
+}
+
+// Clicks on a piece for 600 ms, and returns whether that picked it up.
+fn Player.snatches(self, piece: Int) -> Bool {
+  place = @sees("at {piece}")
+  now = checkpoint().at
+  _ = @exchange("play {@token} 0\n{now} {place} up\n{now + 1} {place} down")
+  @sees("hand {@name}").ends_with("carrying {piece}")
+}
+
+test "a repeated join costs Gran neither her shake, her piece nor her grace period" {
+  heeds_second_reply = each(false, true)
+  with_server(() => {
+    var gran = sit_down("gran")
+    kid = sit_down("kid")
+    gran.drag(0, "300 225")
+    gran.tremble("down", 2s)
+
+    token = gran.join_again()
+    if heeds_second_reply { gran.token = token }
+    gran.tremble("down", 200ms)
+    expect gran.sees("hand gran").ends_with(" 40 carrying 0")
+
+    gran.tremble("up", 200ms)
+    for _ in 0..4 { expect not kid.snatches(0) }  // The last try is 2.2 s after the slip.
+    expect kid.snatches(0)
+  })
+}
+
+test "a repeated join doesn't let old samples be played again" {
+  with_server(() => {
+    gran = sit_down("gran")
+    first_play = "play {gran.token} 0\n0 600 225 up"
+    _ = gran.exchange(first_play)
+    gran.drag(0, "300 225")
+    _ = gran.join_again()
+    _ = gran.exchange(first_play)
+    expect gran.sees("hand gran") == "300 225 0 carrying 0"
   })
 }
 

@@ -26,20 +26,29 @@ pub data Seat {
   // The revision that the client has. It's none until the token comes back, which shows that the
   // address isn't forged, and nothing is streamed to it before then.
   seen: Int? = none,
+
+  // The answer to a `join` that came after play began. That may be a restarted client, or only the
+  // network repeating itself, so nothing changes unless this token comes back.
+  next_token: Token? = none,
 }
+
+pub data Sender { name: Name, has_restarted: Bool }
 
 pub type Seats { pub readonly all: List<Seat> = [] }
 
 pub fn Seats.new() -> Seats { Seats {} }
 
-// Returns the seat's token. A client whose reply was lost asks again, and gets the same one.
+// Returns a token for the seat. A client whose reply was lost asks again, and gets the same one.
 pub fn Seats.join(edit self, name: Name, peer: net.Peer, new_token: Token, now: Duration) -> Token
     fails Refusal {
   if edit @all.first_where(seat => seat.name == name) is some(seat) {
     // Otherwise, anyone could take a player's piece by taking their name.
     if seat.peer != peer { fail :name_in_use }
     seat.heard_at = now
-    return seat.token
+    if seat.seen is none { return seat.token }
+    token = seat.next_token else new_token
+    seat.next_token = token
+    return token
   }
 
   if @all.size >= max_players { fail :full }
@@ -47,14 +56,26 @@ pub fn Seats.join(edit self, name: Name, peer: net.Peer, new_token: Token, now: 
   new_token
 }
 
-// Notes that a client is still there and what it has seen, and returns its player's name.
-pub fn Seats.hear_from(edit self, peer: net.Peer, token: Token, seen: Int, now: Duration) -> Name? {
+// Notes that a client is still there and what it has seen, and returns who it is.
+pub fn Seats.hear_from(
+  edit self,
+  peer: net.Peer,
+  token: Token,
+  seen: Int,
+  now: Duration,
+) -> Sender? {
   edit seat = @all.first_where(
-    seat => seat.peer == peer and sha256.constant_time_eq(seat.token, token)
+    seat => seat.peer == peer and (matches(token, seat.token) or matches(token, seat.next_token))
   ) else return none
+  has_restarted = matches(token, seat.next_token)
+  if has_restarted { (seat.token, seat.next_token) = (token, none) }
   seat.heard_at = now
   seat.seen = seen
-  seat.name
+  Sender { name: seat.name, has_restarted }
+}
+
+fn matches(token: Token, issued: Token?) -> Bool {
+  issued is some(expected) and sha256.constant_time_eq(expected, token)
 }
 
 // Returns the names of those who lost their seats.

@@ -104,14 +104,18 @@ fn Server.handle(edit self, datagram: [u8], sender: net.Peer) {
   match request {
     :join(name, key) => @join(name, key, sender)
     :play(token, seen, samples) => {
-      name =
+      player =
         @seats.hear_from(sender, token, seen, @game.board.now) else return @refuse(sender, :no_seat)
-      for sample in samples { @game.add_sample(name, sample) }
+      if player.has_restarted { @game.restart_clock(player.name) }
+      for sample in samples { @game.add_sample(player.name, sample) }
     }
   }
 }
 
 fn Server.join(edit self, name: Name, key: Str, sender: net.Peer) {
+  // The network may repeat a `join` at any time, so it mustn't disturb play.
+  claim identical(@game, old @game)
+
   if key.size < min_key_size { return }
   matched = keys.equal(@family_key, key) catch e {
     return Log.line("couldn't check a player's key: {e}")
@@ -122,8 +126,6 @@ fn Server.join(edit self, name: Name, key: Str, sender: net.Peer) {
     return @refuse(sender, refusal)
   }
 
-  // The client may have restarted, and its samples' clock with it.
-  @game.remove_player(name)
   @send(sender, protocol.seat(token))
 }
 
