@@ -47,14 +47,19 @@ pub type Board {
     }
   }
 
-  // Nothing cuts a grace period short, though its owner can start a new one.
+  // Nothing cuts a grace period short.
   claim every pub method except [pass_time] { @now == old @now }
-  claim every pub method except [pick_up, let_go] {
+  claim every pub method {
     every piece in 0..@leaders.size {
-      if (old self).hold(piece) is some(was) and @hold(piece) is some(hold) {
-        if hold.grace_ends is some(end) { was.grace_ends is some(old_end) and old_end <= end }
+      if (old self).grace_ends(piece) is some(old_end) and @grace_ends(piece) is some(end) {
+        old_end <= end
       }
     }
+  }
+
+  // Only `pick_up` and `let_go` change what's being carried.
+  claim every pub method except [pick_up, let_go] {
+    every piece in 0..@leaders.size { @is_carried(piece) == (old self).is_carried(piece) }
   }
 
 // Whether the pieces of everyone but `player` are where they were, held as they were, and joined to
@@ -175,6 +180,12 @@ pub fn Board.is_carried(self, piece: Piece) -> Bool {
   @hold(piece) is some(hold) and hold.grace_ends is none
 }
 
+pub fn Board.grace_ends(self, piece: Piece) -> Duration? {
+  require piece < @piece_count()
+
+  @hold(piece)?.grace_ends
+}
+
 pub fn Board.pass_time(edit self, elapsed: Duration) {
   require elapsed >= 0s
   claim @now <= old @now + elapsed and identical(@clusters, old @clusters)
@@ -195,17 +206,19 @@ pub fn Board.pick_up(edit self, player: Name, piece: Piece) -> Bool {
   true
 }
 
-// Starts the grace period, if the piece is this player's.
+// Starts the grace period, if the piece is this player's. One that's running can only get longer.
 pub fn Board.let_go(edit self, player: Name, piece: Piece, grace: Duration) {
   require piece < @piece_count(), grace >= 0s
   claim spares_others(old self, self, player)
   claim changes_one_cluster(old self, self, @leaders[piece])
   claim if (old self).is_owner(player, piece) {
-    @hold(piece) == Hold { owner: player, grace_ends: @now + grace }
+    end = max(@now + grace, (old self).grace_ends(piece) else @now)
+    @hold(piece) == Hold { owner: player, grace_ends: end }
   }
 
   if not @is_owner(player, piece) { return }
-  @clusters[@leaders[piece]].hold = Hold { owner: player, grace_ends: @now + grace }
+  grace_ends = max(@now + grace, @grace_ends(piece) else @now)
+  @clusters[@leaders[piece]].hold = Hold { owner: player, grace_ends }
 }
 
 // ## Moving and joining

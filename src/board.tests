@@ -72,6 +72,17 @@ test "a whole cluster is safe until the last moment of its grace period" {
   expect board.pick_up("kid", 1)
 }
 
+test "letting go again can lengthen a grace period, and can't shorten it" {
+  var board = spread_out()
+  (first, second) = each((1s, 3s), (3s, 1s))
+  board.put("gran", 0, board.center(0), first)
+  board.let_go("gran", 0, second)
+  board.pass_time(3s)
+  expect not board.pick_up("kid", 0)
+  board.pass_time(1us)
+  expect board.pick_up("kid", 0)
+}
+
 test "joining two of my own pieces keeps the longer grace period" {
   var board = spread_out()
   (first, second) = each((1s, 3s), (3s, 1s))
