@@ -62,17 +62,39 @@ pub type Board {
     every piece in 0..@leaders.size { @is_carried(piece) == (old self).is_carried(piece) }
   }
 
-// Whether the pieces of everyone but `player` are where they were, held as they were, and joined to
-// nothing new.
-pub spec fn spares_others(before: Board, after: Board, player: Name) -> Bool {
-  before.leaders.size == after.leaders.size and every piece, leader in before.leaders {
-    if before.hold(piece) is some(hold) and hold.owner != player {
-      after.leaders[piece] == leader
-        and after.clusters[leader] == before.clusters[leader]
-        and every other, its_leader in after.leaders {
-          if its_leader == leader { before.leaders[other] == leader }
-        }
+// Whether a piece is where it was, and is joined to nothing new.
+pub spec fn leaves_alone(before: Board, after: Board, piece: Piece) -> Bool {
+  before.cut == after.cut
+    and piece < before.piece_count()
+    and after.leaders[piece] == before.leaders[piece]
+    and after.cluster_of(piece).offset == before.cluster_of(piece).offset
+    and every other, leader in after.leaders {
+      if leader == after.leaders[piece] { before.leaders[other] == leader }
     }
+}
+
+// Whether the pieces of everyone but `player` are left alone, and held as they were.
+pub spec fn spares_others(before: Board, after: Board, player: Name) -> Bool {
+  before.leaders.size == after.leaders.size and every piece in 0..before.piece_count() {
+    if before.hold(piece) is some(hold) and hold.owner != player {
+      leaves_alone(before, after, piece) and after.cluster_of(piece).hold == hold
+    }
+  }
+}
+
+pub spec fn spares_what_is_carried(before: Board, after: Board) -> Bool {
+  every piece in 0..before.piece_count() {
+    if before.is_carried(piece) { leaves_alone(before, after, piece) }
+  }
+}
+
+// Whether the same pieces are carried, and every piece that was held is held for at least as long.
+pub spec fn keeps_holds(before: Board, after: Board) -> Bool {
+  before.cut == after.cut and before.now == after.now and every piece in 0..before.piece_count() {
+    after.is_carried(piece) == before.is_carried(piece)
+      and if before.hold(piece) is some(was) {
+        after.is_kept_until(was.owner, piece, was.grace_ends else before.now)
+      }
   }
 }
 
@@ -107,6 +129,7 @@ fn kept_on_table(cut: Cut, piece: Piece, offset: Offset) -> Offset {
 pub fn Board.new(cut: Cut, centers: [Point]) -> Board {
   require centers.size == cut.piece_count()
   claim result.cut == cut and every piece, leader in result.leaders { leader == piece }
+  claim result.is_unheld()
 
   var leaders = List<Piece>(), clusters = Map<Piece, Cluster>()
   for piece, center in centers {
@@ -186,6 +209,15 @@ pub fn Board.grace_ends(self, piece: Piece) -> Duration? {
   @hold(piece)?.grace_ends
 }
 
+// Whether a piece is this player's, and is either carried or has grace until at least `time`.
+pub spec fn Board.is_kept_until(self, player: Name, piece: Piece, time: Duration) -> Bool {
+  piece < @piece_count() and @is_owner(player, piece) and (@grace_ends(piece) else time) >= time
+}
+
+pub spec fn Board.is_unheld(self) -> Bool {
+  every piece in 0..@piece_count() { @hold(piece) is none }
+}
+
 pub fn Board.pass_time(edit self, elapsed: Duration) {
   require elapsed >= 0s
   claim @now <= old @now + elapsed and identical(@clusters, old @clusters)
@@ -262,6 +294,8 @@ pub fn Board.may_join(self, player: Name, piece: Piece) -> Bool {
 pub fn Board.join(edit self, player: Name, a: Piece, b: Piece, tolerance: Distance) -> Bool {
   require a < @piece_count(), b < @piece_count()
   claim spares_others(old self, self, player)
+  claim keeps_holds(old self, self) and spares_what_is_carried(old self, self)
+  claim if (old self).is_unheld() { @is_unheld() }
   claim result == old (@fits(a, b, tolerance) and @may_join(player, a) and @may_join(player, b))
   claim if result { @leaders[a] == @leaders[b] } else { identical(self, old self) }
 

@@ -3,7 +3,7 @@
 // The length of a release is judged by the times in the samples, so a delay on the network can't
 // turn a slip into a drop. Grace periods run on the board's clock, which everyone shares.
 import ./aim
-import ./board { Board }
+import ./board { Board, Hold }
 import ./cutting { Piece }
 import ./geometry { Offset, Point }
 import ./help
@@ -34,7 +34,7 @@ pub type Activity = idle | aiming(Piece) | carrying(Piece) | slipped(Piece)
 pub type Hand {
   pub readonly name: Name,
   steadier: Steadier,
-  latest: Sample,
+  pub readonly latest: Sample,
   heard_at: Duration,
   pub readonly pointer: Point,  // as everyone sees it
   grip: Grip? = none,
@@ -60,7 +60,36 @@ pub fn Hand.is_playing_on(self, board: Board) -> Bool {
   grip.piece < board.piece_count()
 }
 
+pub spec fn Hand.carried(self) -> Piece? {
+  if @grip is some(grip) and grip.contact is :firm { grip.piece } else { none }
+}
+
+// The piece that's carried, or that has slipped and may yet be carried on with.
+pub spec fn Hand.gripped(self) -> Piece? { @grip?.piece }
+
+pub spec fn Hand.released_at(self) -> Duration? {
+  if @grip?.contact is some(:released(at)) { at } else { none }
+}
+
+// Whether the board has the gripped piece as carried by this player just when the hand does.
+pub spec fn Hand.agrees_with(self, board: Board) -> Bool {
+  grip = @grip else return true
+  grip.piece < board.piece_count()
+    and (board.hold(grip.piece) == Hold { owner: @name }) == (grip.contact is :firm)
+}
+
+pub spec fn Hand.owns_its_grip(self, board: Board) -> Bool {
+  grip = @grip else return true
+  grip.piece < board.piece_count() and board.is_owner(@name, grip.piece)
+}
+
+pub spec fn Hand.is_carrying(self, board: Board, piece: Piece) -> Bool {
+  @carried() is some(carried) and board.leaders.get(carried) == board.leaders.get(piece)
+}
+
 pub fn Hand.shake(self) -> Shake { @steadier.shake() }
+
+pub fn Hand.is_silent(self, now: Duration) -> Bool { now - @heard_at > max_silence }
 
 pub fn Hand.activity(self, board: Board) -> Activity {
   if @grip is some(grip) {
@@ -158,10 +187,26 @@ fn Hand.set_down(edit self, edit board: Board) -> Placement? {
 // Things glide here instead of moving with each sample, since samples may arrive in bursts.
 pub fn Hand.tick(edit self, edit board: Board) -> Placement? {
   require @is_playing_on(board)
+  proved require @agrees_with(board)
   claim if result is some(placement) { placement.piece < board.piece_count() }
+  claim @name == old @name and @shake() == old @shake() and @is_playing_on(board)
+  claim board.cut == old board.cut and board.now == old board.now
+  claim board.leaders == old board.leaders
+  claim @agrees_with(board) and @owns_its_grip(board)
+
+  // Silence starts the grace period of the cluster that was carried, and no other hold changes.
+  spec is_silent = old @is_silent(board.now)
+  claim @carried() == if is_silent { none } else { old @carried() }
+  claim every piece in 0..board.piece_count() {
+    if is_silent and (old self).is_carrying(board, piece) {
+      board.hold(piece) == Hold { owner: @name, grace_ends: board.now + help.grace(@shake()) }
+    } else {
+      board.hold(piece) == (old board).hold(piece)
+    }
+  }
 
   @pointer = @pointer.halfway_to(@steadier.position())
-  if board.now - @heard_at > max_silence { @lose_contact(edit board) }
+  if @is_silent(board.now) { @lose_contact(edit board) }
 
   grip = try @grip
   if not board.is_owner(@name, grip.piece) { return @set_down(edit board) }

@@ -32,6 +32,8 @@ type Server {
 
 // Serves until it's canceled.
 pub fn run(socket: net.Socket, family_key: keys.Key, board: Board) {
+  proved require board.is_unheld()
+
   var server = Server {
     socket,
     family_key,

@@ -2,7 +2,7 @@
 //
 // A neighbor may be in someone else's hand or grace period, as when two players bring their
 // clusters together at once. Then the placement waits, so that nobody has to make it twice.
-import ./board { Board, spares_others }
+import ./board { Board, keeps_holds, spares_others, spares_what_is_carried }
 import ./cutting { Piece }
 import ./geometry { Distance }
 import ./player { Name }
@@ -29,6 +29,7 @@ pub fn Placements.add(edit self, take placement: Placement, board: Board) {
 pub fn Placements.snap(edit self, edit board: Board) {
   require @are_on(board)
   claim @are_on(board) and board.cut == old board.cut
+  claim keeps_holds(old board, board) and spares_what_is_carried(old board, board)
 
   for placement in replace(edit @waiting, []) {
     if placement.snap(edit board) is :must_wait { @waiting.push(placement) }
@@ -40,12 +41,17 @@ type Outcome = done | must_wait
 fn Placement.snap(self, edit board: Board) -> Outcome {
   require @piece < board.piece_count()
   claim board.cut == old board.cut
+  claim keeps_holds(old board, board) and spares_what_is_carried(old board, board)
   claim spares_others(old board, board, @player)
 
   if board.is_carried(@piece) { return :done }  // Someone has picked it up again.
 
   // Each join may bring more neighbors into line, as when a piece bridges a gap.
   loop {
+    invariant keeps_holds(old board, board)
+    invariant spares_what_is_carried(old board, board)
+    invariant spares_others(old board, board, @player)
+
     pairs = @fitting_pairs(board)
     if pairs.is_empty() { return :done }
     (piece, neighbor) = pairs.first_where(
