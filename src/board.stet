@@ -62,15 +62,19 @@ pub type Board {
     every piece in 0..@leaders.size { @is_carried(piece) == (old self).is_carried(piece) }
   }
 
-// Whether a piece is where it was, and is joined to nothing new.
-pub spec fn leaves_alone(before: Board, after: Board, piece: Piece) -> Bool {
+pub spec fn joins_nothing(before: Board, after: Board, piece: Piece) -> Bool {
   before.cut == after.cut
     and piece < before.piece_count()
     and after.leaders[piece] == before.leaders[piece]
-    and after.cluster_of(piece).offset == before.cluster_of(piece).offset
     and every other, leader in after.leaders {
       if leader == after.leaders[piece] { before.leaders[other] == leader }
     }
+}
+
+// Whether a piece is where it was, and is joined to nothing new.
+pub spec fn leaves_alone(before: Board, after: Board, piece: Piece) -> Bool {
+  joins_nothing(before, after, piece)
+    and after.cluster_of(piece).offset == before.cluster_of(piece).offset
 }
 
 // Whether the pieces of everyone but `player` are left alone, and held as they were.
@@ -260,6 +264,11 @@ pub fn Board.let_go(edit self, player: Name, piece: Piece, grace: Duration) {
 pub fn Board.move(edit self, player: Name, piece: Piece, center: Point) {
   require piece < @piece_count()
   claim spares_others(old self, self, player)
+  claim every other, leader in @leaders {
+    leader == @leaders[piece] or leaves_alone(old self, self, other)
+  }
+
+  claim @center(piece).is_between((old self).center(piece), center)
 
   if not @is_owner(player, piece) { return }
   leader = @leaders[piece]
@@ -273,6 +282,8 @@ fn Board.cluster_kept_on_table(self, leader: Piece, wanted: Offset) -> Offset {
       stays_on_table(@cut, piece, result)
     }
   }
+
+  claim if @clusters.get(leader) is some(cluster) { result.is_between(cluster.offset, wanted) }
 
   var offset = wanted
   for piece, its_leader in @leaders {
@@ -299,10 +310,12 @@ pub fn Board.join(edit self, player: Name, a: Piece, b: Piece, tolerance: Distan
   claim result == old (@fits(a, b, tolerance) and @may_join(player, a) and @may_join(player, b))
   claim if result { @leaders[a] == @leaders[b] } else { identical(self, old self) }
 
-  // The two share an edge in the finished picture, and now lie just as they do there.
+  // The two share an edge in the finished picture. They were within the tolerance of lying as they
+  // do there, and now lie just so.
   claim if result {
     apart = @cut.home(a).offset_from(@cut.home(b))
     apart.x.abs() + apart.y.abs() == cutting.piece_size
+      and (old @center(a).offset_from(@center(b))).is_near(apart, tolerance)
       and @center(a).offset_from(@center(b)) == apart
   }
 

@@ -1,9 +1,12 @@
 // A board and the hands that are playing on it. Nothing here waits or reads a clock.
-import ./board { Board, Hold, spares_others }
-import ./hand { Hand, Sample }
+part ticking
+
+import ./board { Board, Hold, joins_nothing, spares_others }
+import ./cutting { Piece }
+import ./hand { Hand, Sample, max_silence }
 import ./help
 import ./player { Name }
-import ./snapping { Placements }
+import ./snapping { Placement, Placements }
 
 pub const tick_length = 20ms
 
@@ -38,8 +41,17 @@ pub type Game {
     }
   }
 
-  // Only a tick uses up any of it.
-  claim every pub method except [tick] { @board.now == old @board.now }
+  // Only a tick uses up any of it, or joins anything.
+  claim every pub method except [tick] {
+    @board.now == old @board.now and @board.leaders == old @board.leaders
+  }
+
+  // A piece waits to snap in the name of whoever set it down, and with their tolerance.
+  claim every pub method {
+    every placement in @placements.waiting {
+      (old @placements).waiting.has(placement) or was_just_placed(old @hands, @hands, placement)
+    }
+  }
 
 pub fn Game.new(take board: Board) -> Game {
   proved require board.is_unheld()
@@ -65,6 +77,11 @@ pub fn Game.add_sample(edit self, player: Name, sample: Sample) {
     if sample.time > was.latest.time and sample.is_pressed and is_brief {
       @hands[player].carried() == was.gripped()
     }
+  }
+
+  // A new sample keeps a hand from counting as silent.
+  claim if (old @hands).get(player) is some(was) and sample.time > was.latest.time {
+    not @hands[player].is_silent(@board.now + max_silence)
   }
 
   edit hand = @hands.get(player) else {
@@ -99,44 +116,31 @@ pub fn Game.tick(edit self) {
       and hand.carried() == if was.is_silent(@board.now) { none } else { was.carried() }
   }
 
+  // Whatever the others do, a player's piece only follows their own hand and joins nothing, unless
+  // they have a piece waiting to snap, or set one down in this tick.
+  claim every piece in 0..(old @board).piece_count() {
+    if (old @board).hold(piece) is some(was) and (was.grace_ends else @board.now) >= @board.now {
+      (old @placements).has_one_by(was.owner)
+        or @hands.get(was.owner)?.gripped() != (old @hands).get(was.owner)?.gripped()
+        or (only_follows((old @hands).get(was.owner), old @board, @board, piece)
+          and joins_nothing(old @board, @board, piece))
+    }
+  }
+
+  // Only what a hand has set down can start a join.
+  claim never uses Board.join except [Placements.snap]
+  claim before Placements.snap(placements, _) {
+    every placement in placements.waiting {
+      (old @placements).waiting.has(placement) or was_just_placed(old @hands, old @hands, placement)
+    }
+  }
+
   @board.pass_time(tick_length)
   tick_hands(edit @hands, edit @board, edit @placements)
   @placements.snap(edit @board)
 }
 
-fn tick_hands(edit hands: Map<Name, Hand>, edit board: Board, edit placements: Placements) {
-  proved require placements.are_on(board)
-  proved require every name, hand in hands { hand.name == name and hand.agrees_with(board) }
-  proved require hold_all_that_is_carried(hands, board)
-  claim placements.are_on(board) and board.leaders == old board.leaders
-  claim board.cut == old board.cut and board.now == old board.now
-  claim every name: Name { hands.has(name) == (old hands).has(name) }
-  claim every name, hand in hands { has_ticked((old hands)[name], hand, board) }
-  claim every piece in 0..board.piece_count() {
-    board.hold(piece) == hold_after_tick((old board).hold(piece), old hands, board.now)
-  }
-
-  for _, edit hand in hands {
-    invariant placements.are_on(board) and board.leaders == old board.leaders
-    invariant board.cut == old board.cut and board.now == old board.now
-    invariant every name: Name { hands.has(name) == (old hands).has(name) }
-    invariant every name, each in hands {
-      if _rest.has(name) {
-        identical(each, (old hands)[name]) and each.agrees_with(board)
-      } else {
-        has_ticked((old hands)[name], each, board)
-      }
-    }
-
-    invariant every piece in 0..board.piece_count() {
-      was = (old board).hold(piece)
-      is_pending = was is some(hold) and _rest.has(hold.owner)
-      board.hold(piece) == if is_pending { was } else { hold_after_tick(was, old hands, board.now) }
-    }
-
-    if hand.tick(edit board) is some(placement) { placements.add(placement, board) }
-  }
-}
+// ## Terms for the claims
 
 spec fn hold_all_that_is_carried(hands: Map<Name, Hand>, board: Board) -> Bool {
   every piece in 0..board.piece_count() {
@@ -146,19 +150,19 @@ spec fn hold_all_that_is_carried(hands: Map<Name, Hand>, board: Board) -> Bool {
   }
 }
 
-spec fn has_ticked(was: Hand, hand: Hand, board: Board) -> Bool {
-  hand.name == was.name
-    and hand.shake() == was.shake()
-    and hand.carried() == (if was.is_silent(board.now) { none } else { was.carried() })
-    and hand.agrees_with(board)
-    and hand.owns_its_grip(board)
+spec fn only_follows(hand: Hand?, before: Board, after: Board, piece: Piece) -> Bool {
+  if hand is some(owner) { return owner.explains(before, after, piece) }
+  before.cut == after.cut
+    and piece < before.piece_count()
+    and after.center(piece) == before.center(piece)
 }
 
-spec fn hold_after_tick(was: Hold?, hands: Map<Name, Hand>, now: Duration) -> Hold? {
-  hold = try was
-  if hold.grace_ends is none and hands.get(hold.owner) is some(hand) and hand.is_silent(now) {
-    return Hold { owner: hold.owner, grace_ends: now + help.grace(hand.shake()) }
-  }
-
-  hold
+spec fn was_just_placed(
+  before: Map<Name, Hand>,
+  after: Map<Name, Hand>,
+  placement: Placement,
+) -> Bool {
+  before.get(placement.player) is some(was)
+    and after.get(placement.player) is some(hand)
+    and hand.has_placed(was, placement)
 }

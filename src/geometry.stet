@@ -27,3 +27,13 @@ pub fn Point.moved_by(self, offset: Offset) -> Point {
 pub fn Point.halfway_to(self, target: Point) -> Point {
   Point { x: target.x + (@x - target.x) / 2, y: target.y + (@y - target.y) / 2 }
 }
+
+spec fn lies_between(value: Int, a: Int, b: Int) -> Bool { a <= value <= b or b <= value <= a }
+
+pub spec fn Point.is_between(self, a: Point, b: Point) -> Bool {
+  lies_between(@x, a.x, b.x) and lies_between(@y, a.y, b.y)
+}
+
+pub spec fn Offset.is_between(self, a: Offset, b: Offset) -> Bool {
+  lies_between(@x, a.x, b.x) and lies_between(@y, a.y, b.y)
+}

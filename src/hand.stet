@@ -3,7 +3,7 @@
 // The length of a release is judged by the times in the samples, so a delay on the network can't
 // turn a slip into a drop. Grace periods run on the board's clock, which everyone shares.
 import ./aim
-import ./board { Board, Hold }
+import ./board { Board, Hold, spares_others }
 import ./cutting { Piece }
 import ./geometry { Offset, Point }
 import ./help
@@ -85,6 +85,25 @@ pub spec fn Hand.owns_its_grip(self, board: Board) -> Bool {
 
 pub spec fn Hand.is_carrying(self, board: Board, piece: Piece) -> Bool {
   @carried() is some(carried) and board.leaders.get(carried) == board.leaders.get(piece)
+}
+
+// Whether a piece has only moved as this hand may move it: the gripped one toward its target, and
+// the rest of that cluster along with it.
+pub spec fn Hand.explains(self, before: Board, after: Board, piece: Piece) -> Bool {
+  if before.cut != after.cut or piece >= before.piece_count() { return false }
+  if @grip is some(grip) and before.leaders.get(grip.piece) == before.leaders[piece] {
+    after.center(grip.piece).is_between(before.center(grip.piece), grip.target)
+  } else {
+    after.center(piece) == before.center(piece)
+  }
+}
+
+// Whether this hand, which used to be `was`, has since set a piece down with its own tolerance.
+pub spec fn Hand.has_placed(self, was: Hand, placement: Placement) -> Bool {
+  placement.player == @name
+    and placement.piece == was.gripped()
+    and was.carried() is none
+    and placement.tolerance == help.tolerance(@shake())
 }
 
 pub fn Hand.shake(self) -> Shake { @steadier.shake() }
@@ -193,6 +212,13 @@ pub fn Hand.tick(edit self, edit board: Board) -> Placement? {
   claim board.cut == old board.cut and board.now == old board.now
   claim board.leaders == old board.leaders
   claim @agrees_with(board) and @owns_its_grip(board)
+  claim every piece in 0..board.piece_count() { (old self).explains(old board, board, piece) }
+  claim spares_others(old board, board, @name)
+  claim if result is some(placement) {
+    @has_placed(old self, placement) and @gripped() is none
+  } else {
+    @gripped() == old @gripped()
+  }
 
   // Silence starts the grace period of the cluster that was carried, and no other hold changes.
   spec is_silent = old @is_silent(board.now)

@@ -2,7 +2,7 @@
 //
 // A neighbor may be in someone else's hand or grace period, as when two players bring their
 // clusters together at once. Then the placement waits, so that nobody has to make it twice.
-import ./board { Board, keeps_holds, spares_others, spares_what_is_carried }
+import ./board { Board, keeps_holds, leaves_alone, spares_others, spares_what_is_carried }
 import ./cutting { Piece }
 import ./geometry { Distance }
 import ./player { Name }
@@ -10,7 +10,7 @@ import ./player { Name }
 pub data Placement { player: Name, piece: Piece, tolerance: Distance }
 
 // The oldest comes first, so that quick hands can't keep a slow one waiting.
-pub type Placements { waiting: List<Placement> = [] }
+pub type Placements { pub readonly waiting: List<Placement> = [] }
 
 pub fn Placements.new() -> Placements { Placements {} }
 
@@ -18,9 +18,15 @@ pub fn Placements.are_on(self, board: Board) -> Bool {
   @waiting.all(placement => placement.piece < board.piece_count())
 }
 
+pub spec fn Placements.has_one_by(self, player: Name) -> Bool {
+  any placement in @waiting { placement.player == player }
+}
+
 // This replaces any earlier placement of the same cluster.
 pub fn Placements.add(edit self, take placement: Placement, board: Board) {
   require @are_on(board), placement.piece < board.piece_count()
+  claim @waiting.has(placement)
+  claim every kept in @waiting { kept == placement or (old @waiting).has(kept) }
 
   @waiting.retain(earlier => board.leaders[earlier.piece] != board.leaders[placement.piece])
   @waiting.push(placement)
@@ -30,6 +36,21 @@ pub fn Placements.snap(edit self, edit board: Board) {
   require @are_on(board)
   claim @are_on(board) and board.cut == old board.cut
   claim keeps_holds(old board, board) and spares_what_is_carried(old board, board)
+  claim every kept in @waiting { (old @waiting).has(kept) }
+  claim every piece in 0..board.piece_count() {
+    if (old board).hold(piece) is some(hold) and not (old self).has_one_by(hold.owner) {
+      leaves_alone(old board, board, piece)
+    }
+  }
+
+  // Each join is of a cluster that someone set down, in their name and with their tolerance.
+  claim before Board.join(on, player, piece, _, tolerance) {
+    any placed in old @waiting {
+      placed.player == player
+        and placed.tolerance == tolerance
+        and on.leaders.get(placed.piece) == on.leaders.get(piece)
+    }
+  }
 
   for placement in replace(edit @waiting, []) {
     if placement.snap(edit board) is :must_wait { @waiting.push(placement) }
@@ -65,6 +86,7 @@ fn Placement.snap(self, edit board: Board) -> Outcome {
 fn Placement.fitting_pairs(self, board: Board) -> List<(Piece, Piece)> {
   require @piece < board.piece_count()
   claim every pair in result { max(pair.0, pair.1) < board.piece_count() }
+  claim every pair in result { board.leaders[pair.0] == board.leaders[@piece] }
 
   var pairs = List<(Piece, Piece)>()
   for piece, leader in board.leaders {
