@@ -22,7 +22,8 @@
 ## Other rules
 - A hold and its grace period cover the whole cluster, and carry on if the player picks up another.
 - A piece snaps only once its release has lasted too long to be forgiven, so a slip joins nothing.
-- In a join, the smaller cluster moves to the larger. Any other neighbor that then fits joins too.
+- In a join, the smaller cluster moves to the larger. Any other neighbor that then fits joins too,
+  within the same placer's tolerance.
 - A join that's waiting is forgotten if its cluster is picked up, or if it no longer fits.
 - A second with no new sample is a slip. If the button is still down when the samples return within
   the grace period, the drag goes on.

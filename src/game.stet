@@ -127,9 +127,14 @@ pub fn Game.tick(edit self) {
     }
   }
 
+  // A piece that's in a hand joins nothing, even if it has slipped.
+  claim every _, hand in @hands {
+    if hand.gripped() is some(piece) { joins_nothing(old @board, @board, piece) }
+  }
+
   // Only what a hand has set down can start a join.
   claim never uses Board.join except [Placements.snap]
-  claim before Placements.snap(placements, _) {
+  claim before Placements.snap(placements, _, _) {
     every placement in placements.waiting {
       (old @placements).waiting.has(placement) or was_just_placed(old @hands, old @hands, placement)
     }
@@ -137,7 +142,7 @@ pub fn Game.tick(edit self) {
 
   @board.pass_time(tick_length)
   tick_hands(edit @hands, edit @board, edit @placements)
-  @placements.snap(edit @board)
+  @placements.snap(edit @board, @hands.filter_map((_, hand) => hand.gripped()))
 }
 
 // ## Terms for the claims

@@ -1,6 +1,7 @@
 import math { tau }
 import ./cutting { Cut, Piece }
 import ./geometry { Coordinate, Point }
+import ./referee { Referee }
 
 // Someone who means to point at `aim`, and whose hand circles around it five times a second.
 data Person { name: Name, shake: F64, aim: Point, is_pressed: Bool = false, is_online: Bool = true }
@@ -211,6 +212,35 @@ test "a slip on the way past a neighbor joins nothing" {
   expect family.game.board.cluster_count() == 3
 }
 
+test "a slip beside a piece that's waiting to snap joins nothing" {
+  var family = Family()
+  family.kid_drags_to(500)
+  family.gran.aim = at(400)
+  family.play(2s)
+  family.gran_drags_to(400)
+  family.gran.is_pressed = false  // The middle piece now waits for the kid's.
+  family.gran.aim = at(150)
+  family.play(2s)
+
+  family.gran_drags_to(300)
+  family.gran.is_pressed = false
+  family.play(300ms)
+  family.gran_drags_to(200)
+  expect family.game.board.cluster_count() == 3 and family.is_near(1, 400)
+}
+
+test "a drop that's undone within one tick doesn't make the next slip snap" {
+  var family = Family()
+  family.kid_drags_to(500)
+  now = family.game.board.now
+  for (later, is_pressed) in [(0ms, false), (200ms, true), (210ms, false)] {
+    family.game.add_sample("kid", Sample { time: now + later, position: at(500), is_pressed })
+  }
+
+  family.game.tick()
+  expect family.activity("kid") == :slipped(2) and family.game.board.cluster_count() == 3
+}
+
 test "one piece bridges the gap between two clusters" {
   var family = Family()
   family.kid_drags_to(355)
@@ -259,23 +289,83 @@ type Ticks = Int where 0 <= it <= 40
 data Move { mover: Mover, spot: Spot, is_pressed: Bool, ticks: Ticks }
 
 test "no scramble takes a piece early, or leaves one stuck" (moves: List<Move>) {
-  var game = Game(Board(Cut { columns: 3, rows: 1 }, [at(100), at(300), at(500)])), time = 0s
+  var referee = Referee([100, 300, 500]), time = 0s
   for move in moves + moves.reversed() + moves {
-    before = copy game.board
+    before = copy referee.game.board
     time += 1ms + move.ticks * tick_length
-    sample = Sample { time, position: at(100 + 100 * move.spot), is_pressed: move.is_pressed }
-    game.add_sample(move.mover.name, sample)
-    for _ in 0..move.ticks { game.tick() }
+    referee.point(move.mover.name, time, 100 + 100 * move.spot, move.is_pressed)
+    for _ in 0..move.ticks { referee.tick() }
 
     for piece in 0..3 {
       hold = before.hold(piece) else continue
-      if game.board.now <= (hold.grace_ends else (before.now + 500ms)) {
-        expect game.board.is_owner(hold.owner, piece)
+      if referee.game.board.now <= (hold.grace_ends else (before.now + 500ms)) {
+        expect referee.game.board.is_owner(hold.owner, piece)
       }
     }
   }
 
-  for _ in 0..7s / tick_length { game.tick() }
-  for piece in 0..3 { expect game.board.hold(piece) is none }
-  expect game.placements == Placements()
+  expect_to_settle(edit referee)
+}
+
+fn expect_to_settle(edit referee: Referee) {
+  for _ in 0..7s / tick_length { referee.tick() }
+  for piece in 0..referee.game.board.piece_count() { expect referee.game.board.hold(piece) is none }
+  expect referee.game.placements == Placements()
+}
+
+type OneOfFour = Int where 0 <= it < 4
+type Miss = Int where 0 <= it <= 90  // The tolerances are about 12, 27 and 42.
+type Ending = holds_on | slips | slips_and_recovers | sets_down | leaves
+
+// A player goes for a piece, and brings it to within `miss` of its place in the picture.
+data Drag { mover: Mover, piece: OneOfFour, miss: Miss, ending: Ending, ticks: Ticks }
+
+// Samples come in bursts, with no tick between them, as they do after a delay on the network.
+data Scramble { referee: Referee, time: Duration = 0s }
+
+fn Scramble.point(edit self, mover: Mover, x: Coordinate, is_pressed: Bool, length: Duration) {
+  for _ in 0..length / 50ms {
+    @time += 50ms
+    @referee.point(mover.name, @time, x, is_pressed)
+  }
+}
+
+fn Scramble.play(edit self, drag: Drag) {
+  from = @referee.game.board.center(drag.piece).x
+  to = 330 + 100 * drag.piece + drag.miss
+  @point(drag.mover, from, false, 900ms)
+  @point(drag.mover, from, true, 50ms)
+  @point(drag.mover, to, true, 900ms)
+  for _ in 0..drag.ticks { @referee.tick() }
+  match drag.ending {
+    :holds_on => {}
+    :slips => @point(drag.mover, from, false, 50ms)
+    :slips_and_recovers => for is_pressed in [false, true] {
+      @point(drag.mover, to, is_pressed, 50ms)
+      @referee.tick()
+    }
+    :sets_down => @point(drag.mover, from, false, 900ms)
+    :leaves => {
+      @referee.tick()  // The server only removes a player after ticks of silence.
+      @referee.remove_player(drag.mover.name)
+    }
+  }
+
+  for _ in 0..drag.ticks { @referee.tick() }
+}
+
+test "pieces stay where they're left, and only snap within their placer's tolerance" (
+  drags: List<Drag>,
+) {
+  var scramble = Scramble { referee: Referee([100, 330, 720, 950]) }
+  for i, mover in Mover.all {
+    for swing in 0..20 {
+      scramble.point(mover, 500 + swing % 2 * 40 * i, false, 100ms)
+    }
+
+    expect scramble.referee.game.hands[mover.name].shake() == 20 * i
+  }
+
+  for drag in drags { scramble.play(drag) }
+  expect_to_settle(edit scramble.referee)
 }

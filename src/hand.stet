@@ -65,7 +65,7 @@ pub spec fn Hand.carried(self) -> Piece? {
 }
 
 // The piece that's carried, or that has slipped and may yet be carried on with.
-pub spec fn Hand.gripped(self) -> Piece? { @grip?.piece }
+pub fn Hand.gripped(self) -> Piece? { @grip?.piece }
 
 pub spec fn Hand.released_at(self) -> Duration? {
   if @grip?.contact is some(:released(at)) { at } else { none }

@@ -24,7 +24,8 @@ pub spec fn Placements.has_one_by(self, player: Name) -> Bool {
 
 // This replaces any earlier placement of the same cluster.
 pub fn Placements.add(edit self, take placement: Placement, board: Board) {
-  require @are_on(board), placement.piece < board.piece_count()
+  require placement.piece < board.piece_count()
+  proved require @are_on(board)
   claim @waiting.has(placement)
   claim every kept in @waiting { kept == placement or (old @waiting).has(kept) }
 
@@ -32,8 +33,12 @@ pub fn Placements.add(edit self, take placement: Placement, board: Board) {
   @waiting.push(placement)
 }
 
-pub fn Placements.snap(edit self, edit board: Board) {
-  require @are_on(board)
+// `gripped` has the pieces that are in someone's hand. The board can't tell which of those that
+// were let go have only slipped.
+pub fn Placements.snap(edit self, edit board: Board, gripped: [Piece]) {
+  proved require @are_on(board)
+  proved require every piece in gripped { piece < board.piece_count() }
+  claim every piece in gripped { leaves_alone(old board, board, piece) }
   claim @are_on(board) and board.cut == old board.cut
   claim keeps_holds(old board, board) and spares_what_is_carried(old board, board)
   claim every kept in @waiting { (old @waiting).has(kept) }
@@ -53,22 +58,25 @@ pub fn Placements.snap(edit self, edit board: Board) {
   }
 
   for placement in replace(edit @waiting, []) {
-    if placement.snap(edit board) is :must_wait { @waiting.push(placement) }
+    if placement.snap(edit board, gripped) is :must_wait { @waiting.push(placement) }
   }
 }
 
 type Outcome = done | must_wait
 
-fn Placement.snap(self, edit board: Board) -> Outcome {
+fn Placement.snap(self, edit board: Board, gripped: [Piece]) -> Outcome {
   require @piece < board.piece_count()
+  proved require every piece in gripped { piece < board.piece_count() }
+  claim every piece in gripped { leaves_alone(old board, board, piece) }
   claim board.cut == old board.cut
   claim keeps_holds(old board, board) and spares_what_is_carried(old board, board)
   claim spares_others(old board, board, @player)
 
-  if board.is_carried(@piece) { return :done }  // Someone has picked it up again.
+  if is_in_hand(board, gripped, @piece) { return :done }  // Someone has picked it up again.
 
   // Each join may bring more neighbors into line, as when a piece bridges a gap.
   loop {
+    invariant every held in gripped { leaves_alone(old board, board, held) }
     invariant keeps_holds(old board, board)
     invariant spares_what_is_carried(old board, board)
     invariant spares_others(old board, board, @player)
@@ -76,10 +84,22 @@ fn Placement.snap(self, edit board: Board) -> Outcome {
     pairs = @fitting_pairs(board)
     if pairs.is_empty() { return :done }
     (piece, neighbor) = pairs.first_where(
-      ((a, b)) => board.may_join(@player, a) and board.may_join(@player, b)
+      ((a, b)) => @may_join(board, gripped, a) and @may_join(board, gripped, b)
     ) else return :must_wait
     if not board.join(@player, piece, neighbor, @tolerance) { panic("the pair was just checked") }
   }
+}
+
+fn Placement.may_join(self, board: Board, gripped: [Piece], piece: Piece) -> Bool {
+  require piece < board.piece_count()
+
+  board.may_join(@player, piece) and not is_in_hand(board, gripped, piece)
+}
+
+fn is_in_hand(board: Board, gripped: [Piece], piece: Piece) -> Bool {
+  require piece < board.piece_count()
+
+  gripped.any(held => board.leaders.get(held) == board.leaders[piece])
 }
 
 // Each piece of the placed cluster, paired with each outside piece that it fits.
