@@ -289,6 +289,31 @@ type Ticks = Int where 0 <= it <= 40
 data Move { mover: Mover, spot: Spot, is_pressed: Bool, ticks: Ticks }
 
 test "no scramble takes a piece early, or leaves one stuck" (moves: List<Move>) {
+  play_moves(moves)
+}
+
+test "a piece that's held off center glides to the left edge" {
+  moves = [
+    (1, false, 0),
+    (0, false, 0),
+    (1, false, 0),
+    (0, false, 0),
+    (2, false, 1),
+    (0, true, 0),
+    (0, false, 40),
+    (1, false, 0),
+    (0, true, 2),
+    (3, false, 2),
+  ]
+  play_moves(moves.map(((spot, is_pressed, ticks)) => Move {
+    mover: :ann,
+    spot,
+    is_pressed,
+    ticks,
+  }))
+}
+
+fn play_moves(moves: [Move]) {
   var referee = Referee([100, 300, 500]), time = 0s
   for move in moves + moves.reversed() + moves {
     before = copy referee.game.board

@@ -59,12 +59,9 @@ pub fn Referee.point(edit self, name: Name, time: Duration, x: Coordinate, is_pr
   if @players[name].grasp is some(grasp) {
     at = @run_of(grasp.piece)
     if is_pressed {
-      @players[name].grasp = Grasp {
-        ..grasp,
-        wanted_shift: pointer + grasp.from_pointer,
-        released_at: none,
-      }
-
+      // Like the pointer, the place that a piece glides toward is never left of 0.
+      wanted_shift = max(pointer + grasp.from_pointer, -100 * grasp.piece)
+      @players[name].grasp = Grasp { ..grasp, wanted_shift, released_at: none }
       (@runs[at].owner, @runs[at].until) = (name, forever)
     } else if grasp.released_at is none {
       @players[name].grasp = Grasp { ..grasp, released_at: time }
