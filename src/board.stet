@@ -1,5 +1,6 @@
 // The pieces on the table: which are joined, where they lie and whose they are. Other modules can
 // only change it through these methods, so their guesses about a shaky hand can't break its rules.
+import ./connected { is_connected, joining_neighbors_stays_connected }
 import ./cutting { Cut, Piece, half_piece }
 import ./geometry { Distance, Offset, Point }
 import ./player { Name }
@@ -22,6 +23,9 @@ pub type Board {
   claim @leaders.size == @cut.piece_count()
   claim every leader in @leaders { @clusters.has(leader) }
   claim every leader, _ in @clusters { leader < @leaders.size and @leaders[leader] == leader }
+
+  // Every cluster hangs together by true neighbors.
+  claim is_connected(@cut, @leaders)
 
   // No piece is off the edge of the table.
   claim every piece, leader in @leaders { stays_on_table(@cut, piece, @clusters[leader].offset) }
@@ -134,6 +138,9 @@ pub fn Board.new(cut: Cut, centers: [Point]) -> Board {
   require centers.size == cut.piece_count()
   claim result.cut == cut and every piece, leader in result.leaders { leader == piece }
   claim result.is_unheld()
+  claim every piece, center in centers {
+    if cut.is_on_table(center.x, center.y) { result.center(piece) == center }
+  }
 
   var leaders = List<Piece>(), clusters = Map<Piece, Cluster>()
   for piece, center in centers {
@@ -284,6 +291,7 @@ fn Board.cluster_kept_on_table(self, leader: Piece, wanted: Offset) -> Offset {
   }
 
   claim if @clusters.get(leader) is some(cluster) { result.is_between(cluster.offset, wanted) }
+  claim if @clusters.get(leader)?.offset == wanted { result == wanted }
 
   var offset = wanted
   for piece, its_leader in @leaders {
@@ -319,6 +327,11 @@ pub fn Board.join(edit self, player: Name, a: Piece, b: Piece, tolerance: Distan
       and @center(a).offset_from(@center(b)) == apart
   }
 
+  // Clusters that are already in line stay where they are.
+  claim if tolerance == 0 {
+    every piece in 0..@piece_count() { @center(piece) == (old self).center(piece) }
+  }
+
   // No third cluster is drawn in.
   claim every piece, leader in old @leaders {
     if leader != (old @leaders)[a] and leader != (old @leaders)[b] {
@@ -327,6 +340,7 @@ pub fn Board.join(edit self, player: Name, a: Piece, b: Piece, tolerance: Distan
   }
 
   if not (@fits(a, b, tolerance) and @may_join(player, a) and @may_join(player, b)) { return false }
+  prove if tolerance == 0 { @cluster_of(a).offset == @cluster_of(b).offset }
   (staying, moving) = if @cluster_size(a) > @cluster_size(b) {
     (@leaders[a], @leaders[b])
   } else {
@@ -340,6 +354,7 @@ pub fn Board.join(edit self, player: Name, a: Piece, b: Piece, tolerance: Distan
 
   _ = @clusters.swap_remove(moving)
   @leaders = @leaders.map(leader => if leader == moving { staying } else { leader })
+  proof joining_neighbors_stays_connected(@cut, old @leaders, @leaders, a, b)
   true
 }
 

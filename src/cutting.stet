@@ -38,7 +38,10 @@ pub fn Cut.are_neighbors(self, a: Piece, b: Piece) -> Bool {
 }
 
 pub fn Cut.neighbors(self, piece: Piece) -> List<Piece> {
-  claim every other in result { other < @piece_count() }
+  claim every other in result { other < @piece_count() and @are_neighbors(piece, other) }
+  claim every other in 0..@piece_count() {
+    if @are_neighbors(piece, other) { result.has(other) }
+  }
 
   var found = List<Piece>()
   for other in [piece - @columns, piece - 1, piece + 1, piece + @columns] {

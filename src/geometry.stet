@@ -13,6 +13,8 @@ pub fn Point.offset_from(self, other: Point) -> Offset {
 }
 
 pub fn Offset.is_near(self, other: Offset, limit: Distance) -> Bool {
+  claim if limit == 0 { result == (self == other) }
+
   across = @x - other.x
   down = @y - other.y
   across * across + down * down <= limit * limit

@@ -29,6 +29,10 @@ type Server {
   saved_at: Duration = 0s,
   seats: Seats = Seats(),
 }
+  // `saved` only changes to a layout that has reached the disk.
+  claim every method {
+    @saved == old @saved or any saving.save(layout) returned _ { layout == @saved }
+  }
 
 // Serves until it's canceled.
 pub fn run(socket: net.Socket, family_key: keys.Key, board: Board) {
@@ -91,6 +95,8 @@ fn Server.save(edit self) {
 }
 
 fn Server.broadcast(edit self) {
+  proved require @saved.leaders == @game.board.leaders
+
   @feed.update(@game.board)
   frame = protocol.frame(@game, @feed.revision)
   for seat in @seats.all {
