@@ -1,6 +1,6 @@
 // The pieces on the table: which are joined, where they lie and whose they are. Other modules can
 // only change it through these methods, so their guesses about a shaky hand can't break its rules.
-import ./connected { is_connected, joining_neighbors_stays_connected }
+import ./connected { includes_joins, is_connected, joining_neighbors_stays_connected }
 import ./cutting { Cut, Piece, half_piece }
 import ./geometry { Distance, Offset, Point }
 import ./player { Name }
@@ -31,13 +31,7 @@ pub type Board {
   claim every piece, leader in @leaders { stays_on_table(@cut, piece, @clusters[leader].offset) }
 
   // Joined pieces never come apart.
-  claim every pub method {
-    @cut == old @cut and every a in 0..@leaders.size {
-      every b in 0..@leaders.size {
-        if (old @leaders)[a] == (old @leaders)[b] { @leaders[a] == @leaders[b] }
-      }
-    }
-  }
+  claim every pub method { @cut == old @cut and only_adds_joins(old self, self) }
 
   // Only `join` joins them.
   claim every pub method except [join] { @leaders == old @leaders }
@@ -65,6 +59,13 @@ pub type Board {
   claim every pub method except [pick_up, let_go] {
     every piece in 0..@leaders.size { @is_carried(piece) == (old self).is_carried(piece) }
   }
+
+// Whether every join is still there, and no piece has become a leader again.
+pub spec fn only_adds_joins(before: Board, after: Board) -> Bool {
+  includes_joins(before.leaders, after.leaders) and every piece, leader in after.leaders {
+    if leader == piece { before.leaders[piece] == piece }
+  }
+}
 
 pub spec fn joins_nothing(before: Board, after: Board, piece: Piece) -> Bool {
   before.cut == after.cut

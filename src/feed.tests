@@ -1,14 +1,6 @@
 import random
 import ./cutting { Cut }
-
-// A client, as README.md describes one.
-data Viewer { cut: Cut, seen: Int = 0, rows: Map<Piece, Row> = Map() }
-
-fn Viewer.receive(edit self, page: Page) {
-  if not (page.from <= @seen < page.to) { return }
-  for entry in page.entries { @rows[entry.piece] = entry.row }
-  @seen = page.to
-}
+import ./viewer { Viewer }
 
 // Returns the piece's leader, and its x and y.
 fn Viewer.locate(self, piece: Piece) -> (Int, Int, Int) {

@@ -1,7 +1,7 @@
 // A board and the hands that are playing on it. Nothing here waits or reads a clock.
 part ticking
 
-import ./board { Board, Hold, joins_nothing, spares_others }
+import ./board { Board, Hold, joins_nothing, only_adds_joins, spares_others }
 import ./cutting { Piece }
 import ./hand { Hand, Sample, max_silence }
 import ./help
@@ -45,6 +45,9 @@ pub type Game {
   claim every pub method except [tick] {
     @board.now == old @board.now and @board.leaders == old @board.leaders
   }
+
+  // Joined pieces never come apart.
+  claim every pub method { only_adds_joins(old @board, @board) }
 
   // A piece waits to snap in the name of whoever set it down, and with their tolerance.
   claim every pub method {

@@ -29,6 +29,9 @@ type Server {
   saved_at: Duration = 0s,
   seats: Seats = Seats(),
 }
+  claim @feed.can_follow(@game.board)
+  claim every method { @feed.comes_after(old @feed) }
+
   // `saved` only changes to a layout that has reached the disk.
   claim every method {
     @saved == old @saved or any saving.save(layout) returned _ { layout == @saved }
@@ -96,6 +99,8 @@ fn Server.save(edit self) {
 
 fn Server.broadcast(edit self) {
   proved require @saved.leaders == @game.board.leaders
+  claim @feed.shows(@game.board)
+  claim every protocol.pieces(page) returned _ { page.is_true_of(@feed) }
 
   @feed.update(@game.board)
   frame = protocol.frame(@game, @feed.revision)

@@ -2,7 +2,9 @@
 //
 // A neighbor may be in someone else's hand or grace period, as when two players bring their
 // clusters together at once. Then the placement waits, so that nobody has to make it twice.
-import ./board { Board, keeps_holds, leaves_alone, spares_others, spares_what_is_carried }
+import ./board {
+  Board, keeps_holds, leaves_alone, only_adds_joins, spares_others, spares_what_is_carried,
+}
 import ./cutting { Piece }
 import ./geometry { Distance }
 import ./player { Name }
@@ -40,6 +42,7 @@ pub fn Placements.snap(edit self, edit board: Board, gripped: [Piece]) {
   proved require every piece in gripped { piece < board.piece_count() }
   claim every piece in gripped { leaves_alone(old board, board, piece) }
   claim @are_on(board) and board.cut == old board.cut
+  claim only_adds_joins(old board, board)
   claim keeps_holds(old board, board) and spares_what_is_carried(old board, board)
   claim every kept in @waiting { (old @waiting).has(kept) }
   claim every piece in 0..board.piece_count() {
@@ -69,6 +72,7 @@ fn Placement.snap(self, edit board: Board, gripped: [Piece]) -> Outcome {
   proved require every piece in gripped { piece < board.piece_count() }
   claim every piece in gripped { leaves_alone(old board, board, piece) }
   claim board.cut == old board.cut
+  claim only_adds_joins(old board, board)
   claim keeps_holds(old board, board) and spares_what_is_carried(old board, board)
   claim spares_others(old board, board, @player)
 
