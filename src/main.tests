@@ -1,4 +1,5 @@
 // These tests run the real main on a simulated network and clock.
+import random
 import tasks
 import server/scenarios {
   checkpoint, power_loss, send_sigterm, set_disk_fault, start, udp_connect_to, wait, write_bytes,
@@ -9,10 +10,20 @@ with scenarios
 
 const key = "0123456789abcdef0123456789abcdef"
 
-fn with_server(scene: fn()) {
+fn with_server(scene: fn()) { with_jigsaw(3, 1, scene) }
+
+fn with_jigsaw(columns: Int, rows: Int, scene: fn()) {
   scenarios.run(
     main,
-    settings: ["FAMILY_KEY={key}", "--listen", "127.0.0.1:8090", "--columns", "3", "--rows", "1"],
+    settings: [
+      "FAMILY_KEY={key}",
+      "--listen",
+      "127.0.0.1:8090",
+      "--columns",
+      "{columns}",
+      "--rows",
+      "{rows}",
+    ],
     scene,
   )
 }
@@ -310,5 +321,81 @@ test "a move is saved by a shutdown, or within five seconds" {
     power_loss()
     start([])
     expect sit_down("gran").sees("at 0") == "400 225"
+  })
+}
+
+// A client that follows README.md, on a network that loses, repeats and reorders datagrams.
+data FarPlayer {
+  player: Player,
+  sent: List<Text>,
+  received: List<Text> = [],
+  seen: Int = 0,
+  rows: Map<Text, Text> = Map(),  // each piece's line
+}
+
+fn FarPlayer.new(name: Str) -> FarPlayer {
+  FarPlayer { player: sit_down(name), sent: ["join {name} {key}"] }
+}
+
+// Returns what arrives when a datagram is sent, which with some chance is any earlier one instead.
+fn deliver(datagram: Str, edit earlier: List<Text>, loss: F64, edit rng: random.Rng) -> Text {
+  earlier.push(datagram)
+  if rng.chance(loss) { earlier[rng.below(earlier.size)] } else { datagram }
+}
+
+fn FarPlayer.play(edit self, samples: Str, loss: F64, edit rng: random.Rng) {
+  request = deliver("play {@player.token} {@seen}\n{samples}", edit @sent, loss, edit rng)
+  expect Udp.write(@player.socket, request) is :sent
+
+  var datagram = List<u8>()
+  while Udp.receive_now(@player.socket, edit datagram, 1200) is :ok(_, _) {
+    text = deliver(datagram.utf8_lossy(), edit @received, loss, edit rng)
+    @read_page(text)
+    datagram.clear()
+  }
+}
+
+fn FarPlayer.read_page(edit self, datagram: Str) {
+  lines = datagram.lines()
+  ["pieces", from, to] = lines[0].words().list()[..] else return
+  if not (number(from) <= @seen < number(to)) { return }
+  @seen = number(to)
+  for line in lines[1..] { @rows[line.words().list()[1]] = line }
+}
+
+fn number(word: Str) -> Int { word.to_int() else panic("{word} isn't a number") }
+
+test "players on a bad network make their joins, and end up with the same table" (seed: u32) {
+  with_jigsaw(16, 14, () => {
+    var rng = random.new(seed), players = ["ann", "bo", "cy"].map(name => FarPlayer(name))
+    var near = FarPlayer("dee")  // Nothing of hers is lost.
+    while near.rows.size < 16 * 14 {
+      near.play("", 0.0, edit rng)
+      wait(20ms)
+    }
+
+    // Each drags a piece of the top row to the middle, and repeats the whole drag so far.
+    drags = List.filled_by(3, piece => {
+      from = near.rows["{piece}"].trim_prefix("at {piece} ")
+      to = "{1500 + 100 * piece} 1500"
+      ["0 {from} down", "300 {to} down", "600 {to} up", "900 {to} up"]
+    })
+
+    for step in 0..100 {
+      for i, edit player in players {
+        samples = drags[i].first_items(1 + step / 5).join("\n")
+        player.play(samples, if step < 90 { 0.4 } else { 0.0 }, edit rng)
+      }
+
+      near.play("", 0.0, edit rng)
+      wait(20ms)
+    }
+
+    expect players.all(player => player.rows == near.rows and player.seen == near.seen)
+    expect near.rows.count((_, line) => is_join(line)) == 2
+    for piece in 0..3 {
+      row = near.rows["{piece}"]
+      expect is_join(row) or row == "at {piece} {1500 + 100 * piece} 1500"
+    }
   })
 }
