@@ -35,12 +35,27 @@ pub data Seat {
 pub data Sender { name: Name, has_restarted: Bool }
 
 pub type Seats { pub readonly all: List<Seat> = [] }
+  claim @all.size <= max_players
+
+  // A piece belongs to a name, so no two seats share one, and a name stays at its address.
+  claim every later in 0..@all.size {
+    every earlier in 0..later { @all[earlier].name != @all[later].name }
+  }
+
+  claim every pub method except [remove_silent] {
+    every at, was in old @all {
+      @all.get(at) is some(seat) and seat.name == was.name and seat.peer == was.peer
+    }
+  }
 
 pub fn Seats.new() -> Seats { Seats {} }
 
 // Returns a token for the seat. A client whose reply was lost asks again, and gets the same one.
 pub fn Seats.join(edit self, name: Name, peer: net.Peer, new_token: Token, now: Duration) -> Token
     fails Refusal {
+  // Nobody's token stops working.
+  claim every at, was in old @all { @all.get(at)?.token == was.token }
+
   if edit @all.first_where(seat => seat.name == name) is some(seat) {
     // Otherwise, anyone could take a player's piece by taking their name.
     if seat.peer != peer { fail :name_in_use }
@@ -64,6 +79,19 @@ pub fn Seats.hear_from(
   seen: Int,
   now: Duration,
 ) -> Sender? {
+  // Only a seat's own address and token can play in its name.
+  claim if result is some(sender) {
+    any seat in old @all {
+      seat.name == sender.name
+        and seat.peer == peer
+        and if sender.has_restarted { seat.next_token == token } else { seat.token == token }
+    }
+  }
+
+  claim every seat in old @all {
+    if seat.peer == peer and seat.token == token { result is not none }
+  }
+
   edit seat = @all.first_where(
     seat => seat.peer == peer and (matches(token, seat.token) or matches(token, seat.next_token))
   ) else return none
@@ -80,6 +108,11 @@ fn matches(token: Token, issued: Token?) -> Bool {
 
 // Returns the names of those who lost their seats.
 pub fn Seats.remove_silent(edit self, now: Duration) -> List<Name> {
+  claim every seat in old @all {
+    is_silent = now - seat.heard_at > seat_timeout
+    result.has(seat.name) == is_silent and @all.has(seat) == not is_silent
+  }
+
   silent = @all.filter(seat => now - seat.heard_at > seat_timeout).map(seat => seat.name)
   @all.retain(seat => not silent.has(seat.name))
   silent
