@@ -44,6 +44,7 @@ pub proof fn joining_neighbors_stays_connected(
 
   claim is_connected(cut, after)
 
+  // A label fills each of the two old clusters, and crosses from one to the other at the join.
   prove every labels: List<Piece> {
     if labels_neighbors_alike(cut, after, labels) { includes_joins(after, labels) }
   } by {

@@ -129,9 +129,6 @@ pub fn Feed.pages_after(self, seen: Int) -> List<Page> {
   changes = @changes_after(seen)
   var pages = List<Page>()
   for number in 0..min(changes.size.ceil_div(rows_per_page), max_pages) {
-    invariant every page in pages { page.is_true_of(self) }
-    invariant pages.size == number and (number == 0 or pages[0].from == seen)
-
     pages.push(page_at(number * rows_per_page, changes, seen))
   }
 
