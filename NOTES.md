@@ -9,6 +9,8 @@
   so does a connection that goes quiet.
 - **What if a piece is put beside one that's in someone else's grace period?** Joining them would
   take that piece, so the join waits until it's free.
+- **Is a second `join` a restarted client, or the network repeating itself?** The server can't know,
+  so it only offers a new token. A client that restarts has to play with the token in the reply.
 
 ## Rules that must always hold
 1. Nobody can take or move my piece while I hold it, or during my grace period after a slip.
@@ -22,6 +24,7 @@
 ## Other rules
 - A hold and its grace period cover the whole cluster, and carry on if the player picks up another.
 - A piece snaps only once its release has lasted too long to be forgiven, so a slip joins nothing.
+  Nor does anything join it meanwhile, even its owner's other pieces.
 - In a join, the smaller cluster moves to the larger. Any other neighbor that then fits joins too,
   within the same placer's tolerance.
 - A join that's waiting is forgotten if its cluster is picked up, or if it no longer fits.

@@ -92,37 +92,60 @@ up and only one row is `at`.
 
 ## What's proved, and what's only tested
 
-Proved of every operation on the board, which no other code can change:
+**Clusters.** Proved of every operation on the board, which no other code can change:
 - Every piece is in exactly one cluster, and all of it is on the table.
 - Joined pieces never come apart.
 - Two clusters join only at pieces that share an edge in the picture, and they end up exactly in line.
+
+**Slips.** Proved of every sample, tick, client restart and departure:
+- However a carried piece leaves a hand, it gets the whole grace period that the hand's measured
+  shake earns. A release starts one, and so does a second of silence.
 - While a piece is carried or in its grace period, it stays its owner's. Nothing done in another
-  player's name picks it up, moves it or joins anything to it.
+  player's name picks it up, moves it or joins anything to it. Nothing shortens a grace period, unless
+  its owner picks the piece up again.
+- A press soon after a release carries on with the same piece, and until a slip has become a drop,
+  its piece joins nothing.
+- A piece only counts as carried while it's in the hand of someone at the table.
 
-Also proved:
-- No pointer sample from one player changes a piece that's another's.
-- More shake never gets less of any help in the table above, and the grace period is always longer
-  than a forgiven release.
-- No input makes this project's code index out of range or overflow, short of counting to 2^63. The
-  few things that it assumes are written as `panic`, and checked at run time.
+These count time in ticks, and that a tick lasts 20 ms is only tested. So is that a piece ends up
+just where its owner put it.
 
-Checked on every save: no saved join is undone.
+**Snapping.** It's proved that each join in play is of a cluster that someone set down, and is within
+the tolerance that their shake earned as they did. That a piece which fits does snap, even when
+several players join clusters at once, is only tested.
 
-Only tested:
-- Measuring and smoothing shake (on simulated tremors of 3 to 12 Hz, and not on real people), and
-  choosing the intended piece.
-- That each release or lost connection starts that player's grace period, that brief ones are
-  forgiven, and that a piece snaps within its placer's tolerance and no further.
-- That players who join clusters at once all get their joins.
-- That everyone ends up with the same table despite lost, repeated and reordered datagrams.
-- Keys, seats and whose sample is whose, and that a join that anyone has seen outlasts a crash.
+**The same table.** It's proved that a client which follows the rule for `pieces` has the server's
+places and clusters whenever its SEEN is the server's REVISION, whichever pages were lost, repeated or
+reordered. For a client that's behind there's always a page that takes it further, and a table at rest
+has no new revisions. The pages' text, sending each client its pages, and the hands in a frame are
+only tested. The proof is for one run of the server: a datagram that's delayed until its client has
+joined a restarted server could mislead that client.
+
+**Saving.** It's proved that a join is saved before it's shown to anyone, and that a saved layout
+loads with exactly its joins and places. Every save is checked at run time for an undone join. That
+the store gives back the last layout, even after a crash, is only tested.
+
+**Seats.** It's proved that no two seats share a name, that a seat only accepts its own address and
+tokens, that it's only lost by silence, and that a `join` changes nothing in the game. Checking the
+key, reading datagrams and passing each sample to its sender's hand are only tested.
+
+**Shake.** It's proved that more measured shake never gets less of any help in the table above, and
+that the grace period is always longer than a forgiven release. The table's numbers, choosing the
+intended piece, and measuring and smoothing shake are only tested, on simulated tremors of 3 to 12 Hz
+and not on real people.
+
+**Crashes.** It's proved that no input makes the server's own code index out of range or overflow,
+short of counting to 2^63. The few things that it assumes are written as `panic`, and checked at run
+time. The other proofs are about calls that return, and assume that Stet's libraries work as they say.
 
 ## Where things are
 
 | In src/ | |
 |-|-|
-| board, cutting, geometry | The pieces and their rules |
+| board, connected, cutting, geometry | The pieces and their rules |
 | tremor, help, aim, hand | From a shaky pointer to what was meant |
-| snapping, game | Joining what's set down, and each tick of play |
+| snapping, game, ticking | Joining what's set down, and each tick of play |
 | feed, protocol, seats, player | What's sent, and to whom |
 | main, server, saving | The socket, the clock and the disk |
+| viewer | A client's table, and the proof that it's the server's |
+| referee.tests | A plain account of the rules, which checks each step of random games |
