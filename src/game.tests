@@ -106,6 +106,28 @@ test "a press that comes before the smoothed pointer arrives still finds its pie
   expect family.activity("gran") == :carrying(1)
 }
 
+test "a press that found nothing gives up, after a while or at a restart" {
+  var family = Family()
+  family.gran.aim = at(270)
+  family.play(2s)
+  family.gran.is_pressed = true
+  family.play(tick_length)
+  if each(true, false) { family.play(1s) } else { family.game.restart_clock("gran") }
+  family.gran_drags_to(400)
+  expect family.activity("gran") == :aiming(1)
+}
+
+test "after a long slip, Gran's press goes back to her piece and not to a nearer one" {
+  var family = Family()
+  family.gran_drags_to(240)
+  family.gran.is_pressed = false
+  family.gran.aim = at(325)
+  family.play(2s)
+  family.gran.is_pressed = true
+  family.play(100ms)
+  expect family.activity("gran") == :carrying(0)
+}
+
 test "a brief release is forgiven, even if the next press is over another piece" {
   var family = Family()
   family.gran_drags_to(200)

@@ -260,6 +260,16 @@ test "a repeated join doesn't let old samples be played again" {
   })
 }
 
+test "a player who keeps playing keeps her seat and her piece" {
+  with_server(() => {
+    gran = sit_down("gran")
+    gran.drag(0, "300 225")
+    gran.tremble("down", 12s)
+    expect ask("kid", "join gran {key}") == "refused name_in_use\n"
+    expect gran.sees("hand gran").ends_with(" 40 carrying 0")
+  })
+}
+
 test "a silent player's seat and piece are freed" {
   with_server(() => {
     gran = sit_down("gran")

@@ -20,6 +20,15 @@ expect parse("") is none
 expect parse("play short 0") is none
 expect parse("play {token} -1") is none
 
+test "a frame has the time, the revision and what each hand is doing" {
+  center = Point { x: 200, y: 150 }
+  var game = Game(Board(Cut { columns: 1, rows: 1 }, [center]))
+  game.add_sample("gran", Sample { time: 0ms, position: center, is_pressed: true })
+  game.add_sample("gran", Sample { time: 16ms, position: center, is_pressed: false })
+  game.tick()
+  expect frame(game, 7) == "frame 20 7\njigsaw 1 1 450 450\nhand gran 200 150 0 slipped 0\n"
+}
+
 test "the largest frame and page fit in a datagram" {
   cut = Cut { columns: 40, rows: 40 }
   var board = Board(cut, List.filled_by(1600, piece => cut.home(piece)))

@@ -1,3 +1,5 @@
+import system { FakeDisk }
+
 type SmallPiece = Int where 0 <= it < 12
 
 const cut = Cut { columns: 4, rows: 3 }
@@ -19,4 +21,16 @@ test "a save may add a join, but not undo one" {
   loose = Layout(board)
   expect board.join("gran", 0, 1, 10_000)
   expect keeps_joins(loose, Layout(board)) and not keeps_joins(Layout(board), loose)
+}
+
+test "the store refuses a save that would undo a join"
+    with Fs, Disk, FileInfo, FileControl = FakeDisk.new() {
+  var board = Board(cut, cut.scatter(1))
+  loose = Layout(board)
+  expect board.join("gran", 0, 1, 10_000)
+  with saved_state.Store = database.open_in("data") {
+    save(Layout(board))
+    expect save(loose) fails _
+    expect load()?.cluster_count() == 11
+  }
 }
