@@ -409,3 +409,36 @@ test "players on a bad network make their joins, and end up with the same table"
     }
   })
 }
+
+// Plays on a perfect network.
+fn FarPlayer.settle(edit self, samples: Str = "") {
+  var rng = random.new(0)
+  for _ in 0..20 {
+    @play(samples, 0.0, edit rng)
+    wait(20ms)
+  }
+}
+
+// The samples of a whole drag, which begins at `time`.
+fn FarPlayer.drag_samples(self, piece: Int, to: Str, time: Int = 0) -> Text {
+  from = @rows["{piece}"].trim_prefix("at {piece} ")
+  "{time} {from} down\n{time + 300} {to} down\n{time + 600} {to} up\n{time + 900} {to} up"
+}
+
+test "a page from before the server restarted doesn't hide a later move" {
+  with_server(() => {
+    var gran = FarPlayer("gran")
+    gran.settle()
+    gran.settle(gran.drag_samples(0, "300 225"))
+    gran.seen = 0
+    gran.settle()
+    delayed = gran.received.last_where(text => text.starts_with("pieces 0 ")) else panic("no page")
+
+    send_sigterm()
+    start([])
+    gran = FarPlayer("gran")
+    gran.read_page(delayed)
+    gran.settle(gran.drag_samples(0, "400 225"))
+    expect gran.rows["0"] == "at 0 400 225"
+  })
+}
