@@ -341,6 +341,8 @@ data FarPlayer {
   received: List<Text> = [],
   seen: Int = 0,
   rows: Map<Text, Text> = Map(),  // each piece's line
+  frame_time: Int = -1,
+  hands: List<Text> = [],
 }
 
 fn FarPlayer.new(name: Str) -> FarPlayer {
@@ -354,23 +356,40 @@ fn deliver(datagram: Str, edit earlier: List<Text>, loss: F64, edit rng: random.
 }
 
 fn FarPlayer.play(edit self, samples: Str, loss: F64, edit rng: random.Rng) {
-  request = deliver("play {@player.token} {@seen}\n{samples}", edit @sent, loss, edit rng)
-  expect Udp.write(@player.socket, request) is :sent
+  request = if @player.token.is_empty() {
+    "join {@player.name} {key}"
+  } else {
+    "play {@player.token} {@seen}\n{samples}"
+  }
+
+  expect Udp.write(@player.socket, deliver(request, edit @sent, loss, edit rng)) is :sent
 
   var datagram = List<u8>()
   while Udp.receive_now(@player.socket, edit datagram, 1200) is :ok(_, _) {
     text = deliver(datagram.utf8_lossy(), edit @received, loss, edit rng)
-    @read_page(text)
+    @read(text)
     datagram.clear()
   }
 }
 
-fn FarPlayer.read_page(edit self, datagram: Str) {
+fn FarPlayer.read(edit self, datagram: Str) {
   lines = datagram.lines()
-  ["pieces", from, to] = lines[0].words().list()[..] else return
-  if not (number(from) <= @seen < number(to)) { return }
-  @seen = number(to)
-  for line in lines[1..] { @rows[line.words().list()[1]] = line }
+  match lines[0].words().list() {
+    ["refused", "no_seat"] => @player.token = ""
+    ["seat", token] if @player.token.is_empty() => {
+      @player.token = token
+      (@seen, @rows, @frame_time) = (0, Map(), -1)
+    }
+    ["frame", time, _] if number(time) > @frame_time => {
+      @frame_time = number(time)
+      @hands = lines[2..].map(line => copy line)
+    }
+    ["pieces", from, to] if number(from) <= @seen < number(to) => {
+      @seen = number(to)
+      for line in lines[1..] { @rows[line.words().list()[1]] = line }
+    }
+    else => {}
+  }
 }
 
 fn number(word: Str) -> Int { word.to_int() else panic("{word} isn't a number") }
@@ -437,8 +456,44 @@ test "a page from before the server restarted doesn't hide a later move" {
     send_sigterm()
     start([])
     gran = FarPlayer("gran")
-    gran.read_page(delayed)
+    gran.read(delayed)
     gran.settle(gran.drag_samples(0, "400 225"))
     expect gran.rows["0"] == "at 0 400 225"
+  })
+}
+
+test "whatever arrives late from before a restart, everyone sees the same table and hands" (
+  seed: u32,
+) {
+  kind = each("pieces ", "frame ", "seat ", "refused ")
+  has_rejoined = each(true, false)
+  with_jigsaw(1, 1, () => {
+    var rng = random.new(seed), far = FarPlayer("gran"), near = FarPlayer("kid")
+    _ = Udp.write(far.player.socket, "join gran {key}")
+    far.settle()
+    near.settle()
+    for turn in 0..4 {
+      near.settle(near.drag_samples(0, "{100 + rng.below(300)} 100", 1000 * turn))
+      far.settle()
+    }
+
+    power_loss()
+    start([])
+    while not far.player.token.is_empty() {
+      far.play("", 0.0, edit rng)
+      wait(20ms)
+    }
+
+    of_kind = far.received.filter(text => text.starts_with(kind))
+    if has_rejoined { far.settle() }
+    far.read(of_kind[rng.below(of_kind.size)])
+    near.settle()
+    near.settle(near.drag_samples(0, "225 300"))
+    far.settle()
+
+    far.play("", 0.0, edit rng)
+    near.play("", 0.0, edit rng)
+    expect far.rows["0"] == "at 0 225 300" and far.hands == ["hand kid 225 300 0 aiming 0"]
+    expect far.seen == near.seen and far.frame_time == near.frame_time
   })
 }
