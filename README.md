@@ -67,7 +67,10 @@ restarted, with a new clock, and retires the old one.
 There's a line for each raw sample, oldest first, or none if you're only watching. TIME is in
 milliseconds on your own clock, and has to rise. Repeat your last few samples, so that a lost datagram
 loses nothing. After 10 seconds of silence or a restart of the server, you get `refused no_seat`.
-Then forget the table, and join again.
+Then join again. Whenever you take a new token, forget the table and the latest frame.
+
+**Frames and pieces** end with the line `for TAG`. Ignore any whose TAG isn't the first 8 characters
+of your token, since it may be from before the server restarted.
 
 **Every 20 ms or so,** everyone is sent the same frame. Ignore one whose TIME isn't the latest.
 
@@ -118,8 +121,8 @@ several players join clusters at once, is only tested.
 places and clusters whenever its SEEN is the server's REVISION, whichever pages were lost, repeated or
 reordered. For a client that's behind there's always a page that takes it further, and a table at rest
 has no new revisions. The pages' text, sending each client its pages, and the hands in a frame are
-only tested. The proof is for one run of the server: a datagram that's delayed until its client has
-joined a restarted server could mislead that client.
+only tested. The proof is for one run of the server, and that `for TAG` keeps out the datagrams of an
+earlier run is only tested.
 
 **Saving.** It's proved that a join is saved before it's shown to anyone, and that a saved layout
 loads with exactly its joins and places. Every save is checked at run time for an undone join. That

@@ -373,18 +373,20 @@ fn FarPlayer.play(edit self, samples: Str, loss: F64, edit rng: random.Rng) {
 }
 
 fn FarPlayer.read(edit self, datagram: Str) {
-  lines = datagram.lines()
+  body = datagram.strip_suffix("for {@player.token.first_bytes(8)}\n")
+  is_mine = body is not none
+  lines = (body else datagram).lines()
   match lines[0].words().list() {
     ["refused", "no_seat"] => @player.token = ""
     ["seat", token] if @player.token.is_empty() => {
       @player.token = token
       (@seen, @rows, @frame_time) = (0, Map(), -1)
     }
-    ["frame", time, _] if number(time) > @frame_time => {
+    ["frame", time, _] if is_mine and number(time) > @frame_time => {
       @frame_time = number(time)
       @hands = lines[2..].map(line => copy line)
     }
-    ["pieces", from, to] if number(from) <= @seen < number(to) => {
+    ["pieces", from, to] if is_mine and number(from) <= @seen < number(to) => {
       @seen = number(to)
       for line in lines[1..] { @rows[line.words().list()[1]] = line }
     }
@@ -457,6 +459,7 @@ test "a page from before the server restarted doesn't hide a later move" {
     start([])
     gran = FarPlayer("gran")
     gran.read(delayed)
+    gran.settle()
     gran.settle(gran.drag_samples(0, "400 225"))
     expect gran.rows["0"] == "at 0 400 225"
   })

@@ -48,6 +48,11 @@ fn parse_coordinate(word: Str) -> Coordinate? {
 pub fn seat(token: Token) -> Text { "seat {token}\n" }
 pub fn refusal(reason: Refusal) -> Text { "refused {reason.name}\n" }
 
+// Ends a frame or a page by saying which seat it's for. Times and revisions start again when the
+// server does, but so do seats, so a client can tell a late one from an earlier run. Most of the
+// token is left out, since the address may have passed to someone else.
+pub fn for_seat(token: Token, text: Str) -> Text { "{text}for {token.first_bytes(8)}\n" }
+
 pub fn frame(game: Game, revision: Int) -> Text {
   cut = game.board.cut
   var text = "frame {game.board.now.ms()} {revision}\n"

@@ -41,12 +41,12 @@ test "the largest frame and page fit in a datagram" {
   }
 
   // Each hand could have another digit in x and in y, and two more in its shake.
-  text = frame(game, Int.max_value())
+  text = for_seat(token, frame(game, Int.max_value()))
   expect text.count("50 3950 0 carrying 15") == seats.max_players
   expect text.size + 4 * seats.max_players <= max_datagram_size
 
   entry = feed.Entry { piece: 1599, row: :at(Point { x: 10_000, y: 10_000 }), revision: 0 }
   entries = List.filled(feed.rows_per_page, entry)
-  expect pieces(Page { from: Int.max_value(), to: Int.max_value(), entries }).size
-    <= max_datagram_size
+  page = Page { from: Int.max_value(), to: Int.max_value(), entries }
+  expect for_seat(token, pieces(page)).size <= max_datagram_size
 }

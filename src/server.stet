@@ -10,7 +10,7 @@ import ./game { Game }
 import ./player { Name }
 import ./protocol
 import ./saving { Layout }
-import ./seats { Refusal, Seats }
+import ./seats { Refusal, Seat, Seats }
 
 // With a key this long, no reply to a `join` is larger than the request. So a forged sender's
 // address can't be used to flood someone else.
@@ -106,9 +106,13 @@ fn Server.broadcast(edit self) {
   frame = protocol.frame(@game, @feed.revision)
   for seat in @seats.all {
     seen = seat.seen else continue
-    for page in @feed.pages_after(seen) { @send(seat.peer, protocol.pieces(page)) }
-    @send(seat.peer, frame)
+    for page in @feed.pages_after(seen) { @stream(seat, protocol.pieces(page)) }
+    @stream(seat, frame)
   }
+}
+
+fn Server.stream(self, seat: Seat, text: Str) {
+  @send(seat.peer, protocol.for_seat(seat.token, text))
 }
 
 fn Server.handle(edit self, datagram: [u8], sender: net.Peer) {

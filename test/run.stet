@@ -36,7 +36,8 @@ fn Client.new(port: net.Port, name: Str) -> Client {
 }
 
 fn Client.read_datagram(edit self, text: Str) {
-  lines = text.lines()
+  body = text.strip_suffix("for {@token.first_bytes(8)}\n") else return
+  lines = body.lines()
   ["pieces", from, to] = lines[0].words().list()[..] else return
   if not (number(from) <= @seen < number(to)) { return }
   @seen = number(to)
