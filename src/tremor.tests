@@ -71,3 +71,9 @@ test "taps on a touch screen, with no samples between them, aren't a tremor" {
   for i in 0..20 { steadier.add(Point { x: 500 + i % 2 * 900, y: 1000 }, 1s) }
   expect steadier.shake() == 0
 }
+
+test "a tremor that hits the edge of the table is still measured" {
+  var steadier = Steadier(middle)
+  _ = steadier.follow(4s, time => max(wave(60, 3, time), -20.0))
+  expect 38 <= steadier.shake() <= 40
+}
