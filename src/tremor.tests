@@ -77,3 +77,34 @@ test "a tremor that hits the edge of the table is still measured" {
   _ = steadier.follow(4s, time => max(wave(60, 3, time), -20.0))
   expect 38 <= steadier.shake() <= 40
 }
+
+type Amplitude = Int where 20 <= it <= 100
+type Hertz = Int where 3 <= it <= 12
+type StepMs = Int where 1 <= it <= 20
+type Percent = Int where 0 <= it <= 100
+
+// Follows a path for four seconds, and returns the least shake that it has in the next two.
+fn Steadier.least_shake(edit self, path: fn(F64) -> F64, step: Duration) -> Int {
+  var least = 100
+  for i in 0..6s / step {
+    _ = @follow(step, time => path((step * i).float_seconds() + time), step)
+    if step * i >= 4s { least = min(least, @shake()) }
+  }
+
+  least
+}
+
+test "what an edge leaves of any tremor is measured" (
+  amplitude: Amplitude,
+  hertz: Hertz,
+  step: StepMs,
+  room: Percent,
+) {
+  edge = amplitude * room / 100
+  side = each(1.0, -1.0)
+  var steadier = Steadier(middle)
+  shake =
+    steadier.least_shake(time => side * min(wave(amplitude, hertz, time), F64(edge)), step * 1ms)
+  half_range = (amplitude + edge) / 2
+  expect (shake - half_range).abs() <= 1 + half_range / 5
+}
