@@ -18,6 +18,9 @@ const calm_shake = 1.5       // The smoothing aims to leave this much.
 const swing_weight = 0.3     // How far each swing moves the measurement.
 const forgetting_time = 20s  // A measurement fades over about this much steady movement.
 
+// A cycle's swings may be uneven, as when the pointer waits at an edge, so they're timed together.
+const longest_cycle = 2 * longest_swing
+
 // A longer gap between samples says nothing about what the hand did in it.
 const longest_step = 50ms
 
@@ -54,8 +57,10 @@ fn Meter.add(edit self, position: F64, gap: Duration) {
 }
 
 fn Meter.end_swing(edit self) {
-  if @elapsed > longest_swing { return @run.clear() }
-  @run.push(Swing { size: (@furthest - @turned_at).abs(), seconds: @elapsed.float_seconds() })
+  seconds = @elapsed.float_seconds()
+  other_half = @run.last()?.seconds else longest_swing.float_seconds()
+  if seconds + other_half > longest_cycle.float_seconds() { return @run.clear() }
+  @run.push(Swing { size: (@furthest - @turned_at).abs(), seconds })
   [a, b, c] = @run[..] else return
 
   // The median leaves out a deliberate dash between two swings.
