@@ -108,3 +108,15 @@ test "what an edge leaves of any tremor is measured" (
   half_range = (amplitude + edge) / 2
   expect (shake - half_range).abs() <= 1 + half_range / 5
 }
+
+test "a resting pointer that flickers by a pixel keeps its shake" {
+  var steadier = Steadier(middle)
+  _ = steadier.follow(3s, time => wave(40, 5, time))
+  _ = steadier.follow(1s, time => if wave(1, 7, time) > 0.0 { 4.0 } else { 0.0 })
+  expect steadier.shake() >= 38
+}
+
+test "a small quick ripple doesn't hide a large slow tremor" {
+  var steadier = Steadier(middle)
+  expect steadier.least_shake(time => wave(40, 4, time) + wave(12, 11, time), 16ms) >= 38
+}
