@@ -1,3 +1,5 @@
+import random
+
 const middle = Point { x: 1000, y: 1000 }
 
 // Follows a path, which gives x's distance from the middle at each time in seconds, and returns the
@@ -120,3 +122,31 @@ test "a small quick ripple doesn't hide a large slow tremor" {
   var steadier = Steadier(middle)
   expect steadier.least_shake(time => wave(40, 4, time) + wave(12, 11, time), 16ms) >= 38
 }
+
+type Noise = Int where 0 <= it <= 4
+
+test "neither noise nor a ripple hides a tremor, and noise at rest doesn't erase one" (
+  amplitude: Amplitude,
+  hertz: Hertz,
+  step: StepMs,
+  noise: Noise,
+  seed: u32,
+) {
+  var rng = random.new(seed), steadier = Steadier(middle)
+
+  // Any closer in rhythm, and the two would be one tremor that waxes and wanes.
+  ripple = if hertz <= 6 { rng.below(amplitude / 3 + 1) } else { 0 }
+  ripple_hertz = 8 + rng.below(5)
+  shaking = steadier.least_shake(
+    time => wave(amplitude, hertz, time)
+      + wave(ripple, ripple_hertz, time)
+      + jitter(noise, edit rng),
+    step * 1ms,
+  )
+  expect amplitude * 4 / 5 <= shaking <= amplitude + ripple + noise
+
+  resting = steadier.least_shake(_ => jitter(noise, edit rng), step * 1ms)
+  expect resting >= shaking * 4 / 5
+}
+
+fn jitter(noise: Noise, edit rng: random.Rng) -> F64 { F64(rng.below(2 * noise + 1) - noise) }
