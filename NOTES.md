@@ -35,7 +35,7 @@
 - A press on someone else's piece picks up nothing, not even what's beneath it.
 - A piece can be carried for as long as its player likes.
 - Shake is measured afresh for each new seat, which takes about a second. It fades with steady
-  movement, but not with rest.
+  movement, but not with rest. For a shaky hand, a wobble of up to 10 units counts as rest.
 - A client that restarts in its seat keeps its shake, and the restart counts as a slip.
 - A pointer outside 0 to 10,000 counts as being at that edge.
 - A name can't be used from another address until its seat has been silent for 10 seconds.

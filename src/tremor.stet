@@ -13,7 +13,9 @@ pub const max_shake = 100
 pub type Shake = Int where 0 <= it <= max_shake
 
 const longest_swing = 200ms  // Tremors are from 3 to 12 Hz, with two swings in each cycle.
+const briefest_turn = 16ms   // A turn that's undone sooner is the sensor's doing.
 const sensor_noise = 2.0     // A turn this small doesn't end a swing.
+const coarse_noise = 10.0    // Nor does this, from a hand that shakes by at least twice as much.
 const calm_shake = 1.5       // The smoothing aims to leave this much.
 const swing_weight = 0.3     // How far each swing moves the measurement.
 const forgetting_time = 20s  // A measurement fades over about this much steady movement.
@@ -28,11 +30,12 @@ data Swing { size: F64, seconds: F64 }
 
 // The measurement along one axis.
 type Meter {
-  turned_at: F64,          // where the current swing began
-  furthest: F64,           // and how far it has reached
-  direction: F64 = 1.0,    // 1 or -1
-  elapsed: Duration = 0s,  // since it began
-  run: List<Swing> = [],   // the latest brief swings in a row
+  turned_at: F64,                 // where the current swing began
+  furthest: F64,                  // and how far it has reached
+  furthest_after: Duration = 0s,  // and how long that took
+  direction: F64 = 1.0,           // 1 or -1
+  elapsed: Duration = 0s,         // since it began
+  run: List<Swing> = [],          // the latest brief swings in a row
   amplitude: F64 = 0.0,
   swing_seconds: F64 = 0.1,
 }
@@ -42,26 +45,39 @@ fn Meter.add(edit self, position: F64, gap: Duration) {
   progress = (position - @furthest) * @direction
   if progress > 0.0 {
     @furthest = position
+    @furthest_after = @elapsed
 
     // Only movement counts as steady. A pointer at rest may have no hand on it.
     if @elapsed > longest_swing {
       @amplitude *= 1.0 - min(gap, longest_step).float_seconds() / forgetting_time.float_seconds()
     }
-  } else if progress < -sensor_noise {
+  } else if progress < -@smallest_turn() and @elapsed - @furthest_after >= briefest_turn {
     @end_swing()
     @turned_at = @furthest
     @furthest = position
     @direction = -@direction
-    @elapsed = 0s
+    (@elapsed, @furthest_after) = (0s, 0s)
   }
+}
+
+fn Meter.swing_size(self) -> F64 { (@furthest - @turned_at).abs() }
+
+// Small turns mustn't count as swings, or they'd be measured in place of the tremor beneath them.
+fn Meter.smallest_turn(self) -> F64 {
+  noise = (@amplitude / 2.0).clamp(sensor_noise, coarse_noise)
+
+  // After a deliberate move, the turn to look for is a tremor's, however long the move was.
+  if @elapsed > longest_cycle { noise } else { max(noise, @swing_size() / 3.0) }
 }
 
 fn Meter.end_swing(edit self) {
   seconds = @elapsed.float_seconds()
   other_half = @run.last()?.seconds else longest_swing.float_seconds()
   if seconds + other_half > longest_cycle.float_seconds() { return @run.clear() }
-  @run.push(Swing { size: (@furthest - @turned_at).abs(), seconds })
-  [a, b, c] = @run[..] else return
+  @run.push(Swing { size: @swing_size(), seconds })
+
+  // A run may begin partway through a swing, so its first is left out.
+  [_, a, b, c] = @run[..] else return
 
   // The median leaves out a deliberate dash between two swings.
   @amplitude += swing_weight * (median(a.size, b.size, c.size) / 2.0 - @amplitude)

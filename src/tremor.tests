@@ -143,10 +143,18 @@ test "neither noise nor a ripple hides a tremor, and noise at rest doesn't erase
       + jitter(noise, edit rng),
     step * 1ms,
   )
-  expect amplitude * 4 / 5 <= shaking <= amplitude + ripple + noise
+
+  // Samples may miss a peak, and noise may move one either way.
+  expect amplitude * 4 / 5 - noise <= shaking <= amplitude + ripple + noise
 
   resting = steadier.least_shake(_ => jitter(noise, edit rng), step * 1ms)
   expect resting >= shaking * 4 / 5
 }
 
 fn jitter(noise: Noise, edit rng: random.Rng) -> F64 { F64(rng.below(2 * noise + 1) - noise) }
+
+test "a sensor's quickest noise is told apart from a hand's quickest tremor" {
+  (hertz, step, noise) = each((3, 1ms, 3), (12, 14ms, 0))
+  var rng = random.new(12), steadier = Steadier(middle)
+  expect steadier.least_shake(time => wave(20, hertz, time) + jitter(noise, edit rng), step) >= 16
+}
