@@ -416,3 +416,10 @@ test "pieces stay where they're left, and only snap within their placer's tolera
   for drag in drags { scramble.play(drag) }
   expect_to_settle(edit scramble.referee)
 }
+
+test "Gran's tap on a far piece doesn't drag away the one that she last pointed at" {
+  var family = Family()
+  family.gran.aim = at(650)
+  family.gran_drags_to(650)
+  expect family.activity("gran") == :carrying(2) and family.game.board.center(0) == at(150)
+}
