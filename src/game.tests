@@ -2,6 +2,7 @@ import math { tau }
 import ./cutting { Cut, Piece }
 import ./geometry { Coordinate, Point }
 import ./referee { Referee }
+import ./tremor
 
 // Someone who means to point at `aim`, and whose hand circles around it five times a second.
 data Person { name: Name, shake: F64, aim: Point, is_pressed: Bool = false, is_online: Bool = true }
@@ -18,10 +19,10 @@ data Family { game: Game, gran: Person, kid: Person }
 fn at(x: Coordinate) -> Point { Point { x, y: 200 } }
 
 // Three pieces in a row, with Gran over the first and the kid over the last.
-fn Family.new() -> Family {
+fn Family.new(shake: tremor.Shake = 40) -> Family {
   var family = Family {
     game: Game(Board(Cut { columns: 3, rows: 1 }, [at(150), at(400), at(650)])),
-    gran: Person { name: "gran", shake: 40.0, aim: at(150) },
+    gran: Person { name: "gran", shake: F64(shake), aim: at(150) },
     kid: Person { name: "kid", shake: 0.0, aim: at(650) },
   }
 
@@ -422,4 +423,33 @@ test "Gran's tap on a far piece doesn't drag away the one that she last pointed 
   family.gran.aim = at(650)
   family.gran_drags_to(650)
   expect family.activity("gran") == :carrying(2) and family.game.board.center(0) == at(150)
+}
+
+type TravelTicks = Int where 1 <= it <= 5
+
+test "a press picks up the piece that it's on and moves no other, however soon it comes" (
+  shake: tremor.Shake,
+  travel: TravelTicks,
+  pause: Ticks,
+) {
+  (from, to) = each((0, 2), (2, 0), (0, 1), (1, 2))
+  var family = Family(shake)
+  before = copy family.game.board
+  (start, end) = (before.center(from).x, before.center(to).x)
+  if (end - start).abs() < 4 * shake { return }  // One wide swing could pass for such a move.
+
+  family.gran.aim = at(start)
+  family.play(3s + pause * tick_length)
+  for step in 1..travel {
+    family.gran.aim = at(start + (end - start) * step / travel)
+    family.play(tick_length)
+  }
+
+  family.gran.aim = at(end)
+  family.gran_drags_to(end)
+  expect family.activity("gran") == :carrying(to)
+  for piece in 0..3 {
+    moved = family.game.board.center(piece).offset_from(before.center(piece))
+    expect max(moved.x.abs(), moved.y.abs()) <= if piece == to { 20 + 2 * shake } else { 0 }
+  }
 }
