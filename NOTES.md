@@ -30,6 +30,8 @@
 - A join that's waiting is forgotten if its cluster is picked up, or if it no longer fits.
 - A second with no new sample is a slip. If the button is still down when the samples return within
   the grace period, the drag goes on.
+- A press is aimed by the smoothed pointer, unless that's more than twice the shake plus 20 units
+  behind, as after a tap or a dash. Then it's aimed where it was made, and so is `aiming`.
 - A press that finds no piece keeps trying for as long as a release would be forgiven.
 - The piece that a player just dropped is preferred to a nearer one, while it's theirs and in reach.
 - A press on someone else's piece picks up nothing, not even what's beneath it.

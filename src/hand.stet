@@ -119,7 +119,10 @@ pub fn Hand.activity(self, board: Board) -> Activity {
 }
 
 fn Hand.intended_piece(self, board: Board) -> Piece? {
-  aim.intended_piece(board, @name, @steadier.position(), help.reach(@shake()), @dropped)
+  // After a tap or a dash, the smoothed pointer is still over what the hand has left behind.
+  raw = @latest.position
+  pointer = if @steadier.is_far_behind(raw) { raw } else { @steadier.position() }
+  aim.intended_piece(board, @name, pointer, help.reach(@shake()), @dropped)
 }
 
 // ## Samples
@@ -165,6 +168,7 @@ fn Hand.reach(edit self, edit board: Board, was_pressed: Bool) {
 
   piece = @intended_piece(board) else return
   if not board.pick_up(@name, piece) { panic("the intended piece is available") }
+  @steadier.catch_up(@latest.position)
   center = board.center(piece)
   @grip = Grip { piece, from_pointer: center.offset_from(@steadier.position()), target: center }
   @reaching_until = none

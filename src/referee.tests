@@ -41,7 +41,6 @@ pub fn Referee.point(edit self, name: Name, time: Duration, x: Coordinate, is_pr
   edit player = @players.get_or_insert(name, Watched { steadier: Steadier(position), time })
   if time > player.time { player.steadier.add(position, time - player.time) }
   (player.time, player.heard_at) = (time, @now)
-  pointer = player.steadier.position().x
 
   forgiven = min(80ms + 15ms * @shake(name), 800ms)
   if @players[name].grasp is some(grasp) and time - (grasp.released_at else time) > forgiven {
@@ -51,8 +50,10 @@ pub fn Referee.point(edit self, name: Name, time: Duration, x: Coordinate, is_pr
 
   if @players[name].grasp is none and @game.hands[name].activity(@game.board) is :carrying(piece) {
     expect is_pressed and @is_free_for(name, @run_of(piece))
+    @players[name].steadier.catch_up(position)
     shift = @runs[@run_of(piece)].shift
-    @players[name].grasp = Grasp { piece, from_pointer: shift - pointer, wanted_shift: shift }
+    from_pointer = shift - @pointer(name)
+    @players[name].grasp = Grasp { piece, from_pointer, wanted_shift: shift }
     @drops = @drops.filter(drop => @run_of(drop.piece) != @run_of(piece))
   }
 
@@ -60,7 +61,7 @@ pub fn Referee.point(edit self, name: Name, time: Duration, x: Coordinate, is_pr
     at = @run_of(grasp.piece)
     if is_pressed {
       // Like the pointer, the place that a piece glides toward is never left of 0.
-      wanted_shift = max(pointer + grasp.from_pointer, -100 * grasp.piece)
+      wanted_shift = max(@pointer(name) + grasp.from_pointer, -100 * grasp.piece)
       @players[name].grasp = Grasp { ..grasp, wanted_shift, released_at: none }
       (@runs[at].owner, @runs[at].until) = (name, forever)
     } else if grasp.released_at is none {
@@ -112,6 +113,7 @@ fn Referee.check(self) {
 
 // ## The rules
 
+fn Referee.pointer(self, name: Name) -> Int { @players[name].steadier.position().x }
 fn Referee.shake(self, name: Name) -> Int { @players[name].steadier.shake() }
 fn Referee.grace(self, name: Name) -> Duration { 500ms + 50ms * @shake(name) }
 

@@ -97,6 +97,8 @@ fn Meter.time_constant(self) -> F64 {
 // Two low-pass stages in a row, along one axis. It never overshoots.
 type Filter { halfway: F64, output: F64 }
 
+fn Filter.new(start: F64) -> Filter { Filter { halfway: start, output: start } }
+
 fn Filter.add(edit self, position: F64, weight: F64) {
   @halfway += weight * (position - @halfway)
   @output += weight * (@halfway - @output)
@@ -105,10 +107,7 @@ fn Filter.add(edit self, position: F64, weight: F64) {
 type Axis { meter: Meter, filter: Filter }
 
 fn Axis.new(start: F64) -> Axis {
-  Axis {
-    meter: Meter { turned_at: start, furthest: start },
-    filter: Filter { halfway: start, output: start },
-  }
+  Axis { meter: Meter { turned_at: start, furthest: start }, filter: Filter(start) }
 }
 
 pub type Steadier { x: Axis, y: Axis }
@@ -135,9 +134,9 @@ pub fn Steadier.add(edit self, position: Point, gap: Duration) {
   @y.filter.add(F64(position.y), weight)
 }
 
-pub fn Steadier.shake(self) -> Shake {
-  @x.meter.amplitude.hypot(@y.meter.amplitude).round().to_int_clamped(0, max_shake)
-}
+fn Steadier.amplitude(self) -> F64 { @x.meter.amplitude.hypot(@y.meter.amplitude) }
+
+pub fn Steadier.shake(self) -> Shake { @amplitude().round().to_int_clamped(0, max_shake) }
 
 // Where the person means to point.
 pub fn Steadier.position(self) -> Point {
@@ -145,4 +144,19 @@ pub fn Steadier.position(self) -> Point {
     x: @x.filter.output.round().to_int_clamped(0, max_coordinate),
     y: @y.filter.output.round().to_int_clamped(0, max_coordinate),
   }
+}
+
+// Whether the pointer is further from `position` than a whole swing of the tremor could take it.
+pub fn Steadier.is_far_behind(self, pointer: Point) -> Bool {
+  lag = (F64(pointer.x) - @x.filter.output).hypot(F64(pointer.y) - @y.filter.output)
+  lag > 2.0 * (@amplitude() + coarse_noise)
+}
+
+// Skips to the pointer if it's far ahead. The measured shake is kept.
+pub fn Steadier.catch_up(edit self, pointer: Point) {
+  claim @shake() == old @shake()
+
+  if not @is_far_behind(pointer) { return }
+  @x.filter = Filter(F64(pointer.x))
+  @y.filter = Filter(F64(pointer.y))
 }
