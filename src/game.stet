@@ -3,7 +3,7 @@ part ticking
 
 import ./board { Board, Hold, joins_nothing, only_adds_joins, spares_others }
 import ./cutting { Piece }
-import ./hand { Hand, Sample, max_silence }
+import ./hand { Hand, Sample }
 import ./help
 import ./player { Name }
 import ./snapping { Placement, Placements }
@@ -69,6 +69,8 @@ pub fn Game.add_sample(edit self, player: Name, sample: Sample) {
   claim if (old @hands).get(player) is some(was) and was.carried() is some(piece) {
     if sample.time > was.latest.time and not sample.is_pressed {
       @board.grace_ends(piece) == @board.now + help.grace(@hands[player].shake())
+        and @hands[player].gripped() == piece
+        and @hands[player].released_at() == sample.time
     } else {
       @hands[player].carried() == piece
     }
@@ -77,14 +79,23 @@ pub fn Game.add_sample(edit self, player: Name, sample: Sample) {
   // A press that soon follows one carries on with the same piece, wherever the pointer is.
   claim if (old @hands).get(player) is some(was) and was.released_at() is some(at) {
     is_brief = sample.time - at <= help.brief_release(@hands[player].shake())
-    if sample.time > was.latest.time and sample.is_pressed and is_brief {
-      @hands[player].carried() == was.gripped()
+    if sample.time > was.latest.time and is_brief {
+      if sample.is_pressed {
+        @hands[player].carried() == was.gripped()
+      } else {
+        @hands[player].gripped() == was.gripped() and @hands[player].released_at() == at
+      }
     }
   }
 
-  // A new sample keeps a hand from counting as silent.
-  claim if (old @hands).get(player) is some(was) and sample.time > was.latest.time {
-    not @hands[player].is_silent(@board.now + max_silence)
+  // A new sample ends its own hand's silence, and a repeat changes no hand.
+  claim every name, was in old @hands {
+    @hands.get(name) is some(hand)
+      and if name == player and sample.time > was.latest.time {
+        hand.heard_at == @board.now and hand.latest == sample
+      } else {
+        identical(hand, was)
+      }
   }
 
   edit hand = @hands.get(player) else {
@@ -116,7 +127,15 @@ pub fn Game.tick(edit self) {
   // A carried piece is only let go if its player has gone quiet.
   claim every name, was in old @hands {
     @hands.get(name) is some(hand)
-      and hand.carried() == if was.is_silent(@board.now) { none } else { was.carried() }
+      and hand.heard_at == was.heard_at
+      and hand.carried() == if @board.now - was.heard_at > 1s { none } else { was.carried() }
+  }
+
+  // A slip can be carried on with until its grace period is over, however late the press arrives.
+  claim every name, was in old @hands {
+    if was.gripped() is some(piece) and (old @board).is_kept_until(name, piece, @board.now) {
+      @hands[name].gripped() == piece and @hands[name].released_at() == was.released_at()
+    }
   }
 
   // Whatever the others do, a player's piece only follows their own hand and joins nothing, unless

@@ -35,7 +35,7 @@ pub type Hand {
   pub readonly name: Name,
   steadier: Steadier,
   pub readonly latest: Sample,
-  heard_at: Duration,
+  pub readonly heard_at: Duration,
   pub readonly pointer: Point,  // as everyone sees it
   grip: Grip? = none,
   reaching_until: Duration? = none,  // A press that found nothing keeps trying until then.
@@ -96,6 +96,12 @@ pub spec fn Hand.explains(self, before: Board, after: Board, piece: Piece) -> Bo
   } else {
     after.center(piece) == before.center(piece)
   }
+}
+
+// Whether this hand has the same grip as `was`, unless that piece's grace period is over.
+pub spec fn Hand.keeps_grip_of(self, was: Hand, board: Board) -> Bool {
+  not was.owns_its_grip(board)
+    or (@gripped() == was.gripped() and @released_at() == was.released_at())
 }
 
 // Whether this hand, which used to be `was`, has since set a piece down with its own tolerance.
@@ -223,6 +229,8 @@ pub fn Hand.tick(edit self, edit board: Board) -> Placement? {
   } else {
     @gripped() == old @gripped()
   }
+
+  claim @heard_at == old @heard_at and @keeps_grip_of(old self, old board)
 
   // Silence starts the grace period of the cluster that was carried, and no other hold changes.
   spec is_silent = old @is_silent(board.now)

@@ -10,6 +10,7 @@ fn tick_hands(edit hands: Map<Name, Hand>, edit board: Board, edit placements: P
   claim board.cut == old board.cut and board.now == old board.now
   claim every name: Name { hands.has(name) == (old hands).has(name) }
   claim every name, hand in hands { has_ticked((old hands)[name], hand, board) }
+  claim every name, hand in hands { hand.keeps_grip_of((old hands)[name], old board) }
   claim every piece in 0..board.piece_count() {
     board.hold(piece) == hold_after_tick((old board).hold(piece), old hands, board.now)
   }
@@ -35,6 +36,7 @@ fn tick_hands(edit hands: Map<Name, Hand>, edit board: Board, edit placements: P
         identical(each, (old hands)[name]) and each.agrees_with(board)
       } else {
         has_ticked((old hands)[name], each, board)
+          and each.keeps_grip_of((old hands)[name], old board)
       }
     }
 
@@ -68,6 +70,7 @@ fn tick_hands(edit hands: Map<Name, Hand>, edit board: Board, edit placements: P
 spec fn has_ticked(was: Hand, hand: Hand, board: Board) -> Bool {
   hand.name == was.name
     and hand.shake() == was.shake()
+    and hand.heard_at == was.heard_at
     and hand.carried() == (if was.is_silent(board.now) { none } else { was.carried() })
     and hand.agrees_with(board)
     and hand.owns_its_grip(board)
