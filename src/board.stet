@@ -323,8 +323,10 @@ pub fn Board.join(edit self, player: Name, a: Piece, b: Piece, tolerance: Distan
   // do there, and now lie just so.
   claim if result {
     apart = @cut.home(a).offset_from(@cut.home(b))
+    was = old @center(a).offset_from(@center(b))
+    (across, down) = (was.x - apart.x, was.y - apart.y)
     apart.x.abs() + apart.y.abs() == cutting.piece_size
-      and (old @center(a).offset_from(@center(b))).is_near(apart, tolerance)
+      and across * across + down * down <= tolerance * tolerance
       and @center(a).offset_from(@center(b)) == apart
   }
 

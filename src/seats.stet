@@ -92,6 +92,11 @@ pub fn Seats.hear_from(
     if seat.peer == peer and seat.token == token { result is not none }
   }
 
+  // That ends the seat's silence, and no other seat changes.
+  claim every at, seat in @all {
+    if result?.name == seat.name { seat.heard_at == now } else { (old @all).get(at) == seat }
+  }
+
   edit seat = @all.first_where(
     seat => seat.peer == peer and (matches(token, seat.token) or matches(token, seat.next_token))
   ) else return none
