@@ -11,6 +11,17 @@
   take that piece, so the join waits until it's free.
 - **Is a second `join` a restarted client, or the network repeating itself?** The server can't know,
   so it only offers a new token. A client that restarts has to play with the token in the reply.
+- **Is a child who waves the pointer shaking?** Taken as yes, since it has a tremor's rhythm. A second
+  of wide waving earns the most help and the most lag, which take a minute or two of steady movement
+  to fade. Ignoring wide swings, or fading sooner, would cost someone with a severe tremor.
+- **Should a seat follow its token to a new address?** Taken as no. A player whose network or port
+  changes waits 10 seconds for her name, by when her piece is free and her shake is forgotten. The
+  alternative is to trust a token from any address.
+- **May one player carry the main cluster forever?** Taken as yes, though nobody can add to it
+  meanwhile. A time limit would also take pieces from a slow hand.
+- **Should the server refuse a key that no `join` can carry?** It only checks the length, so with a
+  space or a newline in the key it starts, and nobody can sit down. Checking would mean reading the
+  key's text, which the program never sees today.
 
 ## Rules that must always hold
 1. Nobody can take or move my piece while I hold it, or during my grace period after a slip.
@@ -35,7 +46,6 @@
 - A press that finds no piece keeps trying for as long as a release would be forgiven.
 - The piece that a player just dropped is preferred to a nearer one, while it's theirs and in reach.
 - A press on someone else's piece picks up nothing, not even what's beneath it.
-- A piece can be carried for as long as its player likes.
 - Shake is measured afresh for each new seat, which takes about a second. It fades with steady
   movement, but not with rest. For a shaky hand, a wobble of up to 10 units counts as rest.
 - A client that restarts in its seat keeps its shake, and the restart counts as a slip.

@@ -106,8 +106,8 @@ up and only one row is `at`.
 - While a piece is carried or in its grace period, it stays its owner's. Nothing done in another
   player's name picks it up, moves it or joins anything to it. Nothing shortens a grace period, unless
   its owner picks the piece up again.
-- A press soon after a release carries on with the same piece, and until a slip has become a drop,
-  its piece joins nothing.
+- A press soon after a release carries on with the same piece, if it reaches the server within the
+  grace period. Until a slip has become a drop, its piece joins nothing.
 - A piece only counts as carried while it's in the hand of someone at the table.
 
 These count time in ticks, and that a tick lasts 20 ms is only tested. So is that a piece ends up
@@ -135,7 +135,7 @@ key, reading datagrams and passing each sample to its sender's hand are only tes
 **Shake.** It's proved that more measured shake never gets less of any help in the table above, and
 that the grace period is always longer than a forgiven release. The table's numbers, choosing the
 intended piece, and measuring and smoothing shake are only tested, on simulated tremors of 3 to 12 Hz
-and not on real people.
+with noise, ripples and edges, and not on real people.
 
 **Crashes.** It's proved that no input makes the server's own code index out of range or overflow,
 short of counting to 2^63. The few things that it assumes are written as `panic`, and checked at run
