@@ -44,12 +44,12 @@ pub proof fn joining_neighbors_stays_connected(
 
   claim is_connected(cut, after)
 
-  // A label fills each of the two old clusters, and crosses from one to the other at the join.
+  // Take any label that spreads between joined neighbors.
   prove every labels: List<Piece> {
     if labels_neighbors_alike(cut, after, labels) { includes_joins(after, labels) }
   } by {
-    prove labels_neighbors_alike(cut, before, labels)
-    prove includes_joins(before, labels)
-    prove labels[a] == labels[b]
+    prove labels_neighbors_alike(cut, before, labels)  // It does so in the old clusters too,
+    prove includes_joins(before, labels)               // so it fills each of them,
+    prove labels[a] == labels[b]                       // and it crosses over at the join.
   }
 }
