@@ -12,11 +12,13 @@ const key = "0123456789abcdef0123456789abcdef"
 
 fn with_server(scene: fn()) { with_jigsaw(3, 1, scene) }
 
-fn with_jigsaw(columns: Int, rows: Int, scene: fn()) {
+fn with_jigsaw(columns: Int, rows: Int, scene: fn()) { with_settings(key, columns, rows, scene) }
+
+fn with_settings(family_key: Str, columns: Int, rows: Int, scene: fn()) {
   scenarios.run(
     main,
     settings: [
-      "FAMILY_KEY={key}",
+      "FAMILY_KEY={family_key}",
       "--listen",
       "127.0.0.1:8090",
       "--columns",
@@ -106,6 +108,21 @@ test "a stranger gets no seat, and nonsense gets no reply" {
     expect ask("stranger", "join {"e".repeat(33)} {key}") == ""
     expect ask("stranger", "refused wrong_key\n") == ""
     expect ask("stranger", [0xff, 0]) == ""
+  })
+}
+
+test "the key may be a phrase" {
+  phrase = "our family loves jigsaws on sunday afternoons"
+  with_settings(phrase, 4, 3, () => {
+    for end in ["", " ", "\r\n"] {
+      expect ask("gran", "join gran {phrase}{end}").starts_with("seat ")
+    }
+
+    for wrong in [phrase.replace("our ", "our  "), phrase.replace("sunday", "monday")] {
+      expect ask("gran", "join gran {wrong}") == "refused wrong_key\n"
+    }
+
+    expect ask("gran", "join gran our family") == ""
   })
 }
 
