@@ -126,6 +126,44 @@ test "the key may be a phrase" {
   })
 }
 
+// Returns a line that's long enough to be a key, with no white space at its ends.
+fn draw_key(edit rng: random.Rng) -> Text {
+  words = ["join", "gran", "a", "Tea,", "it's", "4=2+2", "#1", "奶奶", "café"]
+  gaps = ["", " ", " ", "  ", "\t", "\u{a0}"]
+  var phrase: Text = words[rng.below(words.size)]
+  while phrase.size < 32 or rng.chance(0.5) {
+    phrase.add("{gaps[rng.below(gaps.size)]}{words[rng.below(words.size)]}")
+  }
+
+  phrase
+}
+
+test "any key of one line lets the family in, and nothing else does" (seed: u32) {
+  var rng = random.new(seed)
+  phrase = draw_key(edit rng)
+  name = ["gran", "join", "o", "奶奶"][rng.below(4)]
+  padding = ["", " ", "\t ", "\r", "\u{3000}"][rng.below(5)]
+  near_misses = [
+    phrase.replace(" ", "  "),
+    phrase.replace(" ", "\t"),
+    phrase.upper_ascii(),
+    "{phrase} a",
+    "a {phrase}",
+  ]
+
+  with_settings(phrase, 1, 1, () => {
+    expect ask("gran", " join\t{name} {padding}{phrase}{padding}").starts_with("seat ")
+    for wrong in near_misses.filter(text => text != phrase) {
+      expect ask("gran", "join {name} {wrong}") == "refused wrong_key\n"
+    }
+
+    // Only the spaces inside a key count toward its length.
+    expect ask("gran", "join {name} a{" ".repeat(30)}z") == "refused wrong_key\n"
+    expect ask("gran", "join {name} {padding}{phrase.first_bytes(31)}{padding}") == ""
+    expect ask("gran", "join {name} {phrase}\nmore") == ""
+  })
+}
+
 test "the shortest join is no smaller than its reply" {
   with_server(() => {
     request = "join a {key}"
