@@ -19,9 +19,6 @@
   alternative is to trust a token from any address.
 - **May one player carry the main cluster forever?** Taken as yes, though nobody can add to it
   meanwhile. A time limit would also take pieces from a slow hand.
-- **Should the server refuse a key that no `join` can carry?** It only checks the length, so with a
-  space or a newline in the key it starts, and nobody can sit down. Checking would mean reading the
-  key's text, which the program never sees today.
 
 ## Rules that must always hold
 1. Nobody can take or move my piece while I hold it, or during my grace period after a slip.
@@ -50,6 +47,7 @@
   movement, but not with rest. For a shaky hand, a wobble of up to 10 units counts as rest.
 - A client that restarts in its seat keeps its shake, and the restart counts as a slip.
 - A pointer outside 0 to 10,000 counts as being at that edge.
+- The white space that's dropped from the ends of KEY includes Unicode's, such as a no-break space.
 - A name can't be used from another address until its seat has been silent for 10 seconds.
 - A restart frees every piece, and a crash may undo the last five seconds of moves.
 - If the jigsaw can't be saved, the server stops with exit code 1.

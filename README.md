@@ -8,11 +8,15 @@ nothing to calibrate, and a steady hand isn't slowed down.
 ## Running it
 
     stet build
-    export FAMILY_KEY=$(od -An -N16 -tx1 /dev/urandom | tr -d ' ')
+    export FAMILY_KEY='our family loves jigsaws on sunday afternoons'
     tmp/main --listen 127.0.0.1:9000 --columns 8 --rows 6
 
-Give the key to the family. It needs at least 32 characters, and no spaces. Nothing is encrypted, so
-anyone who can watch the traffic can learn it. A table seats 16, and a jigsaw is at most 40 by 40.
+Choose a key of your own that's hard to guess, and give it to the family. It needs at least 32
+characters, counting the spaces inside it. A key with a line break, or with white space at either end,
+lets nobody in. The server can't warn you of that, since it never reads the key's text.
+
+Nothing is encrypted, so anyone who can watch the traffic can learn the key. A table seats 16, and a
+jigsaw is at most 40 by 40.
 
 The jigsaw is kept in `--data FOLDER` (`data` by default), and a restart carries on with it. For a new
 one, name a new folder.
@@ -55,9 +59,11 @@ A datagram is up to 1,200 bytes of UTF-8 lines, and numbers are integers. x runs
 down. Pieces are numbered from 0, row by row in the finished picture. A malformed datagram is ignored.
 
 **To sit down,** send `join NAME KEY` until you get `seat TOKEN`, or `refused` and one of `wrong_key`,
-`name_in_use` and `full`. A name is one word of up to 32 bytes. A `join` that's repeated during play
-changes nothing, but its reply has a new token. Playing with that one says that your client has
-restarted, with a new clock, and retires the old one.
+`name_in_use` and `full`. A name is one word of up to 32 bytes. KEY is the rest of the line, less any
+white space at its two ends, and has to match exactly. One of under 32 bytes gets no reply.
+
+A `join` that's repeated during play changes nothing, but its reply has a new token. Playing with that
+one says that your client has restarted, with a new clock, and retires the old one.
 
 **To play,** send this about 60 times a second from the same socket, even if the pointer is still:
 

@@ -1,4 +1,5 @@
 // The text of the datagrams, which README.md describes.
+import unicode
 import ./feed { Page }
 import ./game { Game }
 import ./geometry { Coordinate, Point }
@@ -18,8 +19,12 @@ pub type Request =
 
 pub fn parse(datagram: [u8]) -> Request? {
   lines = (try datagram.utf8()).lines()
-  match (try lines.first()).words().list() {
-    ["join", name, key] if lines.size == 1 => :join(try Name.of(name), key)
+  first_line = try lines.first()
+  match first_line.words().list() {
+    ["join", name, _, ..] if lines.size == 1 => {
+      key = unicode.trim(after_first_word(after_first_word(first_line)))
+      :join(try Name.of(name), key)
+    }
     ["play", token, seen] => {
       var samples = List<Sample>()
       for line in lines[1..] { samples.push(try parse_sample(line)) }
@@ -27,6 +32,11 @@ pub fn parse(datagram: [u8]) -> Request? {
     }
     else => none
   }
+}
+
+fn after_first_word(text: Str) -> Str {
+  word = text.words().first() else return ""
+  text.trim_start().trim_prefix(word)
 }
 
 fn parse_sample(line: Str) -> Sample? {
