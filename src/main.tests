@@ -1,4 +1,5 @@
 // These tests run the real main on a simulated network and clock.
+import math { tau }
 import random
 import tasks
 import server/scenarios {
@@ -39,9 +40,14 @@ fn ask(socket: Str, datagram: [u8]) -> Text {
 // A client with a steady hand. It has its own socket, since `ask` can't keep up with the stream.
 data Player { name: Text, socket: net.Socket, token: Text = "" }
 
-fn sit_down(name: Str) -> Player {
+// Each one has a new address.
+fn Player.new(name: Str, token: Str = "") -> Player {
   :ok(socket) = Udp.connect("127.0.0.1", 8090) else panic("{name} has no socket")
-  var player = Player { name, socket }
+  Player { name, socket, token }
+}
+
+fn sit_down(name: Str) -> Player {
+  var player = Player(name)
   [reply] = player.exchange("join {name} {key}")[..] else panic("{name} didn't get one reply")
   player.token = reply.strip_prefix("seat ") else panic("{name} has no seat")
   player
@@ -553,5 +559,85 @@ test "whatever arrives late from before a restart, everyone sees the same table 
     near.play("", 0.0, edit rng)
     expect far.rows["0"] == "at 0 225 300" and far.hands == ["hand kid 225 300 0 aiming 0"]
     expect far.seen == near.seen and far.frame_time == near.frame_time
+  })
+}
+
+// ## Moving to a new address
+
+fn Player.send(self, datagram: Str) { expect Udp.write(@socket, datagram) is :sent }
+
+// Returns the lines that have arrived and haven't been read yet.
+fn Player.unread(self) -> List<Text> {
+  var received = List<u8>()
+  while Udp.receive_now(@socket, edit received, 1200) is :ok(_, _) {}
+  received.utf8_lossy().lines().map(line => copy line)
+}
+
+// Plays from an address that isn't the seat's, and returns the token that's offered.
+fn Player.ask_to_move(self, samples: Str = "") -> Text {
+  lines = @exchange("play {@token} 0\n{samples}")
+  expect lines.size == 1 and lines[0].starts_with("moved ")
+  lines[0].trim_prefix("moved ")
+}
+
+// Swings smoothly 40 to either side of x, five times a second, and returns the lines that arrive.
+fn Player.shake_about(self, x: Int, button: Str, time: Duration) -> List<Text> {
+  var lines = List<Text>()
+  for _ in 0..time / 20ms {
+    now = checkpoint().at
+    samples = [now - 10, now].map(at => {
+      swing = 40.0 * (tau * F64(at) / 200.0).sin()
+      "{at} {x + swing.round().to_int_clamped(-40, 40)} 375 {button}"
+    })
+
+    @send("play {@token} 0\n{samples.join("\n")}")
+    wait(20ms)
+    lines.append(@unread())
+  }
+
+  lines
+}
+
+fn gran_carrying_piece_0() -> Player {
+  gran = sit_down("gran")
+  gran.drag(0, "500 375")
+  _ = gran.shake_about(500, "down", 3s)
+  expect gran_is("carrying 0", gran.shake_about(500, "down", 100ms))
+  gran
+}
+
+// Whether there are frames, and each shows Gran doing this with a shake of 40, give or take 2.
+fn gran_is(activity: Str, lines: [Text]) -> Bool {
+  frames = lines.count(line => line.starts_with("frame "))
+  matching = lines.count(
+    line => line.starts_with("hand gran ")
+      and line.ends_with(activity)
+      and 38 <= number(line.words().list()[4]) <= 42
+  )
+  frames > 0 and matching == frames
+}
+
+// The lines that end frames and pages, without repeats.
+fn tags(lines: [Text]) -> List<Text> {
+  Set.of(lines.filter(line => line.starts_with("for "))).keys()
+}
+
+fn tag_of(token: Str) -> Text { "for {token.first_bytes(8)}" }
+
+test "Gran's seat, piece and shake follow her to a new address" {
+  with_jigsaw(4, 3, () => {
+    a = gran_carrying_piece_0()
+    var b = Player("gran", a.token)
+    offered = b.ask_to_move()
+    expect b.ask_to_move() == offered
+    expect gran_is("carrying 0", a.unread())
+
+    b.token = offered
+    lines = b.shake_about(600, "down", 2s)
+    expect gran_is("carrying 0", lines) and tags(lines) == [tag_of(offered)]
+    expect a.unread() == []
+
+    (x, y) = b.sees("at 0").cut(' ')
+    expect 597 <= number(x) <= 603 and y == "375"
   })
 }
