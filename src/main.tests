@@ -641,3 +641,115 @@ test "Gran's seat, piece and shake follow her to a new address" {
     expect 597 <= number(x) <= 603 and y == "375"
   })
 }
+
+// A plain account of one seat, from README.md. An address is a position in a list of sockets.
+data ModelSeat {
+  address: Int = -1,
+  token: Text = "",
+  restart_token: Text = "",
+  offered_to: Int = -1,
+  offered_token: Text = "",
+  silence: Duration = 0s,
+  clock: Int = -1,
+  pointer: Int? = none,  // It's none until she plays.
+}
+
+// Expects a reply with this token, or with one that has never been issued if this one is empty.
+fn expect_token(reply: Str, word: Str, edit token: Text, edit issued: List<Text>) {
+  if token.is_empty() {
+    token = reply.last_bytes(32)
+    expect not issued.has(token)
+    issued.push(token)
+  }
+
+  expect reply == "{word} {token}"
+}
+
+fn ModelSeat.join(edit self, from: Int, reply: Str, edit issued: List<Text>) {
+  if not @token.is_empty() and from != @address {
+    expect reply == "refused name_in_use"
+    return
+  }
+
+  (@address, @silence) = (from, 0s)
+  edit token = if @pointer is none { @token } else { @restart_token }
+  expect_token(reply, "seat", edit token, edit issued)
+}
+
+data ModelPlay { from: Int, token: Text, time: Int, x: Int }
+
+fn ModelSeat.play(edit self, play: ModelPlay, reply: Str, edit issued: List<Text>) {
+  if play.token == @token and play.from != @address {
+    if play.from != @offered_to { (@offered_to, @offered_token) = (play.from, "") }
+    return expect_token(reply, "moved", edit @offered_token, edit issued)
+  }
+
+  if play.token == @offered_token and play.from == @offered_to {
+    self = ModelSeat { address: play.from, token: play.token, clock: @clock, pointer: @pointer }
+  } else if play.token == @restart_token and play.from == @address {
+    self = ModelSeat { address: play.from, token: play.token }
+  } else if play.token != @token {
+    expect reply == "refused no_seat"
+    return
+  }
+
+  expect reply == ""
+  @silence = 0s
+  if play.time > @clock { (@clock, @pointer) = (play.time, play.x) }
+}
+
+fn ModelSeat.expect_stream(self, to: Int, lines: [Text]) {
+  if to == @address and @pointer is some(x) {
+    expect tags(lines) == [tag_of(@token)]
+    expect lines.has("hand gran {x} 9000 0 idle")
+  } else {
+    expect lines == []
+  }
+}
+
+fn is_reply(line: Str) -> Bool { line.cut(' ').0 is "seat" | "moved" | "refused" }
+
+test "whichever tokens come from whichever addresses, a seat does as README.md says" (seed: u32) {
+  with_jigsaw(1, 1, () => {
+    var rng = random.new(seed), seat = ModelSeat {}, issued: List<Text> = ["0".repeat(32)]
+    sockets = List.filled_by(3, _ => Player("gran"))
+    for step in 0..60 {
+      if rng.chance(0.08) {
+        wait(6s)
+        for socket in sockets { _ = socket.unread() }
+        seat.silence += 6s
+        if seat.silence > 10s { seat = ModelSeat {} }
+      }
+
+      tokens = [
+        seat.token,
+        seat.restart_token,
+        seat.offered_token,
+        issued[rng.below(issued.size)],
+      ].filter(token => not token.is_empty())
+      play = ModelPlay {
+        from: rng.below(3),
+        token: tokens[rng.below(tokens.size)],
+        time: if rng.chance(0.3) { 0 } else { step * 1000 },
+        x: if seat.pointer == 0 { 1 } else { 0 },  // so that the next frame shows if it counted
+      }
+
+      is_joining = rng.chance(0.25)
+      request = "play {play.token} 0\n{play.time} {play.x} 9000 up"
+      sockets[play.from].send(if is_joining { "join gran {key}" } else { request })
+      wait(20ms)
+
+      received = sockets.map(socket => socket.unread())
+      reply = received[play.from].filter(is_reply).join("\n")
+      if is_joining {
+        seat.join(play.from, reply, edit issued)
+      } else {
+        seat.play(play, reply, edit issued)
+      }
+
+      for to, lines in received {
+        seat.expect_stream(to, lines.filter(line => to != play.from or not is_reply(line)))
+      }
+    }
+  })
+}
