@@ -14,9 +14,6 @@
 - **Is a child who waves the pointer shaking?** Taken as yes, since it has a tremor's rhythm. A second
   of wide waving earns the most help and the most lag, which take a minute or two of steady movement
   to fade. Ignoring wide swings, or fading sooner, would cost someone with a severe tremor.
-- **Should a seat follow its token to a new address?** Taken as no. A player whose network or port
-  changes waits 10 seconds for her name, by when her piece is free and her shake is forgotten. The
-  alternative is to trust a token from any address.
 - **May one player carry the main cluster forever?** Taken as yes, though nobody can add to it
   meanwhile. A time limit would also take pieces from a slow hand.
 
@@ -28,6 +25,10 @@
 5. We all see the same table, even if the network loses, repeats or reorders datagrams.
 6. My shake doesn't shake the piece, and shaking more never gets me less help.
 7. No piece is lost off the edge of the table.
+8. While I have a seat, nobody at another address can play in my name, or move my seat, without my
+   token.
+9. Moving to a new address never costs me my piece, any of my grace period, or my measured shake.
+10. Nothing is streamed to an address until a token that was sent there has come back from it.
 
 ## Other rules
 - A hold and its grace period cover the whole cluster, and carry on if the player picks up another.
@@ -48,6 +49,8 @@
 - A client that restarts in its seat keeps its shake, and the restart counts as a slip.
 - A pointer outside 0 to 10,000 counts as being at that edge.
 - The white space that's dropped from the ends of KEY includes Unicode's, such as a no-break space.
-- A name can't be used from another address until its seat has been silent for 10 seconds.
+- A `join` from another address can't have a name until its seat has been silent for 10 seconds.
+- An offer to move has no time limit of its own. Playing on at the old address, or repeating a
+  `join` there, doesn't withdraw it.
 - A restart frees every piece, and a crash may undo the last five seconds of moves.
 - If the jigsaw can't be saved, the server stops with exit code 1.

@@ -65,7 +65,7 @@ white space at its two ends, and has to match exactly. One of under 32 bytes get
 A `join` that's repeated during play changes nothing, but its reply has a new token. Playing with that
 one says that your client has restarted, with a new clock, and retires the old one.
 
-**To play,** send this about 60 times a second from the same socket, even if the pointer is still:
+**To play,** send this about 60 times a second, even if the pointer is still:
 
     play TOKEN SEEN
     TIME X Y down|up
@@ -74,6 +74,16 @@ There's a line for each raw sample, oldest first, or none if you're only watchin
 milliseconds on your own clock, and has to rise. Repeat your last few samples, so that a lost datagram
 loses nothing. After 10 seconds of silence or a restart of the server, you get `refused no_seat`.
 Then join again. Whenever you take a new token, forget the table and the latest frame.
+
+**If your address or port changes,** a `play` with your current token gets `moved NEWTOKEN`. Nothing
+else happens yet: its samples are ignored, it doesn't end your silence, and the old address still
+works. A repeat gets the same NEWTOKEN, until an offer to a third address replaces it or your client's
+restart withdraws it.
+
+Play with NEWTOKEN from the address that it was sent to, and your seat moves there. Keep your clock
+running, since your shake, drag and grace periods carry on. Frames and pieces then go only to the new
+address, and your other tokens are retired. A retired, replaced or withdrawn token gets
+`refused no_seat`, and so does an offered one from the wrong address.
 
 **Frames and pieces** end with the line `for TAG`. Ignore any whose TAG isn't the first 8 characters
 of your token, since it may be from before the server restarted.
@@ -134,9 +144,9 @@ earlier run is only tested.
 loads with exactly its joins and places. Every save is checked at run time for an undone join. That
 the store gives back the last layout, even after a crash, is only tested.
 
-**Seats.** It's proved that no two seats share a name, that a seat only accepts its own address and
-tokens, that it's only lost by silence, and that a `join` changes nothing in the game. Checking the
-key, reading datagrams and passing each sample to its sender's hand are only tested.
+**Seats.** It's proved that no two seats share a name, that a seat only accepts its own tokens, each
+from its own address, that it's only lost by silence, and that a `join` changes nothing in the game.
+Checking the key, reading datagrams and passing each sample to its sender's hand are only tested.
 
 **Shake.** It's proved that more measured shake never gets less of any help in the table above, and
 that the grace period is always longer than a forgiven release. The table's numbers, choosing the

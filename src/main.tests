@@ -202,7 +202,9 @@ test "the server doesn't start with a short key" {
 test "nothing is streamed until the token comes back from the address that it was sent to" {
   with_server(() => {
     gran = sit_down("gran")
-    expect ask("kid", "play {gran.token} 0") == "refused no_seat\n"
+    request = "play {gran.token} 0"
+    reply = ask("kid", request)
+    expect reply.starts_with("moved ") and reply.size <= request.size
     expect gran.exchange("play {"0".repeat(32)} 0") == ["refused no_seat"]
     expect gran.sees("jigsaw") == "3 1 750 450"
   })

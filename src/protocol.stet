@@ -56,6 +56,7 @@ fn parse_coordinate(word: Str) -> Coordinate? {
 }
 
 pub fn seat(token: Token) -> Text { "seat {token}\n" }
+pub fn moved(token: Token) -> Text { "moved {token}\n" }
 pub fn refusal(reason: Refusal) -> Text { "refused {reason.name}\n" }
 
 // Ends a frame or a page by saying which seat it's for. Times and revisions start again when the

@@ -17,6 +17,9 @@ claim every shake: Shake { hand.max_silence + help.grace(shake) < seat_timeout }
 pub type Token = Text where it.size == 32
 pub type Refusal = wrong_key | name_in_use | full | no_seat
 
+// A token that moves a seat to `peer`, if it comes back from there.
+pub data Offer { peer: net.Peer, token: Token }
+
 pub data Seat {
   name: Name,
   peer: net.Peer,
@@ -30,22 +33,31 @@ pub data Seat {
   // The answer to a `join` that came after play began. That may be a restarted client, or only the
   // network repeating itself, so nothing changes unless this token comes back.
   next_token: Token? = none,
+
+  // The answer to the latest `play` from another address, which may be forged or a straggler.
+  offer: Offer? = none,
 }
 
-pub data Sender { name: Name, has_restarted: Bool }
+// What a `play` says about its client, by which of the seat's tokens it has.
+pub type Change = unchanged | restarted | moved
+
+pub data Sender { name: Name, change: Change }
 
 pub type Seats { pub readonly all: List<Seat> = [] }
   claim @all.size <= max_players
 
-  // A piece belongs to a name, so no two seats share one, and a name stays at its address.
+  // A piece belongs to a name, so no two seats share one.
   claim every later in 0..@all.size {
     every earlier in 0..later { @all[earlier].name != @all[later].name }
   }
 
   claim every pub method except [remove_silent] {
-    every at, was in old @all {
-      @all.get(at) is some(seat) and seat.name == was.name and seat.peer == was.peer
-    }
+    every at, was in old @all { @all.get(at)?.name == was.name }
+  }
+
+  // Only a `play` that's accepted can move a seat.
+  claim every pub method except [hear_from, remove_silent] {
+    every at, was in old @all { @all.get(at)?.peer == was.peer }
   }
 
 pub fn Seats.new() -> Seats { Seats {} }
@@ -79,17 +91,21 @@ pub fn Seats.hear_from(
   seen: Int,
   now: Duration,
 ) -> Sender? {
-  // Only a seat's own address and token can play in its name.
+  // Only a seat's own token can play in its name, and only from the address that it was sent to.
   claim if result is some(sender) {
     any seat in old @all {
-      seat.name == sender.name
-        and seat.peer == peer
-        and if sender.has_restarted { seat.next_token == token } else { seat.token == token }
+      seat.name == sender.name and match sender.change {
+        :unchanged => seat.peer == peer and seat.token == token
+        :restarted => seat.peer == peer and seat.next_token == token
+        :moved => seat.offer == Offer { peer, token }
+      }
     }
   }
 
   claim every seat in old @all {
-    if seat.peer == peer and seat.token == token { result is not none }
+    if (seat.peer == peer and seat.token == token) or seat.offer == Offer { peer, token } {
+      result is not none
+    }
   }
 
   // That ends the seat's silence, and no other seat changes.
@@ -97,14 +113,39 @@ pub fn Seats.hear_from(
     if result?.name == seat.name { seat.heard_at == now } else { (old @all).get(at) == seat }
   }
 
-  edit seat = @all.first_where(
-    seat => seat.peer == peer and (matches(token, seat.token) or matches(token, seat.next_token))
-  ) else return none
-  has_restarted = matches(token, seat.next_token)
-  if has_restarted { (seat.token, seat.next_token) = (token, none) }
+  // The seat is then at this address, and a restart or a move leaves it no other token.
+  claim every seat in @all {
+    if result is some(sender) and sender.name == seat.name {
+      seat.peer == peer
+        and seat.token == token
+        and (sender.change is :unchanged or (seat.next_token is none and seat.offer is none))
+    }
+  }
+
+  edit seat = @all.first_where(seat => seat.recognize(peer, token) is not none) else return none
+  change = try seat.recognize(peer, token)
+  if change is not :unchanged { seat = Seat { name: seat.name, peer, token, heard_at: now } }
   seat.heard_at = now
   seat.seen = seen
-  Sender { name: seat.name, has_restarted }
+  Sender { name: seat.name, change }
+}
+
+// Returns none unless the seat accepts this token from this address.
+fn Seat.recognize(self, peer: net.Peer, token: Token) -> Change? {
+  if peer == @peer and matches(token, @token) { return :unchanged }
+  if peer == @peer and matches(token, @next_token) { return :restarted }
+  if @offer is some(offer) and peer == offer.peer and matches(token, offer.token) { return :moved }
+  none
+}
+
+// If `token` is the current token of a seat at another address, returns one that would move the
+// seat to `peer`. A client whose reply was lost asks again, and gets the same one.
+pub fn Seats.offer_move(edit self, peer: net.Peer, token: Token, new_token: Token) -> Token? {
+  edit seat =
+    @all.first_where(seat => seat.peer != peer and matches(token, seat.token)) else return none
+  if seat.offer is some(offer) and offer.peer == peer { return offer.token }
+  seat.offer = Offer { peer, token: new_token }
+  new_token
 }
 
 fn matches(token: Token, issued: Token?) -> Bool {

@@ -7,10 +7,11 @@ import tasks
 import ./board { Board }
 import ./feed { Feed }
 import ./game { Game }
+import ./hand { Sample }
 import ./player { Name }
 import ./protocol
 import ./saving { Layout }
-import ./seats { Refusal, Seat, Seats }
+import ./seats { Refusal, Seat, Seats, Token }
 
 // With a key this long, no reply to a `join` is larger than the request. So a forged sender's
 // address can't be used to flood someone else.
@@ -120,12 +121,7 @@ fn Server.handle(edit self, datagram: [u8], sender: net.Peer) {
   request = protocol.parse(datagram) else return
   match request {
     :join(name, key) => @join(name, key, sender)
-    :play(token, seen, samples) => {
-      player =
-        @seats.hear_from(sender, token, seen, @game.board.now) else return @refuse(sender, :no_seat)
-      if player.has_restarted { @game.restart_clock(player.name) }
-      for sample in samples { @game.add_sample(player.name, sample) }
-    }
+    :play(token, seen, samples) => @play(token, seen, samples, sender)
   }
 }
 
@@ -139,12 +135,27 @@ fn Server.join(edit self, name: Name, key: Str, sender: net.Peer) {
   }
 
   if matched is none { return @refuse(sender, :wrong_key) }
-  token = @seats.join(name, sender, codec.hex(Random.bytes(16)), @game.board.now) catch refusal {
+  token = @seats.join(name, sender, new_token(), @game.board.now) catch refusal {
     return @refuse(sender, refusal)
   }
 
   @send(sender, protocol.seat(token))
 }
+
+fn Server.play(edit self, token: Token, seen: Int, samples: [Sample], sender: net.Peer) {
+  player =
+    @seats.hear_from(sender, token, seen, @game.board.now) else return @offer_move(token, sender)
+  if player.change is :restarted { @game.restart_clock(player.name) }
+  for sample in samples { @game.add_sample(player.name, sample) }
+}
+
+// The sender's address may be forged, so all that it gets is a reply no larger than its request.
+fn Server.offer_move(edit self, token: Token, sender: net.Peer) {
+  offered = @seats.offer_move(sender, token, new_token()) else return @refuse(sender, :no_seat)
+  @send(sender, protocol.moved(offered))
+}
+
+fn new_token() -> Token { codec.hex(Random.bytes(16)) }
 
 fn Server.refuse(self, peer: net.Peer, refusal: Refusal) { @send(peer, protocol.refusal(refusal)) }
 
