@@ -644,6 +644,84 @@ test "Gran's seat, piece and shake follow her to a new address" {
   })
 }
 
+test "an offer that's never used picks nothing up, and doesn't keep the seat" {
+  with_jigsaw(4, 3, () => {
+    a = sit_down("gran")
+    b = Player("gran", a.token)
+    offered = b.ask_to_move("0 {a.sees("at 0")} down")
+    expect a.sees("hand gran") == ""
+
+    last_played = checkpoint().at
+    a.point("9000 9000", "up")
+    while checkpoint().at - last_played < 10_000 { expect b.ask_to_move() == offered }
+    wait(40ms)
+    for token in [a.token, offered] { expect b.is_refused(token) }
+  })
+}
+
+fn Player.is_refused(self, token: Str) -> Bool {
+  @exchange("play {token} 0").filter(is_reply) == ["refused no_seat"]
+}
+
+test "a move after two seconds of silence carries on from the slip, whatever a child does" {
+  with_jigsaw(4, 3, () => {
+    kid = sit_down("kid")
+    a = gran_carrying_piece_0()
+    var b = Player("gran", a.token), lines = List<Text>()
+    for step in 0..250 {
+      if step == 100 { b.token = b.ask_to_move() }
+      kid.send("play {kid.token} 0\n{2 * step} 500 375 up\n{2 * step + 1} 500 375 down")
+      if step < 100 { wait(20ms) } else { _ = b.shake_about(500, "down", 20ms) }
+      lines.append(kid.unread())
+    }
+
+    var activities = lines
+      .filter(line => line.starts_with("hand gran "))
+      .map(line => line.words().list()[5..].join(" "))
+    activities.dedup()
+    expect activities == ["carrying 0", "slipped 0", "carrying 0"]
+    expect not lines.any(line => line.starts_with("hand kid ") and line.ends_with("carrying 0"))
+  })
+}
+
+test "an offer to a third address replaces the first, and a move retires the old token" {
+  with_jigsaw(4, 3, () => {
+    a = gran_carrying_piece_0()
+    (b, c) = (Player("gran", a.token), Player("gran", a.token))
+    (replaced, offered) = (b.ask_to_move(), c.ask_to_move())
+    expect b.is_refused(replaced) and b.is_refused(offered) and a.is_refused(offered)
+    expect not c.is_refused(offered)
+
+    expect a.is_refused(a.token) and c.is_refused(a.token)
+    expect a.exchange("join gran {key}") == ["refused name_in_use"]
+    expect tags(c.unread()) == [tag_of(offered)]
+  })
+}
+
+test "a token for a restart can't move a seat, and a move retires it" {
+  with_jigsaw(4, 3, () => {
+    a = gran_carrying_piece_0()
+    b = Player("gran", a.token)
+    for_restart = a.join_again()
+    expect b.is_refused(for_restart)
+    expect not b.is_refused(b.ask_to_move())
+    expect a.is_refused(for_restart) and b.is_refused(for_restart)
+  })
+}
+
+test "a move doesn't shorten a grace period" {
+  with_jigsaw(4, 3, () => {
+    kid = sit_down("kid")
+    a = gran_carrying_piece_0()
+    _ = a.shake_about(500, "up", 200ms)
+    var b = Player("gran", a.token)
+    b.token = b.ask_to_move()
+    _ = b.shake_about(500, "up", 1800ms)
+    expect not kid.snatches(0)  // He presses 2.4 s after the release, and then 3 s after it.
+    expect kid.snatches(0)
+  })
+}
+
 // A plain account of one seat, from README.md. An address is a position in a list of sockets.
 data ModelSeat {
   address: Int = -1,
