@@ -722,6 +722,25 @@ test "a move doesn't shorten a grace period" {
   })
 }
 
+fn least_shake(lines: [Text]) -> Int {
+  hands = lines.filter(line => line.starts_with("hand gran "))
+  hands.map(line => number(line.words().list()[4])).min() else panic("no frame shows Gran")
+}
+
+test "the samples that a quick move loses don't lower Gran's shake" {
+  with_jigsaw(4, 3, () => {
+    a = gran_carrying_piece_0()
+    var b = Player("gran", a.token)
+    b.token = b.ask_to_move()
+    _ = a.shake_about(500, "down", 2s)
+
+    // The gap begins just after a peak, and hides the opposite one.
+    while not (100 <= checkpoint().at % 200 < 120) { _ = a.shake_about(500, "down", 20ms) }
+    wait(100ms)
+    expect least_shake(b.shake_about(500, "down", 1s)) >= 38
+  })
+}
+
 // A plain account of one seat, from README.md. An address is a position in a list of sockets.
 data ModelSeat {
   address: Int = -1,
