@@ -582,13 +582,13 @@ fn Player.ask_to_move(self, samples: Str = "") -> Text {
   lines[0].trim_prefix("moved ")
 }
 
-// Swings smoothly 40 to either side of x, five times a second, and returns the lines that arrive.
-fn Player.shake_about(self, x: Int, button: Str, time: Duration) -> List<Text> {
+// Swings smoothly 40 to either side of x, and returns the lines that arrive.
+fn Player.shake_about(self, x: Int, button: Str, time: Duration, hertz: Int = 5) -> List<Text> {
   var lines = List<Text>()
   for _ in 0..time / 20ms {
     now = checkpoint().at
     samples = [now - 10, now].map(at => {
-      swing = 40.0 * (tau * F64(at) / 200.0).sin()
+      swing = 40.0 * (tau * F64(hertz * at) / 1000.0).sin()
       "{at} {x + swing.round().to_int_clamped(-40, 40)} 375 {button}"
     })
 
@@ -738,6 +738,31 @@ test "the samples that a quick move loses don't lower Gran's shake" {
     while not (100 <= checkpoint().at % 200 < 120) { _ = a.shake_about(500, "down", 20ms) }
     wait(100ms)
     expect least_shake(b.shake_about(500, "down", 1s)) >= 38
+  })
+}
+
+test "wherever in a tremor it comes, a move or a restart keeps the shake and the piece" (
+  seed: u32,
+) {
+  with_jigsaw(4, 3, () => {
+    var rng = random.new(seed), gran = gran_carrying_piece_0()
+    hertz = 3 + rng.below(10)
+    _ = gran.shake_about(500, "down", 2s, hertz)
+    for _ in 0..8 {
+      is_restart = rng.chance(0.3)
+      elsewhere = Player("gran", gran.token)
+      token = if is_restart { gran.join_again() } else { elsewhere.ask_to_move() }
+      _ = gran.shake_about(500, "down", 1s + 20ms * rng.below(16), hertz)
+      shake = least_shake(gran.shake_about(500, "down", 300ms, hertz))
+
+      wait(10ms * rng.below(if rng.chance(0.8) { 25 } else { 95 }))
+      if not is_restart { gran = elsewhere }
+      gran.token = token
+      _ = gran.unread()
+      lines = gran.shake_about(500, "down", 1s, hertz)
+      expect least_shake(lines) >= shake - 1  // It's rounded.
+      expect lines.all(line => not line.starts_with("hand ") or line.ends_with("carrying 0"))
+    }
   })
 }
 
