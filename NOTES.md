@@ -47,6 +47,7 @@
 - Shake is measured afresh for each new seat, which takes about a second. It fades with steady
   movement, but not with rest. For a shaky hand, a wobble of up to 10 units counts as rest.
 - A client that restarts in its seat keeps its shake, and the restart counts as a slip.
+- After a move or a restart, measuring shake pauses for a few swings.
 - A pointer outside 0 to 10,000 counts as being at that edge.
 - The white space that's dropped from the ends of KEY includes Unicode's, such as a no-break space.
 - A `join` from another address can't have a name until its seat has been silent for 10 seconds.

@@ -106,6 +106,12 @@ pub fn Game.add_sample(edit self, player: Name, sample: Sample) {
   if hand.add(sample, edit @board) is some(placement) { @placements.add(placement, @board) }
 }
 
+// Keeps the samples that a player has just lost from lowering their shake. It isn't a slip.
+pub fn Game.note_gap(edit self, player: Name) {
+  edit hand = @hands.get(player) else return
+  hand.note_gap()
+}
+
 pub fn Game.restart_clock(edit self, player: Name) {
   claim spares_others(old @board, @board, player)
 

@@ -258,6 +258,8 @@ pub fn Hand.lose_contact(edit self, edit board: Board) {
   @slip(edit board, :cut_off)
 }
 
+pub fn Hand.note_gap(edit self) { @steadier.note_gap() }
+
 // A client that restarts has a new clock, but it's the same person with the same shake. So this is
 // only a gap in the connection, after which a sample may have any time.
 pub fn Hand.restart_clock(edit self, edit board: Board) {
@@ -265,6 +267,7 @@ pub fn Hand.restart_clock(edit self, edit board: Board) {
   claim @shake() == old @shake()
 
   @lose_contact(edit board)
+  @note_gap()
   if edit @grip is some(grip) { grip.contact = :cut_off }  // A release can no longer be timed.
   @reaching_until = none
   @latest.time = -1ms

@@ -145,7 +145,12 @@ fn Server.join(edit self, name: Name, key: Str, sender: net.Peer) {
 fn Server.play(edit self, token: Token, seen: Int, samples: [Sample], sender: net.Peer) {
   player =
     @seats.hear_from(sender, token, seen, @game.board.now) else return @offer_move(token, sender)
-  if player.change is :restarted { @game.restart_clock(player.name) }
+  match player.change {
+    :unchanged => {}
+    :restarted => @game.restart_clock(player.name)
+    :moved => @game.note_gap(player.name)
+  }
+
   for sample in samples { @game.add_sample(player.name, sample) }
 }
 

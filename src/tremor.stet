@@ -36,6 +36,7 @@ type Meter {
   direction: F64 = 1.0,           // 1 or -1
   elapsed: Duration = 0s,         // since it began
   run: List<Swing> = [],          // the latest brief swings in a row
+  is_interrupted: Bool = false,   // whether part of the current swing was lost
   amplitude: F64 = 0.0,
   swing_seconds: F64 = 0.1,
 }
@@ -48,7 +49,7 @@ fn Meter.add(edit self, position: F64, gap: Duration) {
     @furthest_after = @elapsed
 
     // Only movement counts as steady. A pointer at rest may have no hand on it.
-    if @elapsed > longest_swing {
+    if @elapsed > longest_swing and not @is_interrupted {
       @amplitude *= 1.0 - min(gap, longest_step).float_seconds() / forgetting_time.float_seconds()
     }
   } else if progress < -@smallest_turn() and @elapsed - @furthest_after >= briefest_turn {
@@ -71,6 +72,7 @@ fn Meter.smallest_turn(self) -> F64 {
 }
 
 fn Meter.end_swing(edit self) {
+  if replace(edit @is_interrupted, false) { return @run.clear() }
   seconds = @elapsed.float_seconds()
   other_half = @run.last()?.seconds else longest_swing.float_seconds()
   if seconds + other_half > longest_cycle.float_seconds() { return @run.clear() }
@@ -132,6 +134,15 @@ pub fn Steadier.add(edit self, position: Point, gap: Duration) {
 
   @x.filter.add(F64(position.x), weight)
   @y.filter.add(F64(position.y), weight)
+}
+
+// Notes that samples may be missing before the next one. If they held a peak, what's left on either
+// side of it would be measured as two small swings.
+pub fn Steadier.note_gap(edit self) {
+  claim @shake() == old @shake()
+
+  @x.meter.is_interrupted = true
+  @y.meter.is_interrupted = true
 }
 
 fn Steadier.amplitude(self) -> F64 { @x.meter.amplitude.hypot(@y.meter.amplitude) }
