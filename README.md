@@ -148,6 +148,15 @@ the store gives back the last layout, even after a crash, is only tested.
 from its own address, that it's only lost by silence, and that a `join` changes nothing in the game.
 Checking the key, reading datagrams and passing each sample to its sender's hand are only tested.
 
+**A new address.** Proved of every `join` and `play`:
+- Nobody at another address can play in your name, or move your seat, without one of its tokens.
+- A move isn't a restart. By itself it changes no piece, grace period, drag, clock or measured shake.
+- Nothing is streamed to an address until a token that was issued to it has come back from it. A
+  request gets at most one reply, which goes to its sender.
+
+That tokens aren't reused, that a repeat gets the same offer, and that the samples lost during a move
+don't lower your shake are only tested.
+
 **Shake.** It's proved that more measured shake never gets less of any help in the table above, and
 that the grace period is always longer than a forgiven release. The table's numbers, choosing the
 intended piece, and measuring and smoothing shake are only tested, on simulated tremors of 3 to 12 Hz

@@ -108,6 +108,8 @@ pub fn Game.add_sample(edit self, player: Name, sample: Sample) {
 
 // Keeps the samples that a player has just lost from lowering their shake. It isn't a slip.
 pub fn Game.note_gap(edit self, player: Name) {
+  claim @carries_on_from(old self)
+
   edit hand = @hands.get(player) else return
   hand.note_gap()
 }
@@ -174,6 +176,12 @@ pub fn Game.tick(edit self) {
 }
 
 // ## Terms for the claims
+
+pub spec fn Game.carries_on_from(self, before: Game) -> Bool {
+  identical(@board, before.board) and every name, was in before.hands {
+    @hands.get(name) is some(hand) and hand.carries_on_from(was)
+  }
+}
 
 spec fn hold_all_that_is_carried(hands: Map<Name, Hand>, board: Board) -> Bool {
   every piece in 0..board.piece_count() {

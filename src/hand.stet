@@ -112,6 +112,11 @@ pub spec fn Hand.has_placed(self, was: Hand, placement: Placement) -> Bool {
     and placement.tolerance == help.tolerance(@shake())
 }
 
+// Whether this hand has the same clock, drag and shake as `was`.
+pub spec fn Hand.carries_on_from(self, was: Hand) -> Bool {
+  @shake() == was.shake() and identical(self, Hand { ..was, steadier: @steadier })
+}
+
 pub fn Hand.shake(self) -> Shake { @steadier.shake() }
 
 pub fn Hand.is_silent(self, now: Duration) -> Bool { now - @heard_at > max_silence }

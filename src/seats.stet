@@ -38,6 +38,10 @@ pub data Seat {
   offer: Offer? = none,
 }
 
+pub spec fn Seat.accepts(self, peer: net.Peer, token: Token) -> Bool {
+  (@peer == peer and (@token == token or @next_token == token)) or @offer == Offer { peer, token }
+}
+
 // What a `play` says about its client, by which of the seat's tokens it has.
 pub type Change = unchanged | restarted | moved
 
@@ -61,6 +65,14 @@ pub type Seats { pub readonly all: List<Seat> = [] }
   }
 
 pub fn Seats.new() -> Seats { Seats {} }
+
+pub spec fn Seats.accept(self, peer: net.Peer, token: Token) -> Bool {
+  any seat in @all { seat.accepts(peer, token) }
+}
+
+pub spec fn Seats.stream_to(self, peer: net.Peer) -> Bool {
+  any seat in @all { seat.peer == peer and seat.seen is not none }
+}
 
 // Returns a token for the seat. A client whose reply was lost asks again, and gets the same one.
 pub fn Seats.join(edit self, name: Name, peer: net.Peer, new_token: Token, now: Duration) -> Token
@@ -141,6 +153,18 @@ fn Seat.recognize(self, peer: net.Peer, token: Token) -> Change? {
 // If `token` is the current token of a seat at another address, returns one that would move the
 // seat to `peer`. A client whose reply was lost asks again, and gets the same one.
 pub fn Seats.offer_move(edit self, peer: net.Peer, token: Token, new_token: Token) -> Token? {
+  claim (result is not none) == any seat in old @all { seat.token == token and seat.peer != peer }
+  claim if result is some(offered) {
+    any seat in @all {
+      seat.token == token and seat.offer == Offer { peer, token: offered }
+    }
+  }
+
+  // Nothing else happens yet, and that includes ending the seat's silence.
+  claim every at, seat in @all {
+    (old @all).get(at) is some(was) and seat == Seat { ..was, offer: seat.offer }
+  }
+
   edit seat =
     @all.first_where(seat => seat.peer != peer and matches(token, seat.token)) else return none
   if seat.offer is some(offer) and offer.peer == peer { return offer.token }

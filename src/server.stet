@@ -42,6 +42,9 @@ type Server {
 pub fn run(socket: net.Socket, family_key: keys.Key, board: Board) {
   proved require board.is_unheld()
 
+  // All that's sent is a reply to a request, or the stream.
+  claim never uses Udp.reply except [Server.handle, Server.broadcast]
+
   var server = Server {
     socket,
     family_key,
@@ -79,6 +82,8 @@ fn Server.receive_until(edit self, deadline: MonotonicTime) {
 }
 
 fn Server.tick(edit self) {
+  claim every seat in @seats.all { (old @seats.all).has(seat) }
+
   for name in @seats.remove_silent(@game.board.now) { @game.remove_player(name) }
   @game.tick()
 
@@ -102,6 +107,7 @@ fn Server.broadcast(edit self) {
   proved require @saved.leaders == @game.board.leaders
   claim @feed.shows(@game.board)
   claim every protocol.pieces(page) returned _ { page.is_true_of(@feed) }
+  claim before Udp.reply(_, to, _) { (old @seats).stream_to(to) }
 
   @feed.update(@game.board)
   frame = protocol.frame(@game, @feed.revision)
@@ -117,6 +123,9 @@ fn Server.stream(self, seat: Seat, text: Str) {
 }
 
 fn Server.handle(edit self, datagram: [u8], sender: net.Peer) {
+  claim before Udp.reply(_, to, _) { to == sender }
+  claim Udp.reply.calls.size <= 1
+
   // Anything else gets no reply, since two servers could go on refusing each other forever.
   request = protocol.parse(datagram) else return
   match request {
@@ -128,6 +137,21 @@ fn Server.handle(edit self, datagram: [u8], sender: net.Peer) {
 fn Server.join(edit self, name: Name, key: Str, sender: net.Peer) {
   // The network may repeat a `join` at any time, so it mustn't disturb play.
   claim identical(@game, old @game)
+
+  // It doesn't touch a seat at another address, or give away its token.
+  claim every at, was in old @seats.all { was.peer == sender or @seats.all.get(at) == was }
+  claim every protocol.seat(given) returned _ { @seats.accept(sender, given) }
+
+  // It starts no stream, and a token only works from the address that it's sent to.
+  claim every peer: net.Peer {
+    if @seats.stream_to(peer) { (old @seats).stream_to(peer) }
+  }
+
+  claim every peer: net.Peer, given: Token {
+    if @seats.accept(peer, given) and not (old @seats).accept(peer, given) {
+      peer == sender and protocol.seat(given) called
+    }
+  }
 
   if key.size < min_key_size { return }
   matched = keys.equal(@family_key, key) catch e {
@@ -143,6 +167,40 @@ fn Server.join(edit self, name: Name, key: Str, sender: net.Peer) {
 }
 
 fn Server.play(edit self, token: Token, seen: Int, samples: [Sample], sender: net.Peer) {
+  // Nobody can play in my name, or change anything about my seat, without my token.
+  claim before Game.add_sample(_, name, _) {
+    any seat in old @seats.all { seat.name == name and seat.accepts(sender, token) }
+  }
+
+  claim (old @seats).accept(sender, token) or identical(@game, old @game)
+  claim every at, was in old @seats.all {
+    was.token == token or was.accepts(sender, token) or @seats.all.get(at) == was
+  }
+
+  // A move isn't a restart, and by itself it changes no piece, grace period or shake.
+  claim before Game.restart_clock(_, name) {
+    any seat in old @seats.all {
+      seat.name == name and seat.peer == sender and seat.next_token == token
+    }
+  }
+
+  claim if samples.is_empty() and Game.restart_clock never called {
+    @game.carries_on_from(old @game)
+  }
+
+  // A stream only starts when a token comes back from the address that it was sent to.
+  claim every peer: net.Peer {
+    if @seats.stream_to(peer) and not (old @seats).stream_to(peer) {
+      peer == sender and (old @seats).accept(sender, token)
+    }
+  }
+
+  claim every peer: net.Peer, given: Token {
+    if @seats.accept(peer, given) and not (old @seats).accept(peer, given) {
+      peer == sender and protocol.moved(given) called
+    }
+  }
+
   player =
     @seats.hear_from(sender, token, seen, @game.board.now) else return @offer_move(token, sender)
   match player.change {
