@@ -85,6 +85,10 @@ running, since your shake, drag and grace periods carry on. Frames and pieces th
 address, and your other tokens are retired. A retired, replaced or withdrawn token gets
 `refused no_seat`, and so does an offered one from the wrong address.
 
+Keep your old token until a frame has the new one's tag. If your address changes again before then,
+only the old one can get you another offer. A late `play` with a retired token is refused too, so
+don't join again while frames with your tag are still arriving.
+
 **Frames and pieces** end with the line `for TAG`. Ignore any whose TAG isn't the first 8 characters
 of your token, since it may be from before the server restarted.
 

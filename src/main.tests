@@ -722,6 +722,26 @@ test "a move doesn't shorten a grace period" {
   })
 }
 
+test "players who take each other's addresses at once keep their own pieces" {
+  with_server(() => {
+    players = ["ann", "bo", "cy"].map(name => sit_down(name))
+    places = [0, 1, 2].map(piece => players[0].sees("at {piece}"))
+    _ = tasks.map_index(3, i => players[i].point(places[i], "down"))
+    _ = simulate(only: [], () => tasks.map_index(3, i => {
+      other = players[(i + 1) % 3]
+      reply = other.exchange("play {players[i].token} 0").filter(is_reply).join("\n")
+      other.exchange(
+        "play {reply.trim_prefix("moved ")} 0\n{checkpoint().at} {100 + 250 * i} 225 down"
+      )
+    }))
+
+    lines = players[0].exchange("")
+    for i, player in players {
+      expect lines.has("hand {player.name} {100 + 250 * i} 225 0 carrying {i}")
+    }
+  })
+}
+
 fn least_shake(lines: [Text]) -> Int {
   hands = lines.filter(line => line.starts_with("hand gran "))
   hands.map(line => number(line.words().list()[4])).min() else panic("no frame shows Gran")

@@ -4,7 +4,7 @@ import net
 import settings
 import tasks
 
-const key = "0123456789abcdef0123456789abcdef"
+const key = "our family loves jigsaws on sunday afternoons"
 const player_count = 16
 const side = 40
 const piece_count = side * side
@@ -26,13 +26,20 @@ fn send(socket: net.Socket, text: Str) {
   if Udp.write(socket, text) is not :sent { panic("the server has gone") }
 }
 
-fn Client.new(port: net.Port, name: Str) -> Client {
+// Sends a request from a new socket, and takes the token that follows `word` in the reply.
+fn connect(port: net.Port, request: Str, word: Str) -> Client {
   :ok(socket) = Udp.connect("127.0.0.1", port) else panic("there's no socket")
-  send(socket, "join {name} {key}")
+  send(socket, request)
   var reply = List<u8>()
   _ = tasks.limit_waits(10s, () => Udp.receive(socket, edit reply, 1200))
-  token = reply.trim().strip_prefix("seat ") else panic("{name} has no seat")
+  token = reply.trim().strip_prefix("{word} ") else panic("the reply wasn't `{word}`")
   Client { socket, token: token.utf8_lossy() }
+}
+
+fn Client.new(port: net.Port, name: Str) -> Client { connect(port, "join {name} {key}", "seat") }
+
+fn Client.move(edit self, port: net.Port) {
+  self = Client { ..connect(port, "play {@token} {@seen}", "moved"), time: @time }
 }
 
 fn Client.read_datagram(edit self, text: Str) {
@@ -118,6 +125,11 @@ fn main() {
   wait_until(edit clients, "everyone had the table", Client.has_every_piece)
 
   for round in 0..piece_count / player_count {
+    if round == 50 {
+      for edit client in clients { client.move(port) }
+      wait_until(edit clients, "everyone had the table at a new port", Client.has_every_piece)
+    }
+
     for i, edit client in clients {
       // This stride visits every piece, and makes many islands that have to join up later.
       client.place((round * player_count + i) * 777 % piece_count)
