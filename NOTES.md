@@ -11,11 +11,9 @@
   take that piece, so the join waits until it's free.
 - **Is a second `join` a restarted client, or the network repeating itself?** The server can't know,
   so it only offers a new token. A client that restarts has to play with the token in the reply.
-- **Is a child who waves the pointer shaking?** Taken as yes, since it has a tremor's rhythm. A second
-  of wide waving earns the most help and the most lag, which take a minute or two of steady movement
-  to fade. Ignoring wide swings, or fading sooner, would cost someone with a severe tremor.
-- **May one player carry the main cluster forever?** Taken as yes, though nobody can add to it
-  meanwhile. A time limit would also take pieces from a slow hand.
+- **Should samples that are lost at the same address lower a shake?** A gap that hides a peak can
+  take 40 to about 27 for a few swings. A move or a restart is exempt. Other gaps are left as they
+  were, since the server can't tell them from a client that samples unevenly.
 
 ## Rules that must always hold
 1. Nobody can take or move my piece while I hold it, or during my grace period after a slip.

@@ -53,6 +53,13 @@ A piece is 100 units across. *Shake* is how far a pointer strays to either side,
 | After a release, a press anywhere resumes the drag for | 80 ms | 380 ms | 680 ms | 800 ms |
 | Nobody else can take the piece for (the grace period) | 0.5 s | 1.5 s | 2.5 s | 5.5 s |
 
+Waving the pointer counts as a tremor, since the server can't tell them apart. A second of wide waving
+earns a shake of 100, and the lag that goes with it. That falls to between 10 and 40 after a minute of
+steady movement, and takes two or three minutes to fade away, or longer with only short, quick moves.
+It doesn't fade while the pointer rests.
+
+Carrying has no time limit, even for the main cluster.
+
 ## The protocol
 
 A datagram is up to 1,200 bytes of UTF-8 lines, and numbers are integers. x runs right and y runs

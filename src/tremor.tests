@@ -68,6 +68,17 @@ test "shake is remembered through a rest, and fades with steady movement" {
   expect steadier.shake() <= 4
 }
 
+test "waving counts as a tremor, and fades over two or three minutes of steady movement" {
+  stroke_seconds = each(0.5, 1.0, 5.0)
+  var steadier = Steadier(middle)
+  _ = steadier.follow(1s, time => wave(200, 4, time))
+  expect steadier.shake() == 100
+  _ = steadier.follow(1m, time => wave(300, 1, time / stroke_seconds / 2.0))
+  expect 10 <= steadier.shake() <= 40
+  _ = steadier.follow(2m, time => wave(300, 1, time / stroke_seconds / 2.0))
+  expect steadier.shake() <= 1
+}
+
 test "taps on a touch screen, with no samples between them, aren't a tremor" {
   var steadier = Steadier(middle)
   for i in 0..20 { steadier.add(Point { x: 500 + i % 2 * 900, y: 1000 }, 1s) }
