@@ -88,9 +88,9 @@ works. A repeat gets the same NEWTOKEN, until an offer to a third address replac
 restart withdraws it.
 
 Play with NEWTOKEN from the address that it was sent to, and your seat moves there. Keep your clock
-running, since your shake, drag and grace periods carry on. Frames and pieces then go only to the new
-address, and your other tokens are retired. A retired, replaced or withdrawn token gets
-`refused no_seat`, and so does an offered one from the wrong address.
+running, since your shake, drag and grace periods carry on. A second with no new sample is still a
+slip. Frames and pieces then go only to the new address, and your other tokens are retired. A retired,
+replaced or withdrawn token gets `refused no_seat`, and so does an offered one from the wrong address.
 
 Keep your old token until a frame has the new one's tag. If your address changes again before then,
 only the old one can get you another offer. A late `play` with a retired token is refused too, so
@@ -161,12 +161,12 @@ Checking the key, reading datagrams and passing each sample to its sender's hand
 
 **A new address.** Proved of every `join` and `play`:
 - Nobody at another address can play in your name, or move your seat, without one of its tokens.
-- A move isn't a restart. By itself it changes no piece, grace period, drag, clock or measured shake.
+- A move isn't a restart. One with no samples changes no piece, grace period, drag, clock or shake.
 - Nothing is streamed to an address until a token that was issued to it has come back from it. A
   request gets at most one reply, which goes to its sender.
 
-That tokens aren't reused, that a repeat gets the same offer, and that the samples lost during a move
-don't lower your shake are only tested.
+That tokens aren't reused, that a repeat gets the same offer, that a move's own samples count as usual,
+and that those lost on the way don't lower your shake are only tested.
 
 **Shake.** It's proved that more measured shake never gets less of any help in the table above, and
 that the grace period is always longer than a forgiven release. The table's numbers, choosing the
