@@ -1,24 +1,17 @@
 # Notes
 
 ## Open questions
-- **Does "never come apart" outlast a restart?** Taken as yes, so the jigsaw is saved. No player can
-  reset it. The next jigsaw needs a new data folder.
-- **Who may play?** Taken as one family for each server, with one key that they share. They're
-  trusted to give their own names, and not to fake a tremor.
-- **Which releases are slips?** The server can't know, so every release starts a grace period, and
-  so does a connection that goes quiet.
-- **What if a piece is put beside one that's in someone else's grace period?** Joining them would
-  take that piece, so the join waits until it's free.
-- **Is a second `join` a restarted client, or the network repeating itself?** The server can't know,
-  so it only offers a new token. A client that restarts has to play with the token in the reply.
-- **Should samples that are lost at the same address lower a shake?** A gap that hides a peak can
-  take 40 to about 27 for a few swings. A move or a restart is exempt. Other gaps are left as they
-  were, since the server can't tell them from a client that samples unevenly.
+- **Is a silent player still `waiting` once silence counts as agreeing?** Taken as no. That only shows
+  while someone is holding a finished jigsaw, and they can still decline.
+- **What if a proposal could first pass at exactly 60 seconds?** It closes without passing.
+- **Does REVISION start again in a new round?** Taken as no, so it only rises within a run.
+- **What of a press that's made on the old jigsaw, and arrives after the change?** A `play` doesn't
+  say its round, so it counts as a press on the new one.
 
 ## Rules that must always hold
 1. Nobody can take or move my piece while I hold it, or during my grace period after a slip.
 2. Only true neighbors snap together, and only within the tolerance of whoever placed them.
-3. Joined pieces never come apart.
+3. Joined pieces never come apart, even across a restart.
 4. Every piece is in exactly one cluster, even when two of us join clusters at once.
 5. We all see the same table, even if the network loses, repeats or reorders datagrams.
 6. My shake doesn't shake the piece, and shaking more never gets me less help.
@@ -27,8 +20,18 @@
    token.
 9. Moving to a new address never costs me my piece, any of my grace period, or my measured shake.
 10. Nothing is streamed to an address until a token that was sent there has come back from it.
+11. A jigsaw comes back from the shelf with exactly its joins and places, and an unfinished one is
+    never thrown away.
+12. No jigsaw leaves the table during my hold or grace period, and no unfinished one without my
+    agreement while I'm a player.
+13. Lost, late or repeated datagrams never mix two jigsaws on my table, or count my answer toward
+    another proposal.
 
 ## Other rules
+- A server is for one family, who share one key. They're trusted to give their own names, and not to
+  fake a tremor.
+- Every release starts a grace period, since the server can't know which are slips.
+- A piece that's put beside one in someone else's hold or grace period joins it once that's free.
 - A hold and its grace period cover the whole cluster, and carry on if the player picks up another.
 - A piece snaps only once its release has lasted too long to be forgiven, so a slip joins nothing.
   Nor does anything join it meanwhile, even its owner's other pieces.
@@ -52,4 +55,9 @@
 - An offer to move has no time limit of its own. Playing on at the old address, or repeating a
   `join` there, doesn't withdraw it.
 - A restart frees every piece, and a crash may undo the last five seconds of moves.
-- If the jigsaw can't be saved, the server stops with exit code 1.
+- If a jigsaw or a change of jigsaw can't be saved, the server stops with exit code 1.
+- A `decline` closes a proposal even if it's from a watcher, the proposer or someone who has agreed.
+- With no players at the table, a watcher's proposal passes at once.
+- A proposal's age is counted in the frames' TIME, which runs slow if the server stalls.
+- The jigsaw that's leaving the table can be the finished one that a 21st displaces. One that has
+  been displaced is cut afresh if it's chosen again.
