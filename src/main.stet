@@ -15,7 +15,8 @@ import server/config
 import server/saved_state
 import ./board { Board }
 import ./cutting { Cut, Side }
-import ./saving { Layout, database }
+import ./layouts { Layout }
+import ./saving { database }
 import ./server
 
 data Options is cli.Cli {

@@ -1,4 +1,5 @@
 import system { FakeDisk }
+import ./cutting { Cut }
 
 type SmallPiece = Int where 0 <= it < 12
 

@@ -8,9 +8,10 @@ import ./board { Board }
 import ./feed { Feed }
 import ./game { Game }
 import ./hand { Sample }
+import ./layouts { Layout }
 import ./player { Name }
 import ./protocol
-import ./saving { Layout }
+import ./saving
 import ./seats { Refusal, Seat, Seats, Token }
 
 // With a key this long, no reply to a `join` is larger than the request. So a forged sender's
