@@ -22,6 +22,8 @@ pub fn Layout.new(board: Board) -> Layout {
   Layout { cut: board.cut, centers, leaders: board.leaders }
 }
 
+pub fn Layout.is_finished(self) -> Bool { @leaders.all(leader => leader == @leaders[0]) }
+
 // Whether the pieces are on the table, and each cluster is connected and lined up.
 pub spec fn Layout.is_sound(self) -> Bool {
   is_connected(@cut, @leaders)
