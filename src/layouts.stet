@@ -22,6 +22,7 @@ pub fn Layout.new(board: Board) -> Layout {
   Layout { cut: board.cut, centers, leaders: board.leaders }
 }
 
+pub fn Layout.cluster_count(self) -> Size { Set.of(@leaders).size }
 pub fn Layout.is_finished(self) -> Bool { @leaders.all(leader => leader == @leaders[0]) }
 
 // Whether the pieces are on the table, and each cluster is connected and lined up.

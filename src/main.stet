@@ -1,4 +1,4 @@
-// jigsaw --listen HOST:PORT [--data FOLDER] [--columns N] [--rows N]
+// jigsaw --listen HOST:PORT [--data FOLDER] [--picture NAME] [--columns N] [--rows N]
 //
 // A UDP server for a shared jigsaw. Players need the key that's in FAMILY_KEY.
 
@@ -13,17 +13,17 @@ import system
 import tasks
 import server/config
 import server/saved_state
-import ./board { Board }
 import ./cutting { Cut, Side }
-import ./layouts { Layout }
 import ./saving { database }
 import ./server
+import ./shelf { Jigsaw, JigsawId, Picture, Shelf }
 
 data Options is cli.Cli {
-  listen: net.Address,  // where players send their datagrams
-  data: cli.File?,      // the folder that holds the jigsaw (data by default)
-  columns: Side = 8,    // how many pieces wide a new jigsaw is
-  rows: Side = 6,       // how many pieces high a new jigsaw is
+  listen: net.Address,         // where players send their datagrams
+  data: cli.File?,             // the folder that holds the jigsaws (data by default)
+  picture: Picture = "first",  // the picture on a new folder's jigsaw
+  columns: Side = 8,           // how many pieces wide it is
+  rows: Side = 6,              // how many pieces high it is
 }
 
 fn read_family_key() -> keys.Key {
@@ -35,19 +35,21 @@ fn read_family_key() -> keys.Key {
   key
 }
 
-fn new_jigsaw(cut: Cut) -> Board {
-  board = Board(cut, cut.scatter(seed: Random.below(1 << 32)))
-  saving.save(Layout(board))
-  board
+fn new_shelf(options: Options) -> Shelf {
+  cut = Cut { columns: options.columns, rows: options.rows }
+  shelf = Shelf([Jigsaw(JigsawId { picture: options.picture, cut }, server.new_seed())])
+  saving.save(shelf)
+  shelf
 }
 
 fn serve(options: Options, family_key: keys.Key) {
-  board = saving.load() else new_jigsaw(Cut { columns: options.columns, rows: options.rows })
+  shelf = saving.load() else new_shelf(options)
+  cut = shelf.on_table().layout.cut
   _serving = serving.begin()
   socket = net.listen_udp(options.listen.host, options.listen.port)
-  Console.line("serving a jigsaw of {board.cut.columns} by {board.cut.rows} on {options.listen}")
+  Console.line("serving a jigsaw of {cut.columns} by {cut.rows} on {options.listen}")
   tasks.cancel_when(
-    () => server.run(socket, family_key, board),
+    () => server.run(socket, family_key, shelf),
     () => { _ = Signal.wait_for_term() },
   )
 }

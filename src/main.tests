@@ -897,3 +897,66 @@ test "whichever tokens come from whichever addresses, a seat does as README.md s
     }
   })
 }
+
+// ## The shelf
+
+// Returns the `box` lines of the reply to `shelf`, without that word.
+fn Player.boxes(self) -> List<Text> {
+  lines = @exchange("shelf {@token}")
+  rest = lines[(lines.find("shelf") else panic("{@name} got no shelf")) + 1..]
+  end = rest.find(tag_of(@token)) else panic("the shelf has no tag")
+  rest[..end].map(line => copy line.strip_prefix("box ") else panic("{line} isn't a box"))
+}
+
+const harbor_settings: List<Text> = [
+  "FAMILY_KEY={key}",
+  "--listen=127.0.0.1:8090",
+  "--picture=harbor",
+  "--columns=4",
+  "--rows=3",
+]
+
+test "a new folder's picture is the one that's asked for, and a restart keeps it" {
+  scenarios.run(main, settings: harbor_settings, () => {
+    expect sit_down("gran").sees("jigsaw") != ""
+    start(["--listen=127.0.0.1:8090", "--picture=cats"])
+    gran = sit_down("gran")
+    gran.point("0 0", "up")
+    expect gran.boxes() == ["harbor 4 3 12"]
+  })
+}
+
+// The last build without a shelf wrote this, with pieces 0 and 1 joined in a jigsaw of 4 by 3.
+const folder_before_shelf = embed "golden/before_shelf/"
+
+fn with_old_folder(scene: fn()) {
+  scenarios.run(main, autostart: false, settings: harbor_settings, () => {
+    for (name, bytes) in folder_before_shelf { scenarios.write_file("data/{name}", bytes) }
+    start([])
+    scene()
+  })
+}
+
+test "a folder from before the shelf opens intact, as `first`" {
+  with_old_folder(() => {
+    gran = sit_down("gran")
+    expect gran.sees("at 1") == "600 375" and gran.sees("joined 0") == "1"
+    expect gran.sees("at 11") == "975 525" and gran.boxes() == ["first 4 3 11"]
+  })
+}
+
+test "only a seat's current token, already played with, is heeded from its address" {
+  request = "shelf TOKEN"
+  with_server(() => {
+    gran = sit_down("gran")
+    expect gran.exchange(request.replace("TOKEN", gran.token)) == ["refused no_seat"]
+
+    gran.point("0 0", "up")
+    elsewhere = Player("gran", gran.token)
+    for token in [gran.token, gran.join_again(), elsewhere.ask_to_move()] {
+      datagram = request.replace("TOKEN", token)
+      expect elsewhere.exchange(datagram) == ["refused no_seat"]
+      expect gran.exchange(datagram).has("refused no_seat") == (token != gran.token)
+    }
+  })
+}

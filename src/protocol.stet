@@ -6,6 +6,7 @@ import ./geometry { Coordinate, Point }
 import ./hand { Activity, Sample }
 import ./player { Name }
 import ./seats { Refusal, Token }
+import ./shelf { JigsawId, Shelf }
 
 // Small enough to cross the internet without being split into fragments.
 pub const max_datagram_size = 1200
@@ -16,6 +17,7 @@ type Milliseconds = Int where 0 <= it <= 1_000_000_000_000_000
 pub type Request =
   | join(name: Name, key: Text)
   | play(token: Token, seen: Int, samples: List<Sample>)
+  | shelf(token: Token)
 
 pub fn parse(datagram: [u8]) -> Request? {
   lines = (try datagram.utf8()).lines()
@@ -30,6 +32,7 @@ pub fn parse(datagram: [u8]) -> Request? {
       for line in lines[1..] { samples.push(try parse_sample(line)) }
       :play(try Token.of(token), try seen.parse_digits(10), samples)
     }
+    ["shelf", token] if lines.size == 1 => :shelf(try Token.of(token))
     else => none
   }
 }
@@ -96,3 +99,14 @@ pub fn pieces(page: Page) -> Text {
 
   text
 }
+
+pub fn boxes(shelf: Shelf) -> Text {
+  var text = "shelf\n"
+  for jigsaw in shelf.jigsaws {
+    text.add("box {describe_jigsaw(jigsaw.id())} {jigsaw.layout.cluster_count()}\n")
+  }
+
+  text
+}
+
+fn describe_jigsaw(id: JigsawId) -> Text { "{id.picture} {id.cut.columns} {id.cut.rows}" }

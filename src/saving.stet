@@ -1,36 +1,65 @@
-// Keeps the jigsaw on disk, so that a restart doesn't take it apart.
+// Keeps the shelf on disk, so that a restart doesn't take any jigsaw apart.
 import server/rules
 import server/saved_state
 import server/store
-import ./board { Board }
 import ./layouts { Layout }
+import ./shelf { Jigsaw, Shelf, max_jigsaws }
 
 fn keeps_joins(before: Layout, after: Layout) -> Bool {
   before.cut == after.cut
     and every piece, leader in before.leaders { after.leaders.get(leader) == after.leaders[piece] }
 }
 
-pub type State { layout: Layout? = none }
+pub type State {
+  shelf: store.Table<Int, Jigsaw> = store.Table(),  // by index
+  table_index: Size = 0,
+
+  // The one jigsaw of a folder from before there was a shelf. The next save moves it there.
+  layout: Layout? = none,
+}
 
 pub State is store.Tables
 
+fn State.jigsaws(self) -> List<Jigsaw> {
+  if @layout is some(layout) { return [Jigsaw { picture: "first", layout }] }
+  var jigsaws = List<Jigsaw>()
+  for row in @shelf.all() { jigsaws.push(row.value()) }
+  jigsaws
+}
+
 pub State is saved_state.Stored {
   fn rules(before: State, after: State, edit tx: saved_state.Tx) {
-    was = before.layout else return
-    tx.guard_rule(
-      "joined pieces never come apart",
-      after.layout is some(now) and keeps_joins(was, now),
-    )
+    kept = after.jigsaws()
+    for was in before.jigsaws() {
+      if kept.first_where(jigsaw => jigsaw.id() == was.id()) is some(now) {
+        tx.guard_rule("joined pieces never come apart", keeps_joins(was.layout, now.layout))
+      } else {
+        tx.guard_rule(
+          "only a finished jigsaw is thrown away, and only to make room",
+          was.layout.is_finished() and kept.size == max_jigsaws,
+        )
+      }
+    }
   }
 }
 
 pub const database = saved_state.Database<State>.new()
 
-pub fn load() -> Board? { database.state().layout?.to_board() }
+// Returns none for a new folder.
+pub fn load() -> Shelf? {
+  state = database.state()
+  jigsaws = state.jigsaws()
+  if jigsaws.is_empty() { none } else { Shelf(jigsaws, state.table_index) }
+}
 
-// Returns once it's on disk.
-pub fn save(layout: Layout) {
-  proved require layout.is_sound()
+// Returns once it's on disk. Only the jigsaws that have changed are written.
+pub fn save(shelf: Shelf) {
+  database.change(rules.no_caller(), (state, _) => {
+    for index, jigsaw in shelf.jigsaws {
+      if state.shelf.get(index) != jigsaw { state.shelf.put(index, jigsaw) }
+    }
 
-  database.change(rules.no_caller(), (state, _) => state.layout = layout)
+    state.table_index = shelf.table_index
+    state.layout = none
+  })
 }

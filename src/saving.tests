@@ -1,4 +1,5 @@
 import system { FakeDisk }
+import ./board { Board }
 import ./cutting { Cut }
 
 type SmallPiece = Int where 0 <= it < 12
@@ -30,8 +31,22 @@ test "the store refuses a save that would undo a join"
   loose = Layout(board)
   expect board.join("gran", 0, 1, 10_000)
   with saved_state.Store = database.open_in("data") {
-    save(Layout(board))
-    expect save(loose) fails _
-    expect load()?.cluster_count() == 11
+    joined = shelf_of("harbor", Layout(board))
+    save(joined)
+    expect save(shelf_of("harbor", loose)) fails _
+    expect load() == joined and joined.on_table().layout.cluster_count() == 11
+  }
+}
+
+fn shelf_of(picture: shelf.Picture, layout: Layout) -> Shelf { Shelf([Jigsaw { picture, layout }]) }
+
+test "the store refuses a save that would throw away an unfinished jigsaw"
+    with Fs, Disk, FileInfo, FileControl = FakeDisk.new() {
+  jigsaws = List.filled_by(21, i => Jigsaw(shelf.JigsawId { picture: "p{i}", cut }, i))
+  with saved_state.Store = database.open_in("data") {
+    full = Shelf(jigsaws[..20], table_index: 7)
+    save(full)
+    expect save(Shelf(jigsaws[1..])) fails _
+    expect load() == full
   }
 }

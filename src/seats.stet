@@ -150,6 +150,11 @@ fn Seat.recognize(self, peer: net.Peer, token: Token) -> Change? {
   none
 }
 
+// Returns the seat whose current token this is, if it has been played with from this address.
+pub fn Seats.find_active(self, peer: net.Peer, token: Token) -> read Seat? {
+  @all.first_where(seat => seat.seen is not none and seat.recognize(peer, token) == :unchanged)
+}
+
 // If `token` is the current token of a seat at another address, returns one that would move the
 // seat to `peer`. A client whose reply was lost asks again, and gets the same one.
 pub fn Seats.offer_move(edit self, peer: net.Peer, token: Token, new_token: Token) -> Token? {

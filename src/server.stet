@@ -4,7 +4,6 @@ import error
 import keys
 import net
 import tasks
-import ./board { Board }
 import ./feed { Feed }
 import ./game { Game }
 import ./hand { Sample }
@@ -13,6 +12,7 @@ import ./player { Name }
 import ./protocol
 import ./saving
 import ./seats { Refusal, Seat, Seats, Token }
+import ./shelf { Shelf }
 
 // With a key this long, no reply to a `join` is larger than the request. So a forged sender's
 // address can't be used to flood someone else.
@@ -27,32 +27,25 @@ type Server {
   family_key: read keys.Key,
   feed: Feed,
   game: Game,
-  saved: Layout,
+  saved: Shelf,
   saved_at: Duration = 0s,
   seats: Seats = Seats(),
 }
   claim @feed.can_follow(@game.board)
   claim every method { @feed.comes_after(old @feed) }
 
-  // `saved` only changes to a layout that has reached the disk.
+  // `saved` only changes to a shelf that has reached the disk.
   claim every method {
-    @saved == old @saved or any saving.save(layout) returned _ { layout == @saved }
+    @saved == old @saved or any saving.save(shelf) returned _ { shelf == @saved }
   }
 
 // Serves until it's canceled.
-pub fn run(socket: net.Socket, family_key: keys.Key, board: Board) {
-  proved require board.is_unheld()
-
+pub fn run(socket: net.Socket, family_key: keys.Key, saved: Shelf) {
   // All that's sent is a reply to a request, or the stream.
   claim never uses Udp.reply except [Server.handle, Server.broadcast]
 
-  var server = Server {
-    socket,
-    family_key,
-    feed: Feed(board),
-    game: Game(board),
-    saved: Layout(board),
-  }
+  board = saved.on_table().layout.to_board()
+  var server = Server { socket, family_key, feed: Feed(board), game: Game(board), saved }
 
   // A late tick isn't made up for, so a stall of the server doesn't use up anyone's grace period.
   while not tasks.is_canceled() {
@@ -89,9 +82,8 @@ fn Server.tick(edit self) {
   @game.tick()
 
   // Nobody sees a join until it's on disk.
-  if @game.board.leaders != @saved.leaders or @game.board.now - @saved_at >= save_interval {
-    @save()
-  }
+  has_joined = @game.board.leaders != @saved.on_table().layout.leaders
+  if has_joined or @game.board.now - @saved_at >= save_interval { @save() }
 
   @broadcast()
 }
@@ -99,13 +91,18 @@ fn Server.tick(edit self) {
 // A failure stops the server, since play would otherwise go on with joins that could come apart.
 fn Server.save(edit self) {
   layout = Layout(@game.board)
-  if layout != @saved { tasks.uncanceled(save_timeout, () => saving.save(layout)) }
-  @saved = layout
+  if layout != @saved.on_table().layout {
+    var shelf = @saved
+    shelf.record(layout)
+    tasks.uncanceled(save_timeout, () => saving.save(shelf))
+    @saved = shelf
+  }
+
   @saved_at = @game.board.now
 }
 
 fn Server.broadcast(edit self) {
-  proved require @saved.leaders == @game.board.leaders
+  proved require @saved.on_table().layout.leaders == @game.board.leaders
   claim @feed.shows(@game.board)
   claim every protocol.pieces(page) returned _ { page.is_true_of(@feed) }
   claim before Udp.reply(_, to, _) { (old @seats).stream_to(to) }
@@ -132,6 +129,7 @@ fn Server.handle(edit self, datagram: [u8], sender: net.Peer) {
   match request {
     :join(name, key) => @join(name, key, sender)
     :play(token, seen, samples) => @play(token, seen, samples, sender)
+    :shelf(token) => @list_shelf(token, sender)
   }
 }
 
@@ -218,6 +216,13 @@ fn Server.offer_move(edit self, token: Token, sender: net.Peer) {
   offered = @seats.offer_move(sender, token, new_token()) else return @refuse(sender, :no_seat)
   @send(sender, protocol.moved(offered))
 }
+
+fn Server.list_shelf(self, token: Token, sender: net.Peer) {
+  seat = @seats.find_active(sender, token) else return @refuse(sender, :no_seat)
+  @stream(seat, protocol.boxes(@saved))
+}
+
+pub fn new_seed() -> Int { Random.below(1 << 32) }
 
 fn new_token() -> Token { codec.hex(Random.bytes(16)) }
 

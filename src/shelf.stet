@@ -21,9 +21,16 @@ pub type Shelf {
   pub readonly jigsaws: List<Jigsaw>,  // in the order that they were cut
   pub readonly table_index: Size,
 }
+  claim @table_index < @jigsaws.size <= max_jigsaws
+  claim every jigsaw in @jigsaws { jigsaw.layout.is_sound() }
 
-pub fn Shelf.new(take jigsaws: List<Jigsaw>, table_index: Size = 0) -> Shelf {
-  Shelf { jigsaws, table_index }
+// Each jigsaw is laid out on a board first, since it may have come from the disk.
+pub fn Shelf.new(jigsaws: [Jigsaw], table_index: Size = 0) -> Shelf {
+  if not (table_index < jigsaws.size <= max_jigsaws) { panic("only a valid shelf is saved") }
+  Shelf {
+    jigsaws: jigsaws.map(jigsaw => Jigsaw { ..jigsaw, layout: Layout(jigsaw.layout.to_board()) }),
+    table_index,
+  }
 }
 
 pub fn Shelf.on_table(self) -> read Jigsaw { @jigsaws[@table_index] }
@@ -34,7 +41,11 @@ pub fn Shelf.has_room_for(self, id: JigsawId) -> Bool {
 }
 
 // Notes how the table's jigsaw now lies.
-pub fn Shelf.record(edit self, take layout: Layout) { @jigsaws[@table_index].layout = layout }
+pub fn Shelf.record(edit self, take layout: Layout) {
+  proved require layout.is_sound()
+
+  @jigsaws[@table_index].layout = layout
+}
 
 // `seed` scatters the pieces, if the jigsaw has to be cut.
 pub fn Shelf.put_on_table(edit self, id: JigsawId, seed: Int) {

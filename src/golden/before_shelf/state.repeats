@@ -1,0 +1,1 @@
+\³™	#˜¥WÊ‹NˆÇÔÄ-:FÜ¸C×­í5®cÐÍP7»£Íâ
