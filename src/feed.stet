@@ -3,6 +3,8 @@
 // The table is one row for each piece, and each change to a row gets the next revision number. A
 // client says which revision it has reached, and is sent the rows that have changed since, over and
 // over until it reports a later one. So a newcomer catches up just as a loss is repaired.
+//
+// Each jigsaw that comes to the table has a new round, whose rows replace all of the last one's.
 import ./board { Board }
 import ./cutting { Piece }
 import ./geometry { Point }
@@ -17,9 +19,13 @@ pub type Row = at(Point) | joined(to: Piece)
 pub data Entry { piece: Piece, row: Row, revision: Int }
 
 // Takes a client from any revision in `from..to` up to `to`.
-pub data Page { from: Int, to: Int, entries: List<Entry> }
+pub data Page { round: Int, from: Int, to: Int, entries: List<Entry> }
 
-pub type Feed { pub readonly entries: Map<Piece, Entry> = Map(), pub readonly revision: Int = 0 }
+pub type Feed {
+  pub readonly round: Int = 1,
+  pub readonly entries: Map<Piece, Entry> = Map(),
+  pub readonly revision: Int = 0,
+}
   claim every piece, entry in @entries { entry.piece == piece and 0 < entry.revision <= @revision }
   claim every a, first in @entries {
     every b, second in @entries { a == b or first.revision != second.revision }
@@ -57,6 +63,10 @@ spec fn Feed.shows_piece(self, board: Board, piece: Piece) -> Bool {
 
 // Whether each row that has changed since `earlier` has a revision that `earlier` hadn't reached.
 pub spec fn Feed.comes_after(self, earlier: Feed) -> Bool {
+  if @round != earlier.round {
+    return @round > earlier.round and @revision > earlier.revision
+  }
+
   @revision >= earlier.revision
     and every piece, _ in earlier.entries { @entries.has(piece) }
     and every piece, entry in @entries {
@@ -65,7 +75,9 @@ pub spec fn Feed.comes_after(self, earlier: Feed) -> Bool {
 }
 
 // Whether a page has every row in its range, and any other row that it has was replaced after it.
+// One from an earlier round says nothing about this one.
 pub spec fn Page.is_true_of(self, feed: Feed) -> Bool {
+  if @round != feed.round { return @round < feed.round }
   @from < @to <= feed.revision
     and every _, entry in feed.entries {
       if @from < entry.revision <= @to { @entries.has(entry) }
@@ -83,6 +95,15 @@ pub fn Feed.new(board: Board) -> Feed {
   feed
 }
 
+// Revisions carry on, so a SEEN from the last round is behind every row of this one.
+pub fn Feed.start_round(edit self, board: Board) {
+  claim @round == old @round + 1 and @shows(board) and @comes_after(old self)
+
+  first = Entry { piece: 0, row: row_of(board, 0), revision: @revision + 1 }
+  self = Feed { round: @round + 1, entries: Map.of_pairs([(0, first)]), revision: first.revision }
+  @update(board)
+}
+
 fn row_of(board: Board, piece: Piece) -> Row {
   require piece < board.piece_count()
 
@@ -92,13 +113,13 @@ fn row_of(board: Board, piece: Piece) -> Row {
 
 pub fn Feed.update(edit self, board: Board) {
   proved require @can_follow(board)
-  claim @shows(board) and @comes_after(old self)
+  claim @round == old @round and @shows(board) and @comes_after(old self)
 
   // A table that's at rest has no new revisions, so clients can catch up with it.
   claim if (old self).shows(board) { @revision == old @revision }
 
   for piece in 0..board.piece_count() {
-    invariant @can_follow(board) and @comes_after(old self)
+    invariant @round == old @round and @can_follow(board) and @comes_after(old self)
     invariant every done in 0..piece { @shows_piece(board, done) }
     invariant if (old self).shows(board) { identical(self, old self) }
 
@@ -129,7 +150,7 @@ pub fn Feed.pages_after(self, seen: Int) -> List<Page> {
   changes = @changes_after(seen)
   var pages = List<Page>()
   for number in 0..min(changes.size.ceil_div(rows_per_page), max_pages) {
-    pages.push(page_at(number * rows_per_page, changes, seen))
+    pages.push(page_at(@round, number * rows_per_page, changes, seen))
   }
 
   pages
@@ -150,13 +171,13 @@ fn Feed.changes_after(self, seen: Int) -> List<Entry> {
   @entries.values().filter(entry => entry.revision > seen).sorted_by(entry => entry.revision)
 }
 
-fn page_at(start: Size, changes: [Entry], seen: Int) -> Page {
+fn page_at(round: Int, start: Size, changes: [Entry], seen: Int) -> Page {
   require start < changes.size
   claim every feed: Feed {
-    if feed.has_changes(seen, changes) { result.is_true_of(feed) }
+    if feed.round == round and feed.has_changes(seen, changes) { result.is_true_of(feed) }
   }
 
   end = min(start + rows_per_page, changes.size)
   from = if start == 0 { seen } else { changes[start - 1].revision }
-  Page { from, to: changes[end - 1].revision, entries: changes[start..end] }
+  Page { round, from, to: changes[end - 1].revision, entries: changes[start..end] }
 }

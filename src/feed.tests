@@ -18,7 +18,7 @@ fn Viewer.locate(self, piece: Piece) -> (Int, Int, Int) {
 test "a client ends up with the same table, whatever is lost, repeated or reordered" (seed: u32) {
   cut = Cut { columns: 16, rows: 14 }
   var rng = random.new(seed), board = Board(cut, cut.scatter(seed))
-  var feed = Feed(board), viewer = Viewer { cut }, sent = List<Page>()
+  var feed = Feed(board), viewer = Viewer { round: 1, cut }, sent = List<Page>()
   for _ in 0..40 {
     piece = rng.below(30)
     expect board.pick_up("kid", piece)
@@ -47,4 +47,27 @@ test "a client that's up to date is sent nothing" {
   var feed = Feed(board)
   feed.update(board)
   expect feed.pages_after(6).is_empty()
+}
+
+test "a client's rows are all of one jigsaw, whichever frames and pages arrive" (seed: u32) {
+  var rng = random.new(seed)
+  boards = List.filled_by(5, i => {
+    cut = Cut { columns: 1 + rng.below(12), rows: 1 + rng.below(12) }
+    Board(cut, cut.scatter(i))
+  })
+
+  var feed = Feed(boards[0]), viewer = Viewer { round: 1, cut: boards[0].cut }, sent = List<Page>()
+  for board in boards[1..] {
+    feed.start_round(board)
+    for _ in 0..10 {
+      sent.append(feed.pages_after(if rng.chance(0.3) { 0 } else { viewer.seen }))
+      if rng.chance(0.2) { viewer.receive_frame(feed.round, board.cut) }
+      viewer.receive(sent[rng.below(sent.size)])
+      expect viewer.rows.all((piece, row) => row == :at(boards[viewer.round - 1].center(piece)))
+    }
+  }
+
+  viewer.receive_frame(feed.round, boards[4].cut)
+  for page in feed.pages_after(viewer.seen) { viewer.receive(page) }
+  expect viewer.seen == feed.revision and viewer.rows.size == boards[4].piece_count()
 }

@@ -206,7 +206,7 @@ test "nothing is streamed until the token comes back from the address that it wa
     reply = ask("kid", request)
     expect reply.starts_with("moved ") and reply.size <= request.size
     expect gran.exchange("play {"0".repeat(32)} 0") == ["refused no_seat"]
-    expect gran.sees("jigsaw") == "3 1 750 450"
+    expect gran.sees("jigsaw") == "3 1 750 450 1"
   })
 }
 
@@ -402,6 +402,7 @@ data FarPlayer {
   player: Player,
   sent: List<Text>,
   received: List<Text> = [],
+  round: Int = 0,
   seen: Int = 0,
   rows: Map<Text, Text> = Map(),  // each piece's line
   frame_time: Int = -1,
@@ -443,13 +444,16 @@ fn FarPlayer.read(edit self, datagram: Str) {
     ["refused", "no_seat"] => @player.token = ""
     ["seat", token] if @player.token.is_empty() => {
       @player.token = token
-      (@seen, @rows, @frame_time) = (0, Map(), -1)
+      (@round, @seen, @rows, @frame_time) = (0, 0, Map(), -1)
     }
     ["frame", time, _] if is_mine and number(time) > @frame_time => {
       @frame_time = number(time)
       @hands = lines[2..].map(line => copy line)
+      round = number(lines[1].words().list()[5])
+      if round != @round { (@round, @seen, @rows) = (round, 0, Map()) }
     }
-    ["pieces", from, to] if is_mine and number(from) <= @seen < number(to) => {
+    ["pieces", from, to, round] if is_mine and number(from) <= @seen < number(to) => {
+      if number(round) != @round { return }
       @seen = number(to)
       for line in lines[1..] { @rows[line.words().list()[1]] = line }
     }
@@ -520,7 +524,7 @@ test "a page from before the server restarted doesn't hide a later move" {
 
     send_sigterm()
     start([])
-    gran = FarPlayer("gran")
+    gran = FarPlayer { ..FarPlayer("gran"), round: 1 }  // so that only its tag can keep it out
     gran.read(delayed)
     gran.settle()
     gran.settle(gran.drag_samples(0, "400 225"))

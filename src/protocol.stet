@@ -67,10 +67,10 @@ pub fn refusal(reason: Refusal) -> Text { "refused {reason.name}\n" }
 // token is left out, since the address may have passed to someone else.
 pub fn for_seat(token: Token, text: Str) -> Text { "{text}for {token.first_bytes(8)}\n" }
 
-pub fn frame(game: Game, revision: Int) -> Text {
+pub fn frame(game: Game, revision: Int, round: Int) -> Text {
   cut = game.board.cut
   var text = "frame {game.board.now.ms()} {revision}\n"
-  text.add("jigsaw {cut.columns} {cut.rows} {cut.table_width()} {cut.table_height()}\n")
+  text.add("jigsaw {cut.columns} {cut.rows} {cut.table_width()} {cut.table_height()} {round}\n")
   for name, hand in game.hands {
     activity = describe(hand.activity(game.board))
     text.add("hand {name} {hand.pointer.x} {hand.pointer.y} {hand.shake()} {activity}\n")
@@ -89,7 +89,7 @@ fn describe(activity: Activity) -> Text {
 }
 
 pub fn pieces(page: Page) -> Text {
-  var text = "pieces {page.from} {page.to}\n"
+  var text = "pieces {page.from} {page.to} {page.round}\n"
   for entry in page.entries {
     text.add(match entry.row {
       :at(center) => "at {entry.piece} {center.x} {center.y}\n"

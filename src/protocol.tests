@@ -26,7 +26,7 @@ test "a frame has the time, the revision and what each hand is doing" {
   game.add_sample("gran", Sample { time: 0ms, position: center, is_pressed: true })
   game.add_sample("gran", Sample { time: 16ms, position: center, is_pressed: false })
   game.tick()
-  expect frame(game, 7) == "frame 20 7\njigsaw 1 1 450 450\nhand gran 200 150 0 slipped 0\n"
+  expect frame(game, 7, 3) == "frame 20 7\njigsaw 1 1 450 450 3\nhand gran 200 150 0 slipped 0\n"
 }
 
 test "the largest frame and page fit in a datagram" {
@@ -41,12 +41,12 @@ test "the largest frame and page fit in a datagram" {
   }
 
   // Each hand could have another digit in x and in y, and two more in its shake.
-  text = for_seat(token, frame(game, Int.max_value()))
+  text = for_seat(token, frame(game, Int.max_value(), Int.max_value()))
   expect text.count("50 3950 0 carrying 15") == seats.max_players
   expect text.size + 4 * seats.max_players <= max_datagram_size
 
   entry = feed.Entry { piece: 1599, row: :at(Point { x: 10_000, y: 10_000 }), revision: 0 }
   entries = List.filled(feed.rows_per_page, entry)
-  page = Page { from: Int.max_value(), to: Int.max_value(), entries }
+  page = Page { round: Int.max_value(), from: Int.max_value(), to: Int.max_value(), entries }
   expect for_seat(token, pieces(page)).size <= max_datagram_size
 }

@@ -108,7 +108,7 @@ fn Server.broadcast(edit self) {
   claim before Udp.reply(_, to, _) { (old @seats).stream_to(to) }
 
   @feed.update(@game.board)
-  frame = protocol.frame(@game, @feed.revision)
+  frame = protocol.frame(@game, @feed.revision, @feed.round)
   for seat in @seats.all {
     seen = seat.seen else continue
     for page in @feed.pages_after(seen) { @stream(seat, protocol.pieces(page)) }

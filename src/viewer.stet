@@ -8,24 +8,46 @@ import ./board { Board }
 import ./cutting { Cut, Piece, piece_size }
 import ./feed { Feed, Page, Row }
 
-pub data Viewer { cut: Cut, seen: Int = 0, rows: Map<Piece, Row> = Map() }
+pub data Viewer { round: Int, cut: Cut, seen: Int = 0, rows: Map<Piece, Row> = Map() }
 
-// Whether it has every row that hasn't changed since the revision that it has reached.
+// Whether it has every row that hasn't changed since the revision that it has reached, and none
+// for a piece that isn't there. One that's in an earlier round is yet to forget its rows.
 pub spec fn Viewer.is_in_step_with(self, feed: Feed) -> Bool {
-  0 <= @seen <= feed.revision and every piece, entry in feed.entries {
-    if entry.revision <= @seen { @rows.get(piece) == entry.row }
+  if @round != feed.round { return @round < feed.round }
+  0 <= @seen <= feed.revision
+    and every piece, _ in @rows { feed.entries.has(piece) }
+    and every piece, entry in feed.entries {
+      if entry.revision <= @seen { @rows.get(piece) == entry.row }
+    }
+}
+
+// Takes the `jigsaw` line of the latest frame.
+pub fn Viewer.receive_frame(edit self, round: Int, cut: Cut) {
+  // No row outlasts its round.
+  claim @round == round
+  claim if round == old @round { identical(self, old self) } else { @rows.is_empty() }
+  claim every feed: Feed {
+    if (old self).is_in_step_with(feed) and round <= feed.round { @is_in_step_with(feed) }
   }
+
+  if round != @round { self = Viewer { round, cut } }
 }
 
 pub fn Viewer.receive(edit self, page: Page) {
-  claim @seen == if page.from <= old @seen { max(page.to, old @seen) } else { old @seen }
+  // No row comes from another round.
+  claim if page.round == old @round and page.from <= old @seen {
+    @round == old @round and @seen == max(page.to, old @seen)
+  } else {
+    identical(self, old self)
+  }
+
   claim every feed: Feed {
     if (old self).is_in_step_with(feed) and page.is_true_of(feed) { @is_in_step_with(feed) }
   }
 
-  if not (page.from <= @seen < page.to) { return }
+  if page.round != @round or not (page.from <= @seen < page.to) { return }
   for at, entry in page.entries {
-    invariant @seen == old @seen
+    invariant @round == old @round and @seen == old @seen
     invariant every piece: Piece {
       (any kept in page.entries[..at] { kept.piece == piece and @rows.get(piece) == kept.row })
         or (@rows.get(piece) == (old @rows).get(piece)
@@ -39,7 +61,7 @@ pub fn Viewer.receive(edit self, page: Page) {
 }
 
 pub proof fn a_newcomer_is_in_step(cut: Cut, feed: Feed) {
-  claim Viewer { cut }.is_in_step_with(feed)
+  claim Viewer { round: feed.round, cut }.is_in_step_with(feed)
 }
 
 pub proof fn an_update_spoils_no_viewer_or_page(
@@ -86,7 +108,8 @@ pub proof fn a_viewer_that_has_caught_up_sees_the_board(
   piece: Piece,
 ) {
   require feed.shows(board), piece < board.piece_count()
-  require viewer.is_in_step_with(feed), viewer.seen == feed.revision, viewer.cut == board.cut
+  require viewer.round == feed.round, viewer.cut == board.cut
+  require viewer.is_in_step_with(feed), viewer.seen == feed.revision
   claim viewer.draws(piece, feed.revision) == as_on_board(board, piece)
 
   follow_joins(viewer, feed, board, piece, feed.revision)
@@ -94,7 +117,8 @@ pub proof fn a_viewer_that_has_caught_up_sees_the_board(
 
 proof fn follow_joins(viewer: Viewer, feed: Feed, board: Board, piece: Piece, steps: Int) {
   require feed.shows(board), piece < board.piece_count()
-  require viewer.is_in_step_with(feed), viewer.seen == feed.revision, viewer.cut == board.cut
+  require viewer.round == feed.round, viewer.cut == board.cut
+  require viewer.is_in_step_with(feed), viewer.seen == feed.revision
   require feed.entries[piece].row is :at(_) or steps > feed.revision - feed.entries[piece].revision
   claim viewer.draws(piece, steps) == as_on_board(board, piece)
   decreases steps

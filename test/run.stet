@@ -16,6 +16,7 @@ type Client {
   socket: net.Socket,
   token: Text,
   time: Int = 0,
+  round: Int = 0,
   seen: Int = 0,
   rows: Map<Int, Row> = Map(),
 }
@@ -45,8 +46,13 @@ fn Client.move(edit self, port: net.Port) {
 fn Client.read_datagram(edit self, text: Str) {
   body = text.strip_suffix("for {@token.first_bytes(8)}\n") else return
   lines = body.lines()
-  ["pieces", from, to] = lines[0].words().list()[..] else return
-  if not (number(from) <= @seen < number(to)) { return }
+  if lines[0].starts_with("frame ") {
+    latest = number(lines[1].words().list()[5])
+    if latest > @round { (@round, @seen, @rows) = (latest, 0, Map()) }
+  }
+
+  ["pieces", from, to, round] = lines[0].words().list()[..] else return
+  if number(round) != @round or not (number(from) <= @seen < number(to)) { return }
   @seen = number(to)
   for line in lines[1..] {
     match line.words().list() {
