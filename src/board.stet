@@ -226,7 +226,7 @@ pub spec fn Board.is_kept_until(self, player: Name, piece: Piece, time: Duration
   piece < @piece_count() and @is_owner(player, piece) and (@grace_ends(piece) else time) >= time
 }
 
-pub spec fn Board.is_unheld(self) -> Bool {
+pub fn Board.is_unheld(self) -> Bool {
   every piece in 0..@piece_count() { @hold(piece) is none }
 }
 

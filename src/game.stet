@@ -62,6 +62,19 @@ pub fn Game.new(take board: Board) -> Game {
   Game { board }
 }
 
+// Whether no piece is carried, in its grace period or waiting to snap.
+pub fn Game.is_at_rest(self) -> Bool { @board.is_unheld() and @placements.waiting.is_empty() }
+
+// Returns a game on a board that hasn't been played on yet, with the same clock and hands.
+pub fn Game.with_board(self, take board: Board) -> Game {
+  proved require board.is_unheld() and board.now == 0s
+
+  board.pass_time(@board.now)
+  var hands = Map<Name, Hand>()
+  for name, hand in @hands { hands[name] = hand.for_next_jigsaw() }
+  Game { board, hands }
+}
+
 pub fn Game.add_sample(edit self, player: Name, sample: Sample) {
   claim spares_others(old @board, @board, player)
 

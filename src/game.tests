@@ -453,3 +453,39 @@ test "a press picks up the piece that it's on and moves no other, however soon i
     expect max(moved.x.abs(), moved.y.abs()) <= if piece == to { 20 + 2 * shake } else { 0 }
   }
 }
+
+test "a game isn't at rest during a hold or its grace period" {
+  var family = Family()
+  expect family.game.is_at_rest()
+  family.gran_drags_to(200)
+  expect not family.game.is_at_rest()
+  family.gran.is_pressed = false
+  family.play(2400ms)
+  expect not family.game.is_at_rest()
+  family.play(200ms)
+  expect family.game.is_at_rest()
+}
+
+test "hands carry on at another board, where a button that's already down picks up nothing" {
+  var family = Family()
+  family.gran.aim = at(270)
+  family.play(2s)
+  family.gran.is_pressed = true
+  family.play(each(tick_length, 1s))
+
+  before = copy family.game
+  family.game = before.with_board(Board(Cut { columns: 1, rows: 1 }, [at(270)]))
+  expect family.game.board.now == before.board.now and family.game.hands.keys() == ["kid", "gran"]
+  for name, hand in family.game.hands {
+    expect hand.pointer == before.hands[name].pointer and hand.shake() == before.hands[name].shake()
+  }
+
+  for is_pressed in [true, false] {
+    family.gran.is_pressed = is_pressed
+    family.play(1s)
+    expect family.activity("gran") == :aiming(0)
+  }
+
+  family.gran_drags_to(270)
+  expect family.activity("gran") == :carrying(0)
+}

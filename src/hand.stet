@@ -277,3 +277,8 @@ pub fn Hand.restart_clock(edit self, edit board: Board) {
   @reaching_until = none
   @latest.time = -1ms
 }
+
+// A press that's still looking for a piece was meant for the last jigsaw, so it gives up.
+pub fn Hand.for_next_jigsaw(self) -> Hand {
+  Hand { ..self, grip: none, reaching_until: none, dropped: none }
+}
