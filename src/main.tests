@@ -950,7 +950,7 @@ test "a folder from before the shelf opens intact, as `first`" {
 }
 
 test "only a seat's current token, already played with, is heeded from its address" {
-  request = "shelf TOKEN"
+  request = each("shelf TOKEN", "propose TOKEN 1 cats 2 2", "agree TOKEN 1", "decline TOKEN 1")
   with_server(() => {
     gran = sit_down("gran")
     expect gran.exchange(request.replace("TOKEN", gran.token)) == ["refused no_seat"]
@@ -962,5 +962,124 @@ test "only a seat's current token, already played with, is heeded from its addre
       expect elsewhere.exchange(datagram) == ["refused no_seat"]
       expect gran.exchange(datagram).has("refused no_seat") == (token != gran.token)
     }
+  })
+}
+
+// ## Choosing
+
+// Clients that keep sending. A pointer is the `X Y BUTTON` of a sample, or "" for a watcher.
+data Room { players: Map<Text, Player> = Map(), pointers: Map<Text, Text> = Map() }
+
+const bare_table = "9000 9000 up"
+
+fn Room.new(names: [Str] = ["gran", "kid"]) -> Room {
+  var room = Room {}
+  for name in names { room.enter(name, bare_table) }
+  room
+}
+
+fn Room.enter(edit self, name: Str, pointer: Str) {
+  @players[name] = sit_down(name)
+  @point(name, pointer)
+}
+
+fn Room.point(edit self, name: Str, pointer: Str) {
+  @pointers[name] = pointer
+  _ = @play(40ms)
+}
+
+// Returns the lines that each one got in the last tick.
+fn Room.play(self, time: Duration) -> Map<Text, List<Text>> {
+  var received = Map<Text, List<Text>>()
+  for _, player in @players { _ = player.unread() }
+  for _ in 0..time / 20ms {
+    now = checkpoint().at
+    for name, pointer in @pointers {
+      sample = if pointer.is_empty() { "" } else { "{now} {pointer}" }
+      @players[name].send("play {@players[name].token} 999999\n{sample}")
+    }
+
+    wait(20ms)
+    for name, _ in @pointers { received[name] = @players[name].unread() }
+  }
+
+  received
+}
+
+// Sends a request, with the sender's token after its first word, and returns any refusal.
+fn Room.ask(self, name: Str, request: Str) -> Text {
+  player = @players[name]
+  (verb, rest) = request.cut(' ')
+  player.send("{verb} {player.token} {rest else ""}")
+  wait(20ms)
+  player.unread().filter(is_reply).join("\n")
+}
+
+// Plays on, and returns the `table` datagram that everyone then gets, from ROUND up to the tag.
+fn Room.status(self, after: Duration = 20ms) -> Text {
+  statuses = @play(after).map((name, lines) => {
+    frame = lines.last_where(line => line.starts_with("frame ")) else panic("there's no frame")
+    prefix = "table {frame.words().list()[1]} "
+    from = lines.find_where(line => line.starts_with(prefix)) else panic("there's no table")
+    expect lines.last() == tag_of(@players[name].token)
+    copy lines[from..lines.size - 1].join(", ").trim_prefix(prefix)
+  })
+
+  expect statuses.all(status => status == statuses[0])
+  statuses[0]
+}
+
+test "a choice gets the first refusal that applies, and a late one doesn't count" {
+  with_jigsaw(4, 3, () => {
+    room = Room()
+    for request in ["agree 1", "decline 1", "propose 2 cats 2 2", "propose 0 first 4 3"] {
+      expect room.ask("kid", request) == "refused stale"
+    }
+
+    expect room.ask("kid", "propose 1 first 4 3") == "refused on_table"
+    expect room.ask("kid", "propose 1 cats 41 2") == "" and room.status() == "1 first 12 1"
+    expect room.ask("kid", "propose 1 first 3 4") == ""
+    for jigsaw in ["dogs 2 2", "first 4 3", "first 3 4"] {
+      expect room.ask("gran", "propose 1 {jigsaw}") == "refused busy"
+    }
+
+    token = room.players["gran"].token
+    for request in ["agree {token} 1", "agree {token} 2", "shelf {token}"] {
+      expect ask("elsewhere", request) == "refused no_seat\n"
+    }
+
+    expect room.status() == "1 first 12 1, proposal kid first 3 4, waiting gran"
+    expect room.ask("gran", "decline 1") == "" and room.status() == "1 first 12 2"
+
+    expect room.ask("kid", "propose 2 cats 2 2") == ""
+    for request in ["agree 1", "decline 1"] { expect room.ask("gran", request) == "refused stale" }
+    expect room.ask("kid", "propose 1 first 3 4") == "refused stale"
+    expect room.status() == "1 first 12 2, proposal kid cats 2 2, waiting gran"
+  })
+}
+
+test "a proposal that Gran never answers closes at 60 seconds" {
+  with_jigsaw(4, 3, () => {
+    room = Room()
+    expect room.ask("kid", "propose 1 cats 2 2") == ""
+    expect room.status(after: 59_960ms) == "1 first 12 1, proposal kid cats 2 2, waiting gran"
+    expect room.status() == "1 first 12 2"
+  })
+}
+
+test "a proposal closes with its proposer's seat, which none of the four requests keeps" {
+  with_jigsaw(4, 3, () => {
+    var room = Room()
+    _ = room.pointers.swap_remove("kid")
+    for _ in 0..10 {
+      for request in ["propose 1 cats 2 2", "shelf", "agree 1", "decline 2"] {
+        expect room.ask("kid", request) != "refused no_seat"
+      }
+
+      expect room.status(after: 900ms) == "1 first 12 1, proposal kid cats 2 2, waiting gran"
+    }
+
+    expect room.status(after: 300ms) == "1 first 12 2"
+    expect room.ask("kid", "shelf") == "refused no_seat"
   })
 }

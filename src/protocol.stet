@@ -1,12 +1,14 @@
 // The text of the datagrams, which README.md describes.
 import unicode
+import ./cutting { Cut, Side }
 import ./feed { Page }
 import ./game { Game }
 import ./geometry { Coordinate, Point }
 import ./hand { Activity, Sample }
 import ./player { Name }
-import ./seats { Refusal, Token }
-import ./shelf { JigsawId, Shelf }
+import ./proposals { Choice, ChoiceRefusal, Proposals }
+import ./seats { Refusal, Seats, Token }
+import ./shelf { JigsawId, Picture, Shelf }
 
 // Small enough to cross the internet without being split into fragments.
 pub const max_datagram_size = 1200
@@ -18,11 +20,13 @@ pub type Request =
   | join(name: Name, key: Text)
   | play(token: Token, seen: Int, samples: List<Sample>)
   | shelf(token: Token)
+  | choose(token: Token, number: Int, choice: Choice)
 
 pub fn parse(datagram: [u8]) -> Request? {
   lines = (try datagram.utf8()).lines()
   first_line = try lines.first()
-  match first_line.words().list() {
+  words = first_line.words().list()
+  match words {
     ["join", name, _, ..] if lines.size == 1 => {
       key = unicode.trim(after_first_word(after_first_word(first_line)))
       :join(try Name.of(name), key)
@@ -33,9 +37,27 @@ pub fn parse(datagram: [u8]) -> Request? {
       :play(try Token.of(token), try seen.parse_digits(10), samples)
     }
     ["shelf", token] if lines.size == 1 => :shelf(try Token.of(token))
+    [verb, token, number, ..] if lines.size == 1 => {
+      choice = try parse_choice(verb, words[3..])
+      :choose(try Token.of(token), try number.parse_digits(10), choice)
+    }
     else => none
   }
 }
+
+fn parse_choice(verb: Str, details: [Str]) -> Choice? {
+  match details {
+    [picture, columns, rows] if verb == "propose" => {
+      cut = Cut { columns: try parse_side(columns), rows: try parse_side(rows) }
+      :propose(JigsawId { picture: try Picture.of(picture), cut })
+    }
+    [] if verb == "agree" => :agree
+    [] if verb == "decline" => :decline
+    else => none
+  }
+}
+
+fn parse_side(word: Str) -> Side? { Side.of(try word.parse_digits(10)) }
 
 fn after_first_word(text: Str) -> Str {
   word = text.words().first() else return ""
@@ -61,8 +83,9 @@ fn parse_coordinate(word: Str) -> Coordinate? {
 pub fn seat(token: Token) -> Text { "seat {token}\n" }
 pub fn moved(token: Token) -> Text { "moved {token}\n" }
 pub fn refusal(reason: Refusal) -> Text { "refused {reason.name}\n" }
+pub fn choice_refusal(reason: ChoiceRefusal) -> Text { "refused {reason.name}\n" }
 
-// Ends a frame or a page by saying which seat it's for. Times and revisions start again when the
+// Ends a datagram by saying which seat it's for. Times and revisions start again when the
 // server does, but so do seats, so a client can tell a late one from an earlier run. Most of the
 // token is left out, since the address may have passed to someone else.
 pub fn for_seat(token: Token, text: Str) -> Text { "{text}for {token.first_bytes(8)}\n" }
@@ -95,6 +118,26 @@ pub fn pieces(page: Page) -> Text {
       :at(center) => "at {entry.piece} {center.x} {center.y}\n"
       :joined(other) => "joined {entry.piece} {other}\n"
     })
+  }
+
+  text
+}
+
+pub fn table_status(
+  game: Game,
+  round: Int,
+  picture: Picture,
+  proposals: Proposals,
+  seats: Seats,
+) -> Text {
+  board = game.board
+  var text = "table {board.now.ms()} {round} {picture} {board.cluster_count()} {proposals.number}\n"
+  proposal = proposals.open else return text
+  text.add("proposal {proposal.proposer} {describe_jigsaw(proposal.jigsaw)}\n")
+  for seat in seats.all {
+    if game.hands.has(seat.name) and proposal.waits_for(seat.name, board) {
+      text.add("waiting {seat.name}\n")
+    }
   }
 
   text

@@ -20,6 +20,31 @@ expect parse("") is none
 expect parse("play short 0") is none
 expect parse("play {token} -1") is none
 
+test "a proposal has a picture and two sides" {
+  jigsaw = JigsawId { picture: "猫", cut: Cut { columns: 40, rows: 1 } }
+  expect parse("propose {token} 3 猫 40 1\n") == :choose(token, 3, :propose(jigsaw))
+}
+
+test "a request about the shelf has just its own words, each in range" {
+  request = each(
+    "propose T 1 cats 0 2",
+    "propose T 1 cats 2 41",
+    "propose T 1 cats 2",
+    "propose T 1 cats 2 2 2",
+    "propose T 1 Tx 2 2",
+    "propose T 1",
+    "agree T",
+    "agree T x",
+    "agree T 1 cats 2 2",
+    "agree T 1\nmore",
+    "decline T 1 1",
+    "decline short 1",
+    "shelf T 1",
+    "shelf T\nmore",
+  )
+  expect parse(request.replace("T", token)) is none
+}
+
 test "a frame has the time, the revision and what each hand is doing" {
   center = Point { x: 200, y: 150 }
   var game = Game(Board(Cut { columns: 1, rows: 1 }, [center]))

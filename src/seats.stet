@@ -47,6 +47,7 @@ pub type Change = unchanged | restarted | moved
 
 pub data Sender { name: Name, change: Change }
 
+// The longest seated comes first.
 pub type Seats { pub readonly all: List<Seat> = [] }
   claim @all.size <= max_players
 

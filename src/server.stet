@@ -9,6 +9,7 @@ import ./game { Game }
 import ./hand { Sample }
 import ./layouts { Layout }
 import ./player { Name }
+import ./proposals { Choice, Proposals }
 import ./protocol
 import ./saving
 import ./seats { Refusal, Seat, Seats, Token }
@@ -30,6 +31,7 @@ type Server {
   saved: Shelf,
   saved_at: Duration = 0s,
   seats: Seats = Seats(),
+  proposals: Proposals = Proposals(),
 }
   claim @feed.can_follow(@game.board)
   claim every method { @feed.comes_after(old @feed) }
@@ -78,8 +80,13 @@ fn Server.receive_until(edit self, deadline: MonotonicTime) {
 fn Server.tick(edit self) {
   claim every seat in @seats.all { (old @seats.all).has(seat) }
 
-  for name in @seats.remove_silent(@game.board.now) { @game.remove_player(name) }
+  for name in @seats.remove_silent(@game.board.now) {
+    @game.remove_player(name)
+    @proposals.forget(name)
+  }
+
   @game.tick()
+  @proposals.expire(@game.board.now)
 
   // Nobody sees a join until it's on disk.
   has_joined = @game.board.leaders != @saved.on_table().layout.leaders
@@ -109,10 +116,12 @@ fn Server.broadcast(edit self) {
 
   @feed.update(@game.board)
   frame = protocol.frame(@game, @feed.revision, @feed.round)
+  status = protocol.table_status(@game, @feed.round, @saved.on_table().picture, @proposals, @seats)
   for seat in @seats.all {
     seen = seat.seen else continue
     for page in @feed.pages_after(seen) { @stream(seat, protocol.pieces(page)) }
     @stream(seat, frame)
+    @stream(seat, status)
   }
 }
 
@@ -130,6 +139,7 @@ fn Server.handle(edit self, datagram: [u8], sender: net.Peer) {
     :join(name, key) => @join(name, key, sender)
     :play(token, seen, samples) => @play(token, seen, samples, sender)
     :shelf(token) => @list_shelf(token, sender)
+    :choose(token, number, choice) => @choose(token, number, choice, sender)
   }
 }
 
@@ -220,6 +230,13 @@ fn Server.offer_move(edit self, token: Token, sender: net.Peer) {
 fn Server.list_shelf(self, token: Token, sender: net.Peer) {
   seat = @seats.find_active(sender, token) else return @refuse(sender, :no_seat)
   @stream(seat, protocol.boxes(@saved))
+}
+
+fn Server.choose(edit self, token: Token, number: Int, choice: Choice, sender: net.Peer) {
+  name = @seats.find_active(sender, token)?.name else return @refuse(sender, :no_seat)
+  @proposals.choose(name, number, choice, @saved, @game.board.now) catch refusal {
+    return @send(sender, protocol.choice_refusal(refusal))
+  }
 }
 
 pub fn new_seed() -> Int { Random.below(1 << 32) }
