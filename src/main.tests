@@ -1083,3 +1083,165 @@ test "a proposal closes with its proposer's seat, which none of the four request
     expect room.ask("kid", "shelf") == "refused no_seat"
   })
 }
+
+// ## Changing
+
+// Returns where each piece is drawn, by the rule in README.md.
+fn Room.places(self) -> List<(Int, Int)> {
+  lines =
+    @players["gran"].exchange("play {@players["gran"].token} 0").map(line => line.words().list())
+  jigsaw = lines.last_where(words => words[0] == "jigsaw") else panic("there's no frame")
+  columns = number(jigsaw[1])
+  List.filled_by(columns * number(jigsaw[2]), piece => {
+    var other = piece
+    loop {
+      row = lines.last_where(words => words[0] is "at" | "joined" and words[1] == "{other}")
+        else panic("piece {other} has no row")
+      if row[0] == "at" {
+        (across, down) = (piece % columns - other % columns, piece / columns - other / columns)
+        return (number(row[2]) + 100 * across, number(row[3]) + 100 * down)
+      }
+
+      other = number(row[2])
+    }
+  })
+}
+
+fn Room.gran_puts(edit self, piece: Int, place: Str) {
+  (x, y) = @places()[piece]
+  for pointer in ["{x} {y} down", "{place} down", "{place} up"] {
+    @point("gran", pointer)
+    _ = @play(600ms)
+  }
+}
+
+// Joins piece 0 to piece 1, and lets the grace period pass.
+fn Room.gran_joins_two(edit self) {
+  @gran_puts(1, "350 225")
+  @gran_puts(0, "250 225")
+}
+
+fn Room.change_to(self, jigsaw: Str, n: Int) {
+  expect @ask("kid", "propose {n} {jigsaw}") == "" and @ask("gran", "agree {n}") == ""
+}
+
+test "the players change to another jigsaw, and come back to Gran's as she left it" {
+  scenarios.run(main, settings: harbor_settings, () => {
+    var room = Room()
+    room.enter("watcher", "")
+    expect room.status() == "1 harbor 12 1"
+    room.gran_joins_two()
+    room.gran_puts(5, "600 400")  // Nothing but the change saves this in time.
+    places = room.places()
+
+    expect room.ask("kid", "propose 1 cats 2 2") == ""
+    expect room.status() == "1 harbor 11 1, proposal kid cats 2 2, waiting gran"
+    expect room.ask("gran", "agree 1") == "" and room.status() == "2 cats 4 2"
+    expect room.players["gran"].sees("jigsaw") == "2 2 600 600 2"
+    expect room.players["gran"].boxes() == ["harbor 4 3 11", "cats 2 2 4"]
+
+    expect room.ask("gran", "propose 2 harbor 4 3") == "" and room.ask("kid", "agree 2") == ""
+    expect room.status() == "3 harbor 11 3" and room.places() == places
+  })
+}
+
+test "a change waits for Gran's hold and grace period, and keeps her join and her shake" {
+  with_jigsaw(4, 3, () => {
+    var room = Room()
+    room.gran_puts(1, "620 375")
+    room.point("kid", "9000 9000 down")
+    _ = room.pointers.swap_remove("gran")
+    gran = room.players.swap_remove("gran") else panic("Gran isn't there")
+    gran.drag(0, "500 375")
+    _ = gran.shake_about(500, "down", 3s)
+
+    expect room.ask("kid", "propose 1 cats 2 2") == ""
+    gran.send("agree {gran.token} 1")
+    for (button, time) in [("down", 5s), ("up", 2500ms)] {
+      expect room.status() == "1 first 12 1, proposal kid cats 2 2"
+      expect not gran.shake_about(500, button, time).has("jigsaw 2 2 600 600 2")
+    }
+
+    // The very next frame shows the change, once that has been saved.
+    lines = gran.shake_about(500, "up", 60ms)
+    expect lines.first_where(line => line.starts_with("jigsaw ")) == "jigsaw 2 2 600 600 2"
+    expect least_shake(lines) == 40
+    expect gran.boxes() == ["first 4 3 11", "cats 2 2 4"]
+
+    place = gran.sees("at 0")
+    for (button, activity) in [("down", "aiming 0"), ("up", "aiming 0"), ("down", "carrying 0")] {
+      room.point("kid", "{place} {button}")
+      expect gran.sees("hand kid").ends_with(activity)
+    }
+  })
+}
+
+test "silence agrees to put a finished jigsaw away after 20 seconds, and a decline doesn't" {
+  declines = each(false, true)
+  with_jigsaw(2, 1, () => {
+    var room = Room()
+    room.gran_joins_two()
+    expect room.ask("kid", "propose 1 cats 2 2") == ""
+    expect room.status(after: 19_960ms) == "1 first 1 1, proposal kid cats 2 2, waiting gran"
+    if declines { expect room.ask("gran", "decline 1") == "" }
+    expect room.status() == if declines { "1 first 1 2" } else { "2 cats 4 2" }
+  })
+}
+
+test "agreement survives a move or a restart, and a newcomer is waited for until he leaves" {
+  moves = each(true, false)
+  with_jigsaw(4, 3, () => {
+    var room = Room()
+    expect room.ask("kid", "propose 1 cats 2 2") == ""
+    edit kid = room.players["kid"]
+    if moves { kid = Player("kid", kid.token) }
+    kid.token = if moves { kid.ask_to_move() } else { kid.join_again() }
+
+    room.enter("tom", bare_table)
+    expect room.status() == "1 first 12 1, proposal kid cats 2 2, waiting gran, waiting tom"
+    expect room.ask("gran", "agree 1") == ""
+    _ = room.pointers.swap_remove("tom")
+    expect room.status(after: 9900ms) == "1 first 12 1, proposal kid cats 2 2, waiting tom"
+    expect room.status(after: 200ms) == "2 cats 4 2"
+  })
+}
+
+test "agreement is lost with a seat, and the longest seated is listed first" {
+  with_jigsaw(4, 3, () => {
+    var room = Room()
+    room.enter("tom", "")
+    room.enter("ann", bare_table)
+    room.point("tom", bare_table)
+    room.change_to("cats 2 2", 1)
+
+    _ = room.pointers.swap_remove("gran")
+    _ = room.play(11s)
+    room.enter("gran", bare_table)
+    expect room.status().ends_with("cats 2 2, waiting tom, waiting ann, waiting gran")
+  })
+}
+
+test "a full shelf takes a new jigsaw only in place of the earliest finished one" {
+  with_jigsaw(4, 3, () => {
+    var room = Room(["gran"])
+    token = room.players["gran"].token
+    for n in 1..=19 { room.players["gran"].send("propose {token} {n} p{n} 2 1") }
+    expect room.status(after: 1s) == "20 p19 2 20"
+    expect room.ask("gran", "propose 20 p20 2 1") == "refused shelf_full"
+
+    for request in ["propose 20 p7 2 1", "propose 21 p3 2 1"] {
+      expect room.ask("gran", request) == ""
+      room.gran_joins_two()
+    }
+
+    expect room.ask("gran", "propose 22 p20 2 1") == ""
+    var expected: List<Text> = ["first 4 3 12", "p1 2 1 2", "p2 2 1 2"]
+    for n in 4..=20 { expected.push("p{n} 2 1 {if n == 7 { 1 } else { 2 }}") }
+    expect room.players["gran"].boxes() == expected
+
+    power_loss()
+    start([])
+    room = Room(["gran"])
+    expect room.status() == "1 p20 2 1" and room.players["gran"].boxes() == expected
+  })
+}

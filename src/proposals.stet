@@ -1,5 +1,6 @@
 // How the family chooses the next jigsaw together.
 import ./board { Board }
+import ./game { Game }
 import ./player { Name }
 import ./shelf { JigsawId, Shelf }
 
@@ -16,6 +17,10 @@ pub data Proposal { proposer: Name, jigsaw: JigsawId, opened_at: Duration, agree
 pub fn Proposal.waits_for(self, player: Name, board: Board) -> Bool {
   silence_agrees = board.cluster_count() == 1 and board.now - @opened_at >= time_to_object
   not (@agreed.has(player) or silence_agrees)
+}
+
+pub fn Proposal.passes(self, game: Game) -> Bool {
+  not game.hands.any((name, _) => @waits_for(name, game.board)) and game.is_at_rest()
 }
 
 pub type Proposals {

@@ -87,6 +87,7 @@ fn Server.tick(edit self) {
 
   @game.tick()
   @proposals.expire(@game.board.now)
+  @change_jigsaw_if_agreed()
 
   // Nobody sees a join until it's on disk.
   has_joined = @game.board.leaders != @saved.on_table().layout.leaders
@@ -106,6 +107,21 @@ fn Server.save(edit self) {
   }
 
   @saved_at = @game.board.now
+}
+
+fn Server.change_jigsaw_if_agreed(edit self) {
+  proposal = @proposals.open else return
+  if not proposal.passes(@game) { return }
+
+  var shelf = @saved
+  shelf.record(Layout(@game.board))
+  shelf.put_on_table(proposal.jigsaw, new_seed())
+  tasks.uncanceled(save_timeout, () => saving.save(shelf))
+
+  @saved = shelf
+  @game = @game.with_board(@saved.on_table().layout.to_board())
+  @feed.start_round(@game.board)
+  @proposals.close()
 }
 
 fn Server.broadcast(edit self) {
@@ -237,6 +253,8 @@ fn Server.choose(edit self, token: Token, number: Int, choice: Choice, sender: n
   @proposals.choose(name, number, choice, @saved, @game.board.now) catch refusal {
     return @send(sender, protocol.choice_refusal(refusal))
   }
+
+  @change_jigsaw_if_agreed()
 }
 
 pub fn new_seed() -> Int { Random.below(1 << 32) }
