@@ -1245,3 +1245,129 @@ test "a full shelf takes a new jigsaw only in place of the earliest finished one
     expect room.status() == "1 p20 2 1" and room.players["gran"].boxes() == expected
   })
 }
+
+test "a client that misses the first frames of a round never mixes two jigsaws" {
+  with_jigsaw(4, 3, () => {
+    room = Room()
+    var far = FarPlayer("watcher")
+    far.settle()
+    (old_rows, old_datagrams) = (far.rows, far.received)
+    expect old_rows.size == 12
+
+    room.change_to("cats 2 2", 1)
+    wait(100ms)
+    var arrived = List<Text>(), bytes = List<u8>()
+    while Udp.receive_now(far.player.socket, edit bytes, 1200) is :ok(_, _) {
+      arrived.push(bytes.utf8_lossy())
+      bytes.clear()
+    }
+
+    expect arrived.any(text => text.starts_with("pieces {far.seen} "))
+    for text in arrived.filter(text => not text.starts_with("frame ")) { far.read(text) }
+    expect far.rows == old_rows
+
+    far.read(arrived.last_where(text => text.starts_with("frame ")) else panic("there's no frame"))
+    for datagram in old_datagrams { far.read(datagram) }
+    expect far.rows.is_empty()
+
+    far.settle()
+    for datagram in old_datagrams { far.read(datagram) }
+    expect far.rows.size == 4
+    for piece, (x, y) in room.places() { expect far.rows["{piece}"] == "at {piece} {x} {y}" }
+  })
+}
+
+test "a crash just after a change keeps the shelf and the table, but no proposal" {
+  with_old_folder(() => {
+    var room = Room()
+    expect room.status() == "1 first 11 1"
+    places = room.places()
+    room.change_to("cats 2 2", 1)
+    expect room.status() == "2 cats 4 2" and room.ask("kid", "propose 2 dogs 2 2") == ""
+
+    scenarios.kill()
+    start([])
+    room = Room()
+    expect room.status() == "1 cats 4 1"
+    room.change_to("first 4 3", 1)
+    expect room.status() == "2 first 11 2" and room.places() == places
+  })
+}
+
+test "a change that anyone has seen outlasts a crash, a bad disk or a power cut" {
+  with_old_folder(() => {
+    var room = Room(["gran"])
+    places = room.places()
+    gran = room.players["gran"]
+    lines = simulate(() => {
+      _ = Udp.write(gran.socket, "propose {gran.token} 1 cats 2 2")
+      gran.exchange("shelf {gran.token}")
+    })
+
+    was_seen = lines.any(
+      line => line.starts_with("box cats")
+        or line.starts_with("jigsaw 2 2")
+        or line.contains("2 cats")
+    )
+
+    power_loss()
+    start([])
+    room = Room(["gran"])
+    if was_seen or room.status() != "1 first 11 1" {
+      expect room.status() == "1 cats 4 1" and room.ask("gran", "propose 1 first 4 3") == ""
+      expect room.status() == "2 first 11 2"
+    }
+
+    expect room.places() == places
+  })
+}
+
+test "a change that can't be saved isn't shown, and stops the server" {
+  with_server(() => {
+    room = Room(["gran"])
+    gran = room.players["gran"]
+    since = checkpoint()
+    set_disk_fault(:error)
+    gran.send("propose {gran.token} 1 cats 2 2")
+    expect gran.exchange("shelf {gran.token}") == []
+    wait(5s)
+    expect since.exit_codes() == [1]
+  })
+}
+
+test "of those who propose at once, one is heard, and the rest still have to agree" {
+  with_jigsaw(4, 3, () => {
+    names = ["ann", "bo", "cy"]
+    room = Room(names)
+    replies = simulate(only: [], () => tasks.map(names, name => {
+      player = room.players[name]
+      player.exchange("propose {player.token} 1 {name} 2 2").filter(is_reply).join("\n")
+    }))
+
+    expect replies.sorted() == ["", "refused busy", "refused busy"]
+
+    first = names[replies.find("") else panic("nobody was heard")]
+    waiting = names.filter(name => name != first).join(", waiting ")
+
+    // A simulation makes ticks late, so they need a moment to be regular again.
+    expect room.status(100ms) == "1 first 12 1, proposal {first} {first} 2 2, waiting {waiting}"
+    _ = simulate(only: [], () => tasks.map(names, name => room.ask(name, "agree 1")))
+    expect room.status(100ms) == "2 {first} 4 2"
+  })
+}
+
+test "with 16 players and the longest names, the shelf and a proposal each fit in a datagram" {
+  with_jigsaw(4, 3, () => {
+    names = List.filled_by(16, i => i.zero_pad(32))
+    var room = Room([names[0]])
+    for n in 1..=19 {
+      expect room.ask(names[0], "propose {n} {n.zero_pad(32)} 10 10") == ""
+    }
+
+    for name in names[1..] { room.enter(name, bare_table) }
+    expect room.ask(names[0], "propose 20 {1.zero_pad(32)} 10 10") == ""
+
+    // Both of these look for the tag, which a datagram of over 1,200 bytes would lose.
+    expect room.status().count("waiting") == 15 and room.players[names[0]].boxes().size == 20
+  })
+}

@@ -75,3 +75,10 @@ test "the largest frame and page fit in a datagram" {
   page = Page { round: Int.max_value(), from: Int.max_value(), to: Int.max_value(), entries }
   expect for_seat(token, pieces(page)).size <= max_datagram_size
 }
+
+test "the largest shelf fits in a datagram" {
+  cut = Cut { columns: 40, rows: 40 }
+  full = Shelf(List.filled_by(20, i => shelf.Jigsaw(JigsawId { picture: i.zero_pad(32), cut }, i)))
+  text = for_seat(token, boxes(full))
+  expect text.count(" 40 40 1600\n") == 20 and text.size <= max_datagram_size
+}
