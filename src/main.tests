@@ -1371,3 +1371,118 @@ test "with 16 players and the longest names, the shelf and a proposal each fit i
     expect room.status().count("waiting") == 15 and room.players[names[0]].boxes().size == 20
   })
 }
+
+// A plain account of choosing, from the ticket's words, where nobody touches a piece. So a jigsaw
+// of 1 by 1 is finished, and one of 2 by 1 isn't.
+data ModelRoom {
+  seated: List<Text> = [],
+  players: List<Text> = [],
+  seconds_silent: Map<Text, Int> = Map(),
+  shelf: List<Text> = ["first 2 1"],
+  on_table: Text = "first 2 1",
+  round: Int = 1,
+  n: Int = 1,
+  proposal: ModelProposal? = none,
+}
+
+data ModelProposal { proposer: Text, jigsaw: Text, agreed: List<Text>, seconds: Int = 0 }
+
+fn clusters_in(jigsaw: Str) -> Int { number(jigsaw.words().list()[1]) }
+
+fn ModelRoom.waiting(self) -> List<Text> {
+  proposal = @proposal else return []
+  if clusters_in(@on_table) == 1 and proposal.seconds >= 20 { return [] }
+  @seated.filter(name => @players.has(name) and not proposal.agreed.has(name))
+}
+
+fn ModelRoom.close(edit self) { (@proposal, @n) = (none, @n + 1) }
+
+fn ModelRoom.settle(edit self) {
+  proposal = @proposal else return
+  if proposal.seconds >= 60 or not @seated.has(proposal.proposer) { return @close() }
+  if not @waiting().is_empty() { return }
+  (@on_table, @round) = (proposal.jigsaw, @round + 1)
+  @shelf.push_unique(@on_table)
+  @close()
+}
+
+fn ModelRoom.reply(edit self, name: Str, verb: Str, n: Int, jigsaw: Str) -> Text {
+  if not @seated.has(name) { return "refused no_seat" }
+  if n != @n or (verb != "propose" and @proposal is none) { return "refused stale" }
+  if edit @proposal is some(proposal) {
+    if verb == "propose" { return "refused busy" }
+    if verb == "agree" { proposal.agreed.push(name) } else { @close() }
+  } else {
+    if jigsaw == @on_table { return "refused on_table" }
+    @proposal = ModelProposal { proposer: name, jigsaw, agreed: [name] }
+  }
+
+  @settle()
+  ""
+}
+
+fn ModelRoom.pass_a_second(edit self) {
+  for _, edit seconds in @seconds_silent { seconds += 1 }
+  @seated = @seated.filter(name => @seconds_silent.get(name) != 10)
+  @players = @players.filter(name => @seated.has(name))
+  if edit @proposal is some(proposal) {
+    proposal.seconds += 1
+    proposal.agreed = proposal.agreed.filter(name => @seated.has(name))
+  }
+
+  @settle()
+}
+
+fn ModelRoom.status(self) -> Text {
+  var text = "{@round} {@on_table.cut(' ').0} {clusters_in(@on_table)} {@n}"
+  if @proposal is some(proposal) { text.add(", proposal {proposal.proposer} {proposal.jigsaw}") }
+  for name in @waiting() { text.add(", waiting {name}") }
+  text
+}
+
+// Someone sits down, starts to play, goes silent for good or sends a choice.
+fn draw_action(edit room: Room, edit model: ModelRoom, edit rng: random.Rng) {
+  name = ["ann", "bo", "cy"][rng.below(3)]
+  if not room.players.has(name) or (not model.seated.has(name) and rng.chance(0.8)) {
+    is_watching = rng.chance(0.3)
+    room.enter(name, if is_watching { "" } else { bare_table })
+    model.seated.push(name)
+    if not is_watching { model.players.push(name) }
+    _ = model.seconds_silent.swap_remove(name)
+  } else if room.pointers.get(name) == "" and rng.chance(0.3) {
+    room.point(name, bare_table)
+    model.players.push(name)
+  } else if room.pointers.has(name) and rng.chance(0.1) {
+    _ = room.pointers.swap_remove(name)
+    model.seconds_silent[name] = 0
+  } else {
+    verb = ["propose", "propose", "propose", "agree", "agree", "agree", "decline"][rng.below(7)]
+    n = model.n + [0, 0, 0, 0, -1, 1][rng.below(6)]
+    jigsaw = ["first 2 1", "first 1 1", "cats 1 1"][rng.below(3)]
+    _ = room.players[name].unread()
+    reply = room.ask(name, "{verb} {n} {if verb == "propose" { jigsaw } else { "" }}")
+    expect reply == model.reply(name, verb, n, jigsaw)
+  }
+}
+
+test "whoever comes, goes and answers, proposals pass and close as README.md says" (seed: u32) {
+  with_jigsaw(2, 1, () => {
+    var rng = random.new(seed), room = Room([]), model = ModelRoom {}
+    room.enter("watcher", "")
+
+    // Actions come in the first second of every seven, so no two time limits end in one second.
+    for _ in 0..16 {
+      began = checkpoint().at
+      for _ in 0..rng.below(4) {
+        draw_action(edit room, edit model, edit rng)
+        expect room.status(after: 40ms) == model.status()
+      }
+
+      wait(6960ms - Duration.from_ms(checkpoint().at - began))
+      for _ in 0..7 { model.pass_a_second() }
+      expect room.status(after: 40ms) == model.status()
+    }
+
+    expect room.players["watcher"].boxes() == model.shelf.map(box => "{box} {clusters_in(box)}")
+  })
+}
