@@ -1,4 +1,5 @@
-// A full table of players finishes the largest jigsaw on the built server, over real sockets.
+// A full table of players fills the shelf with the largest jigsaws and finishes one, on the built
+// server and over real sockets.
 import exec
 import net
 import settings
@@ -103,6 +104,18 @@ fn wait_until(edit clients: [Client], what: Str, is_ready: fn(Client) -> Bool) {
   Console.print("{what} after {Clock.monotonic() - began}")
 }
 
+// Nobody has a hand yet, so the proposal passes at once, and N keeps up with ROUND.
+fn change_jigsaw(edit clients: [Client], picture: Int) {
+  round = clients[0].round
+  request = "propose {clients[0].token} {round} {picture.zero_pad(32)} {side} {side}"
+  send(clients[0].socket, request)
+  wait_until(
+    edit clients,
+    "everyone had jigsaw {picture}",
+    client => client.round == round + 1 and client.has_every_piece(),
+  )
+}
+
 fn start_server(port: net.Port) -> exec.Child {
   program = Env.get("PROGRAM") else panic("PROGRAM isn't set")
   command = exec.any_program(program, [
@@ -129,6 +142,7 @@ fn main() {
   server = start_server(port)
   var clients = List.filled_by(player_count, i => Client(port, "player{i}"))
   wait_until(edit clients, "everyone had the table", Client.has_every_piece)
+  for picture in 1..20 { change_jigsaw(edit clients, picture) }
 
   for round in 0..piece_count / player_count {
     if round == 50 {
@@ -152,5 +166,8 @@ fn main() {
   restarted = start_server(port)
   clients = [Client(port, "gran")]
   wait_until(edit clients, "the finished jigsaw came back", Client.sees_it_finished)
+  for picture in [1, 19] { change_jigsaw(edit clients, picture) }
+  if not clients[0].sees_it_finished() { panic("the shelf took the jigsaw apart") }
+  change_jigsaw(edit clients, 20)
   if exec.stop(restarted, :term, 10s) is not :exited(0) { panic("the server didn't stop cleanly") }
 }
