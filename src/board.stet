@@ -1,6 +1,8 @@
 // The pieces on the table: which are joined, where they lie and whose they are. Other modules can
 // only change it through these methods, so their guesses about a shaky hand can't break its rules.
-import ./connected { includes_joins, is_connected, joining_neighbors_stays_connected }
+import ./connected {
+  includes_joins, is_connected, is_one_cluster, joining_neighbors_stays_connected,
+}
 import ./cutting { Cut, Piece, half_piece }
 import ./geometry { Distance, Offset, Point }
 import ./player { Name }
@@ -19,6 +21,8 @@ pub type Board {
   pub readonly leaders: List<Piece>,  // for each piece
   clusters: Map<Piece, Cluster>,      // for each leader
 }
+  claim @now >= 0s
+
   // Every piece is in exactly one cluster, and no cluster is empty.
   claim @leaders.size == @cut.piece_count()
   claim every leader in @leaders { @clusters.has(leader) }
@@ -138,7 +142,7 @@ fn kept_on_table(cut: Cut, piece: Piece, offset: Offset) -> Offset {
 pub fn Board.new(cut: Cut, centers: [Point]) -> Board {
   require centers.size == cut.piece_count()
   claim result.cut == cut and every piece, leader in result.leaders { leader == piece }
-  claim result.is_unheld()
+  claim result.is_unheld() and result.now == 0s
   claim every piece, center in centers {
     if cut.is_on_table(center.x, center.y) { result.center(piece) == center }
   }
@@ -156,7 +160,12 @@ pub fn Board.new(cut: Cut, centers: [Point]) -> Board {
 // ## Looking
 
 pub fn Board.piece_count(self) -> Size { @leaders.size }
-pub fn Board.cluster_count(self) -> Size { @clusters.size }
+
+pub fn Board.cluster_count(self) -> Size {
+  claim if result == 1 { is_one_cluster(@leaders) }
+
+  @clusters.size
+}
 
 fn Board.cluster_of(self, piece: Piece) -> read Cluster {
   require piece < @piece_count()

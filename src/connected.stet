@@ -28,6 +28,12 @@ pub spec fn includes_joins(some_joins: [Piece], more_joins: [Piece]) -> Bool {
   }
 }
 
+pub spec fn is_one_cluster(leaders: [Piece]) -> Bool {
+  every a in leaders {
+    every b in leaders { a == b }
+  }
+}
+
 pub proof fn joining_neighbors_stays_connected(
   cut: Cut,
   before: [Piece],

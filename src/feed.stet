@@ -99,8 +99,10 @@ pub fn Feed.new(board: Board) -> Feed {
 pub fn Feed.start_round(edit self, board: Board) {
   claim @round == old @round + 1 and @shows(board) and @comes_after(old self)
 
-  first = Entry { piece: 0, row: row_of(board, 0), revision: @revision + 1 }
-  self = Feed { round: @round + 1, entries: Map.of_pairs([(0, first)]), revision: first.revision }
+  @round += 1
+  @revision += 1
+  @entries.clear()
+  @entries[0] = Entry { piece: 0, row: row_of(board, 0), revision: @revision }
   @update(board)
 }
 

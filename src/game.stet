@@ -68,6 +68,18 @@ pub fn Game.is_at_rest(self) -> Bool { @board.is_unheld() and @placements.waitin
 // Returns a game on a board that hasn't been played on yet, with the same clock and hands.
 pub fn Game.with_board(self, take board: Board) -> Game {
   proved require board.is_unheld() and board.now == 0s
+  claim result.board.now == @board.now
+  claim result.board.cut == old board.cut and result.board.leaders == old board.leaders
+  claim every piece in 0..result.board.piece_count() {
+    result.board.center(piece) == (old board).center(piece)
+  }
+
+  claim every name, was in @hands {
+    result.hands.get(name) is some(hand)
+      and hand.pointer == was.pointer
+      and hand.shake() == was.shake()
+      and hand.latest == was.latest
+  }
 
   board.pass_time(@board.now)
   var hands = Map<Name, Hand>()

@@ -40,7 +40,7 @@ pub spec fn Layout.is_sound(self) -> Bool {
 
 // Makes each join again, so that even a saved jigsaw goes through the board's rules.
 pub fn Layout.to_board(self) -> Board {
-  claim result.is_unheld()
+  claim result.is_unheld() and result.now == 0s
   claim if @is_sound() { @describes(result) }
 
   var board = Board(@cut, @centers)
@@ -74,6 +74,7 @@ pub fn Layout.to_board(self) -> Board {
 spec fn Layout.is_rebuilt_up_to(self, board: Board, end: Int) -> Bool {
   board.cut == @cut
     and board.is_unheld()
+    and board.now == 0s
     and includes_joins(board.leaders, @leaders)
     and (not @is_sound() or every piece, center in @centers { board.center(piece) == center })
     and every a in 0..min(end, @leaders.size) {

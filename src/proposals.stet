@@ -27,6 +27,26 @@ pub type Proposals {
   pub readonly number: Int = 1,  // of the open proposal, or else of the next one
   pub readonly open: Proposal? = none,
 }
+  // No two proposals have the same number.
+  claim every method {
+    @number >= old @number
+      and if @number == old @number and old @open is some(was) {
+        @open is some(proposal)
+          and proposal.jigsaw == was.jigsaw
+          and proposal.proposer == was.proposer
+      }
+  }
+
+  // Only `choose` counts anyone as agreeing.
+  claim every method except [choose] {
+    every name: Name {
+      if @has_agreed(name) { (old self).has_agreed(name) and @number == old @number }
+    }
+  }
+
+pub spec fn Proposals.has_agreed(self, name: Name) -> Bool {
+  @open is some(proposal) and proposal.agreed.has(name)
+}
 
 pub fn Proposals.new() -> Proposals { Proposals {} }
 
@@ -38,6 +58,21 @@ pub fn Proposals.choose(
   shelf: Shelf,
   now: Duration,
 ) fails ChoiceRefusal {
+  claim if fails or number != old @number { identical(self, old self) }
+
+  // I only agree by saying so of this very proposal, or by making it.
+  claim every player: Name {
+    if @has_agreed(player) {
+      @number == old @number
+        and ((old self).has_agreed(player)
+          or (player == name and match choice {
+            :propose(jigsaw) => old @open is none and @open?.jigsaw == jigsaw
+            :agree => true
+            :decline => false
+          }))
+    }
+  }
+
   if number != @number { fail :stale }
   match choice {
     :propose(jigsaw) => {
@@ -59,6 +94,8 @@ pub fn Proposals.choose(
 
 // Call this when someone loses their seat.
 pub fn Proposals.forget(edit self, name: Name) {
+  claim not @has_agreed(name)
+
   edit proposal = @open else return
   proposal.agreed.swap_remove(name)
   if proposal.proposer == name { @close() }

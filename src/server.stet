@@ -4,6 +4,7 @@ import error
 import keys
 import net
 import tasks
+import ./connected { is_one_cluster }
 import ./feed { Feed }
 import ./game { Game }
 import ./hand { Sample }
@@ -33,6 +34,7 @@ type Server {
   seats: Seats = Seats(),
   proposals: Proposals = Proposals(),
 }
+  claim @saved.on_table().layout.cut == @game.board.cut
   claim @feed.can_follow(@game.board)
   claim every method { @feed.comes_after(old @feed) }
 
@@ -45,6 +47,11 @@ type Server {
 pub fn run(socket: net.Socket, family_key: keys.Key, saved: Shelf) {
   // All that's sent is a reply to a request, or the stream.
   claim never uses Udp.reply except [Server.handle, Server.broadcast]
+
+  // There's one way to agree, and one way for a jigsaw to leave the table.
+  claim never uses Proposals.choose except [Server.choose]
+  claim never uses Shelf.put_on_table except [Server.change_jigsaw_if_agreed]
+  claim never uses Game.with_board except [Server.change_jigsaw_if_agreed]
 
   board = saved.on_table().layout.to_board()
   var server = Server { socket, family_key, feed: Feed(board), game: Game(board), saved }
@@ -110,6 +117,35 @@ fn Server.save(edit self) {
 }
 
 fn Server.change_jigsaw_if_agreed(edit self) {
+  claim identical(@seats, old @seats)
+  claim if @feed.round == old @feed.round { identical(self, old self) }
+
+  // No jigsaw leaves during anyone's hold or grace period, and no unfinished one without the
+  // agreement of every player.
+  claim if @feed.round != old @feed.round {
+    (old @game.board).is_unheld() and every name, _ in old @game.hands {
+      (old @proposals).has_agreed(name) or is_one_cluster(old @game.board.leaders)
+    }
+  }
+
+  // It's saved just as it lay, and no other unfinished one changes.
+  claim if @feed.round != old @feed.round {
+    is_one_cluster(old @game.board.leaders) or any jigsaw in @saved.jigsaws {
+      jigsaw.id() == (old @saved).on_table().id() and jigsaw.layout.describes(old @game.board)
+    }
+  }
+
+  claim every index, was in old @saved.jigsaws {
+    index == old @saved.table_index or @saved.jigsaws.has(was) or is_one_cluster(was.layout.leaders)
+  }
+
+  // The one that was proposed is then on the table, just as it's saved.
+  claim if @feed.round != old @feed.round {
+    @saved.on_table().id() == (old @proposals.open)?.jigsaw
+      and @saved.on_table().layout.describes(@game.board)
+      and @proposals.open is none
+  }
+
   proposal = @proposals.open else return
   if not proposal.passes(@game) { return }
 
@@ -244,11 +280,21 @@ fn Server.offer_move(edit self, token: Token, sender: net.Peer) {
 }
 
 fn Server.list_shelf(self, token: Token, sender: net.Peer) {
+  // The list is larger than the request, so it's only for an address that's known not to be forged.
+  claim before protocol.boxes(_) { @seats.stream_to(sender) }
+
   seat = @seats.find_active(sender, token) else return @refuse(sender, :no_seat)
   @stream(seat, protocol.boxes(@saved))
 }
 
 fn Server.choose(edit self, token: Token, number: Int, choice: Choice, sender: net.Peer) {
+  // Nobody can answer in my name without my current token, or from another address.
+  claim before Proposals.choose(_, name, its_number, its_choice, _, _) {
+    its_number == number and its_choice == choice and any seat in old @seats.all {
+      seat.name == name and seat.token == token and seat.peer == sender
+    }
+  }
+
   name = @seats.find_active(sender, token)?.name else return @refuse(sender, :no_seat)
   @proposals.choose(name, number, choice, @saved, @game.board.now) catch refusal {
     return @send(sender, protocol.choice_refusal(refusal))

@@ -1,5 +1,6 @@
 // Every jigsaw that the server keeps, including the one on the table.
 import ./board { Board }
+import ./connected { is_one_cluster }
 import ./cutting { Cut }
 import ./layouts { Layout }
 import ./player { Name }
@@ -12,6 +13,8 @@ pub data JigsawId { picture: Picture, cut: Cut }
 pub data Jigsaw { picture: Picture, layout: Layout }
 
 pub fn Jigsaw.new(id: JigsawId, seed: Int) -> Jigsaw {
+  claim result.id() == id and result.layout.is_sound()
+
   Jigsaw { picture: id.picture, layout: Layout(Board(id.cut, id.cut.scatter(seed))) }
 }
 
@@ -23,6 +26,11 @@ pub type Shelf {
 }
   claim @table_index < @jigsaws.size <= max_jigsaws
   claim every jigsaw in @jigsaws { jigsaw.layout.is_sound() }
+
+  // Only `record` changes how a jigsaw lies, and an unfinished one is never thrown away.
+  claim every pub method except [record] {
+    every was in old @jigsaws { @jigsaws.has(was) or is_one_cluster(was.layout.leaders) }
+  }
 
 // Each jigsaw is laid out on a board first, since it may have come from the disk.
 pub fn Shelf.new(jigsaws: [Jigsaw], table_index: Size = 0) -> Shelf {
@@ -42,13 +50,22 @@ pub fn Shelf.has_room_for(self, id: JigsawId) -> Bool {
 
 // Notes how the table's jigsaw now lies.
 pub fn Shelf.record(edit self, take layout: Layout) {
-  proved require layout.is_sound()
+  proved require layout.is_sound() and layout.cut == @on_table().layout.cut
+  claim @table_index == old @table_index and @jigsaws.size == old @jigsaws.size
+  claim every index, was in old @jigsaws {
+    @jigsaws[index] == if index == @table_index { Jigsaw { ..was, layout } } else { was }
+  }
 
   @jigsaws[@table_index].layout = layout
 }
 
 // `seed` scatters the pieces, if the jigsaw has to be cut.
 pub fn Shelf.put_on_table(edit self, id: JigsawId, seed: Int) {
+  claim @on_table().id() == id
+
+  // One that's on the shelf isn't cut again.
+  claim if (old @jigsaws).any(was => was.id() == id) { @jigsaws == old @jigsaws }
+
   if @jigsaws.find_where(jigsaw => jigsaw.id() == id) is some(index) {
     @table_index = index
     return
