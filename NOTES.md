@@ -58,6 +58,7 @@
 - If a jigsaw or a change of jigsaw can't be saved, the server stops with exit code 1.
 - A `decline` closes a proposal even if it's from a watcher, the proposer or someone who has agreed.
 - With no players at the table, a watcher's proposal passes at once.
-- A proposal's age is counted in the frames' TIME, which runs slow if the server stalls.
+- A proposal's age is counted in the frames' TIME, which runs a few percent slower than a clock, and
+  stops while the server stalls.
 - The jigsaw that's leaving the table can be the finished one that a 21st displaces. One that has
   been displaced is cut afresh if it's chosen again.

@@ -9,17 +9,20 @@ nothing to calibrate, and a steady hand isn't slowed down.
 
     stet build
     export FAMILY_KEY='our family loves jigsaws on sunday afternoons'
-    tmp/main --listen 127.0.0.1:9000 --columns 8 --rows 6
+    tmp/main --listen 127.0.0.1:9000 --picture harbor --columns 8 --rows 6
 
 Choose a key of your own that's hard to guess, and give it to the family. It needs at least 32
 characters, counting the spaces inside it. A key with a line break, or with white space at either end,
-lets nobody in. The server can't warn you of that, since it never reads the key's text.
+lets nobody in. The server can't warn you of that, since it never reads the key's text. Don't begin a
+key with `hex:` or `base64:`. It would be taken as encoded, which can stop the server from starting.
 
 Nothing is encrypted, so anyone who can watch the traffic can learn the key. A table seats 16, and a
 jigsaw is at most 40 by 40.
 
-The jigsaw is kept in `--data FOLDER` (`data` by default), and a restart carries on with it. For a new
-one, name a new folder.
+A shelf of up to 20 jigsaws is kept in `--data FOLDER` (`data` by default), and the players choose
+together which is on the table. A restart carries on with the same shelf and table. `--picture`
+(`first` by default), `--columns` and `--rows` only describe a new folder's jigsaw. A folder from
+before there was a shelf opens as `first`, and once it's saved again, older servers can't open it.
 
 The picture and the drawing are a client's job. This one, in Python, drags piece 0 to the middle:
 
@@ -57,6 +60,9 @@ Waving the pointer counts as a tremor, since the server can't tell them apart. A
 earns a shake of 100, and the lag that goes with it. That falls to between 10 and 40 after a minute of
 steady movement, and takes two or three minutes to fade away, or longer with only short, quick moves.
 It doesn't fade while the pointer rests.
+
+Samples that are lost at the same address may briefly lower a shake. A gap that hides a peak can take
+40 to about 27 for a few swings.
 
 Carrying has no time limit, even for the main cluster.
 
@@ -96,21 +102,25 @@ Keep your old token until a frame has the new one's tag. If your address changes
 only the old one can get you another offer. A late `play` with a retired token is refused too, so
 don't join again while frames with your tag are still arriving.
 
-**Frames and pieces** end with the line `for TAG`. Ignore any whose TAG isn't the first 8 characters
-of your token, since it may be from before the server restarted.
+**`frame`, `pieces`, `table` and `shelf` datagrams** end with the line `for TAG`. Ignore any whose TAG
+isn't the first 8 characters of your token, since it may be from before the server restarted.
 
 **Every 20 ms or so,** everyone is sent the same frame. Ignore one whose TIME isn't the latest.
 
     frame TIME REVISION
-    jigsaw COLUMNS ROWS TABLE_WIDTH TABLE_HEIGHT
+    jigsaw COLUMNS ROWS TABLE_WIDTH TABLE_HEIGHT ROUND
     hand NAME X Y SHAKE idle|aiming PIECE|carrying PIECE|slipped PIECE
 
 Draw each `hand`, including your own in place of the raw pointer. `aiming` is what a press would pick
 up.
 
+ROUND starts at 1 in each run of the server, and rises by one when the jigsaw changes. When your latest
+frame has a new ROUND, forget your rows and set SEEN to 0. Ignore `pieces` and `table` datagrams of any
+other round.
+
 **While SEEN is behind REVISION,** you're also sent the pieces that have changed:
 
-    pieces FROM TO
+    pieces FROM TO ROUND
     at PIECE X Y
     joined PIECE OTHER
 
@@ -119,6 +129,54 @@ Otherwise ignore the datagram. `at` gives a piece's center. A `joined` piece lie
 puts it relative to OTHER, which may be `joined` itself, or still on its way while you catch up. Draw
 carried clusters on top, and then smaller ones above larger. The jigsaw is finished when you've caught
 up and only one row is `at`.
+
+### Choosing a jigsaw
+
+A jigsaw is known by its PICTURE, COLUMNS and ROWS together. PICTURE has the form of a player's name,
+and tells a client what to draw. A jigsaw with one cluster is finished.
+
+**To see the shelf,** send `shelf TOKEN`. The reply has a `box` for each jigsaw in the order that they
+were cut, including the one on the table:
+
+    shelf
+    box PICTURE COLUMNS ROWS CLUSTERS
+
+**After each frame** comes this, with the same TIME:
+
+    table TIME ROUND PICTURE CLUSTERS N
+    proposal NAME PICTURE COLUMNS ROWS
+    waiting NAME
+
+The last two only appear while a proposal is open. There's a `waiting` for each player who hasn't
+agreed, longest seated first. A *player* is anyone with a `hand` in frames, so watchers aren't waited
+for. N starts at 1 in each run, and rises by one whenever a proposal closes.
+
+**To choose,** any seat may send these, where each side is from 1 to 40:
+
+    propose TOKEN N PICTURE COLUMNS ROWS
+    agree TOKEN N
+    decline TOKEN N
+
+Neither these nor `shelf` end your silence. Success gets no reply, so repeat a request, with the same
+N, until `table` shows it or N has risen. A failure gets `refused`, and the first of these that applies:
+
+| | |
+|-|-|
+| `no_seat` | It's not a seat's current token, already played with, from its address. This covers `shelf` too |
+| `stale` | N is wrong, or there's no proposal to answer |
+| `busy` | A proposal is already open, which may be your own |
+| `on_table` | That jigsaw is on the table |
+| `shelf_full` | It would be new, and there are 20, all unfinished |
+
+Proposing is agreeing. Agreement survives a move or your client's restart, but not a lost seat, and
+newcomers have to agree too. A proposal passes as soon as every player has agreed, and no piece is
+carried, in its grace period or waiting to snap. If the table's jigsaw is finished and the proposal is
+20 seconds old, silence counts as agreeing. It closes without passing on any `decline`, when its
+proposer loses their seat, at 60 seconds, or when the server restarts. Play goes on meanwhile.
+
+When it passes, the old jigsaw is shelved, and the chosen one returns as it was left or is newly cut.
+A 21st displaces the finished one that was cut earliest. Seats, tokens, pointers and shakes carry on,
+and a button that's already down picks up nothing until it's pressed again.
 
 ## What's proved, and what's only tested
 
@@ -144,16 +202,29 @@ just where its owner put it.
 the tolerance that their shake earned as they did. That a piece which fits does snap, even when
 several players join clusters at once, is only tested.
 
-**The same table.** It's proved that a client which follows the rule for `pieces` has the server's
-places and clusters whenever its SEEN is the server's REVISION, whichever pages were lost, repeated or
-reordered. For a client that's behind there's always a page that takes it further, and a table at rest
-has no new revisions. The pages' text, sending each client its pages, and the hands in a frame are
-only tested. The proof is for one run of the server, and that `for TAG` keeps out the datagrams of an
-earlier run is only tested.
+**The same table.** It's proved that a client which follows the rules for ROUND and `pieces` has the
+server's places and clusters whenever it has reached the server's ROUND and REVISION, whichever pages
+were lost, repeated or reordered. It never has rows from two rounds. For a client that's behind there's
+always a page that takes it further, and a table at rest has no new revisions. The text of pages and
+frames, and sending each client its pages, are only tested. The proof is for one run of the server, and
+that `for TAG` keeps out the datagrams of an earlier run is only tested.
 
-**Saving.** It's proved that a join is saved before it's shown to anyone, and that a saved layout
-loads with exactly its joins and places. Every save is checked at run time for an undone join. That
-the store gives back the last layout, even after a crash, is only tested.
+**Saving.** It's proved that a join or a change of jigsaw is saved before it's shown to anyone, and
+that a saved layout loads with exactly its joins and places. Every save is checked at run time for an
+undone join or a lost unfinished jigsaw. That the store gives back the last shelf, even after a crash,
+and that older folders open, are only tested.
+
+**Changing jigsaws.** It's proved that:
+- No jigsaw leaves the table during anyone's hold or grace period, and no unfinished one unless every
+  player has agreed.
+- An answer only counts with its seat's current token and address, and only toward the proposal with
+  its N. No two proposals in a run have the same N.
+- A jigsaw is shelved and comes back with exactly its joins and places, and an unfinished one is never
+  thrown away.
+- Seats, pointers and shakes carry on.
+
+That a proposal does pass or close when it should, the refusals, waiting for a snap, which finished
+jigsaw is displaced, a button that's already down, and the text of `table` and `shelf` are only tested.
 
 **Seats.** It's proved that no two seats share a name, that a seat only accepts its own tokens, each
 from its own address, that it's only lost by silence, and that a `join` changes nothing in the game.
@@ -184,6 +255,7 @@ time. The other proofs are about calls that return, and assume that Stet's libra
 | board, connected, cutting, geometry | The pieces and their rules |
 | tremor, help, aim, hand | From a shaky pointer to what was meant |
 | snapping, game, ticking | Joining what's set down, and each tick of play |
+| layouts, shelf, proposals | The jigsaws that are kept, and choosing among them |
 | feed, protocol, seats, player | What's sent, and to whom |
 | main, server, saving | The socket, the clock and the disk |
 | viewer | A client's table, and the proof that it's the server's |
