@@ -1,12 +1,14 @@
 # Notes
 
 ## Open questions
-- **Is a silent player still `waiting` once silence counts as agreeing?** Taken as no. That only shows
-  while someone is holding a finished jigsaw, and they can still decline.
-- **What if a proposal could first pass at exactly 60 seconds?** It closes without passing.
-- **Does REVISION start again in a new round?** Taken as no, so it only rises within a run.
-- **What of a press that's made on the old jigsaw, and arrives after the change?** A `play` doesn't
-  say its round, so it counts as a press on the new one.
+- **Does spreading move a piece that's carried, or in its grace period?** The ticket makes no
+  exception, but rule 1 outranks it. So that piece stays, and loose ones that overlap it move away.
+- **Even if it's the sender's own?** Taken as staying too, since a `spread` that arrives late or
+  twice would otherwise move a piece that has since slipped from their hand.
+- **Does spreading move a piece that's waiting to snap, once its own grace period is over?** Taken as
+  yes, if it's loose and overlaps another. Its join is then forgotten.
+- **What if a piece is spread to beside a true neighbor that's in a hand?** They join as usual if
+  that's then set down there, even if it had already `slipped` before the `spread`.
 
 ## Rules that must always hold
 1. Nobody can take or move my piece while I hold it, or during my grace period after a slip.
@@ -26,6 +28,8 @@
     agreement while I'm a player.
 13. Lost, late or repeated datagrams never mix two jigsaws on my table, or count my answer toward
     another proposal.
+14. Spreading never joins pieces, and never moves a joined piece or one that overlaps nothing.
+15. A piece that's moved by spreading lands clear of every other piece.
 
 ## Other rules
 - A server is for one family, who share one key. They're trusted to give their own names, and not to
@@ -37,7 +41,8 @@
   Nor does anything join it meanwhile, even its owner's other pieces.
 - In a join, the smaller cluster moves to the larger. Any other neighbor that then fits joins too,
   within the same placer's tolerance.
-- A join that's waiting is forgotten if its cluster is picked up, or if it no longer fits.
+- A join that's waiting is forgotten if its cluster is picked up or spread, or if it no longer fits.
+- A join that's waiting leaves out any piece that's spread meanwhile, until someone sets that down.
 - A second with no new sample is a slip. If the button is still down when the samples return within
   the grace period, the drag goes on.
 - A press is aimed by the smoothed pointer, unless that's more than twice the shake plus 20 units
@@ -62,3 +67,7 @@
   stops while the server stalls.
 - The jigsaw that's leaving the table can be the finished one that a 21st displaces. One that has
   been displaced is cut afresh if it's chosen again.
+- A silent player isn't `waiting` once silence counts as agreeing, but can still decline.
+- A proposal that could first pass at exactly 60 seconds closes without passing.
+- REVISION doesn't start again in a new round, so it only rises within a run.
+- A press that's made on the old jigsaw, and arrives after a change, counts on the new one.
