@@ -62,16 +62,21 @@ pub spec fn Cut.is_on_table(self, x: Int, y: Int) -> Bool {
   half_piece <= x <= @table_width() - half_piece and half_piece <= y <= @table_height() - half_piece
 }
 
+// The places that loose pieces are scattered or spread to, row by row.
+pub fn Cut.spots(self) -> List<Point> {
+  var spots = List<Point>()
+  for y in spacing / 2..@table_height() by spacing {
+    for x in spacing / 2..@table_width() by spacing { spots.push(Point { x, y }) }
+  }
+
+  spots
+}
+
 // Returns a center for each piece. They're shuffled around the edge, to leave the middle clear.
 pub fn Cut.scatter(self, seed: Int) -> List<Point> {
   claim result.size == @piece_count()
 
-  var places = List<Point>()
-  for y in spacing / 2..@table_height() by spacing {
-    for x in spacing / 2..@table_width() by spacing { places.push(Point { x, y }) }
-  }
-
-  var rng = random.new(seed)
+  var places = @spots(), rng = random.new(seed)
   rng.shuffle(edit places)  // This spreads out the gaps in the innermost ring.
   places.sort_by(place => @distance_to_edge(place))
   if places.size < @piece_count() { panic("the table has a place for every piece") }
