@@ -6,6 +6,7 @@ import ./connected {
 import ./cutting { Cut, Piece, half_piece }
 import ./geometry { Distance, Offset, Point }
 import ./player { Name }
+import ./spreading
 
 // A cluster belongs to a player while they carry it, and for a grace period after they let go.
 pub data Hold { owner: Name, grace_ends: Duration? = none }
@@ -309,6 +310,28 @@ fn Board.cluster_kept_on_table(self, leader: Piece, wanted: Offset) -> Offset {
   }
 
   offset
+}
+
+// Moves loose pieces off any others that they overlap, and returns those that moved. One that's
+// carried or in its grace period stays, whoever asks.
+pub fn Board.spread(edit self) -> Set<Piece> {
+  centers = List.filled_by(@piece_count(), piece => @center(piece))
+  may_move = List.filled_by(@piece_count(), piece => @may_spread(piece))
+
+  var moved = Set<Piece>()
+  for piece, center in spreading.spread(@cut, centers, may_move) {
+    if center == centers[piece] { continue }
+    @clusters[piece].offset = center.offset_from(@cut.home(piece))
+    moved.add(piece)
+  }
+
+  moved
+}
+
+fn Board.may_spread(self, piece: Piece) -> Bool {
+  require piece < @piece_count()
+
+  @hold(piece) is none and @cluster_size(piece) == 1
 }
 
 // A player can't join a piece that's someone else's, or one that's being carried.

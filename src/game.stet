@@ -154,6 +154,11 @@ pub fn Game.remove_player(edit self, player: Name) {
   hand.lose_contact(edit @board)
 }
 
+pub fn Game.spread(edit self) {
+  moved = @board.spread()
+  @placements.leave_out(moved)
+}
+
 pub fn Game.tick(edit self) {
   claim @board.now == old @board.now + tick_length
 

@@ -371,6 +371,19 @@ data Drag { mover: Mover, piece: OneOfFour, miss: Miss, ending: Ending, ticks: T
 // Samples come in bursts, with no tick between them, as they do after a delay on the network.
 data Scramble { referee: Referee, time: Duration = 0s }
 
+fn Scramble.new() -> Scramble {
+  var scramble = Scramble { referee: Referee([100, 330, 720, 950]) }
+  for i, mover in Mover.all {
+    for swing in 0..20 {
+      scramble.point(mover, 500 + swing % 2 * 40 * i, false, 100ms)
+    }
+
+    expect scramble.referee.game.hands[mover.name].shake() == 20 * i
+  }
+
+  scramble
+}
+
 fn Scramble.point(edit self, mover: Mover, x: Coordinate, is_pressed: Bool, length: Duration) {
   for _ in 0..length / 50ms {
     @time += 50ms
@@ -405,15 +418,7 @@ fn Scramble.play(edit self, drag: Drag) {
 test "pieces stay where they're left, and only snap within their placer's tolerance" (
   drags: List<Drag>,
 ) {
-  var scramble = Scramble { referee: Referee([100, 330, 720, 950]) }
-  for i, mover in Mover.all {
-    for swing in 0..20 {
-      scramble.point(mover, 500 + swing % 2 * 40 * i, false, 100ms)
-    }
-
-    expect scramble.referee.game.hands[mover.name].shake() == 20 * i
-  }
-
+  var scramble = Scramble()
   for drag in drags { scramble.play(drag) }
   expect_to_settle(edit scramble.referee)
 }
@@ -488,4 +493,110 @@ test "hands carry on at another board, where a button that's already down picks 
 
   family.gran_drags_to(270)
   expect family.activity("gran") == :carrying(0)
+}
+
+// ## Spreading
+
+// Three pieces along a row of spots, with Gran over the first.
+fn family_with_pieces_at(xs: [Coordinate]) -> Family {
+  var family = Family()
+  centers = xs.map(x => Point { x, y: 225 })
+  family.game = family.game.with_board(Board(Cut { columns: 3, rows: 1 }, centers))
+  family.gran.aim = centers[0]
+  family.play(2s)
+  family
+}
+
+fn Family.gran_presses(edit self, is_pressed: Bool, time: Duration) {
+  @gran.is_pressed = is_pressed
+  @play(time)
+}
+
+fn Family.kid_puts(edit self, piece: Piece, x: Coordinate) {
+  @kid.aim = @game.board.center(piece)
+  @kid.is_pressed = true
+  @play(20ms)
+  @kid.aim = Point { x, y: 225 }
+  @play(20ms)
+  @kid.is_pressed = false
+  @play(120ms)
+  expect @game.board.center(piece) == @kid.aim
+}
+
+test "spreading leaves a piece alone while it's carried, slipped or in its grace period" {
+  var family = family_with_pieces_at([225, 230, 675])
+  family.gran_presses(true, 1s)
+  family.gran_presses(false, each(0s, 100ms, 2400ms))
+  before = copy family.game
+
+  family.game.spread()
+  board = family.game.board
+  expect board.center(0) == before.board.center(0) and board.hold(0) == before.board.hold(0)
+  expect board.center(1) == Point { x: 375, y: 225 } and board.hold(1) is none
+  expect family.game.hands == before.hands
+}
+
+test "a piece that's spread while it waits to snap joins nothing" {
+  var family = family_with_pieces_at([272, 525, 675])
+  family.gran_presses(true, 100ms)
+  family.gran_presses(false, 1s)
+  family.kid_puts(1, 365)
+  family.play(600ms)
+  expect family.game.placements.waiting.size == 1
+
+  family.game.spread()
+  family.play(5s)
+  expect family.game.board.center(1).x == 375 and family.game.board.fits(0, 1, 12)
+  expect family.game.is_at_rest()
+}
+
+// The kid's piece 1 waits for Gran's grace period on 0, and 2 has just been spread to beside it.
+fn family_with_a_waiting_join() -> Family {
+  var family = family_with_pieces_at([175, 675, 280])
+  family.gran_presses(true, 100ms)
+  family.gran_presses(false, 1s)
+  family.kid_puts(1, 275)
+  family.game.spread()
+  expect family.game.board.fits(1, 2, 0) and family.game.board.cluster_count() == 3
+  family
+}
+
+test "a join that's waiting is still made, but without a piece that's spread to beside it" {
+  var family = family_with_a_waiting_join()
+  family.play(5s)
+  expect family.game.board.leaders == [0, 0, 2]
+}
+
+test "a join that's waiting no longer leaves a piece out once someone has set it down" {
+  var family = family_with_a_waiting_join()
+  expect family.game.placements.waiting[0].left_out.has(2)
+  family.kid_puts(2, 400)
+  expect family.game.placements.waiting[0].left_out.is_empty()
+}
+
+// Spreads a copy of a game, and lets it settle with nothing more being set down.
+fn expect_harmless_spread(before: Game) {
+  var game = copy before
+  game.spread()
+  spread = copy game.board
+  for name in game.hands.keys() { game.remove_player(name) }
+  for _ in 0..7s / tick_length { game.tick() }
+
+  expect game.is_at_rest()
+  for piece in 0..spread.piece_count() {
+    expect spread.hold(piece) == before.board.hold(piece)
+    if spread.center(piece) == before.board.center(piece) { continue }
+    expect spread.hold(piece) is none and game.board.cluster_size(piece) == 1
+    expect game.board.center(piece) == spread.center(piece)
+  }
+}
+
+test "wherever in a scramble it comes, spreading moves no held piece and makes no join" (
+  drags: List<Drag>,
+) {
+  var scramble = Scramble()
+  for drag in drags {
+    scramble.play(drag)
+    expect_harmless_spread(scramble.referee.game)
+  }
 }

@@ -9,7 +9,14 @@ import ./cutting { Piece }
 import ./geometry { Distance }
 import ./player { Name }
 
-pub data Placement { player: Name, piece: Piece, tolerance: Distance }
+pub data Placement {
+  player: Name,
+  piece: Piece,
+  tolerance: Distance,
+
+  // The pieces that were spread while this waited. Nobody put them there, so it doesn't join them.
+  left_out: Set<Piece> = Set(),
+}
 
 // The oldest comes first, so that quick hands can't keep a slow one waiting.
 pub type Placements { pub readonly waiting: List<Placement> = [] }
@@ -32,7 +39,17 @@ pub fn Placements.add(edit self, take placement: Placement, board: Board) {
   claim every kept in @waiting { kept == placement or (old @waiting).has(kept) }
 
   @waiting.retain(earlier => board.leaders[earlier.piece] != board.leaders[placement.piece])
+  for edit earlier in @waiting {
+    earlier.left_out.retain(piece => board.leaders.get(piece) != board.leaders[placement.piece])
+  }
+
   @waiting.push(placement)
+}
+
+// Keeps the pieces that have just been spread out of every join that's waiting.
+pub fn Placements.leave_out(edit self, moved: Set<Piece>) {
+  @waiting.retain(placement => not moved.has(placement.piece))
+  for edit placement in @waiting { placement.left_out.add_all(moved) }
 }
 
 // `gripped` has the pieces that are in someone's hand. The board can't tell which of those that
@@ -116,6 +133,7 @@ fn Placement.fitting_pairs(self, board: Board) -> List<(Piece, Piece)> {
   for piece, leader in board.leaders {
     if leader != board.leaders[@piece] { continue }
     for neighbor in board.cut.neighbors(piece) {
+      if @left_out.has(neighbor) { continue }
       if board.fits(piece, neighbor, @tolerance) { pairs.push((piece, neighbor)) }
     }
   }
