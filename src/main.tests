@@ -950,7 +950,14 @@ test "a folder from before the shelf opens intact, as `first`" {
 }
 
 test "only a seat's current token, already played with, is heeded from its address" {
-  request = each("shelf TOKEN", "propose TOKEN 1 cats 2 2", "agree TOKEN 1", "decline TOKEN 1")
+  request = each(
+    "shelf TOKEN",
+    "propose TOKEN 1 cats 2 2",
+    "agree TOKEN 1",
+    "decline TOKEN 1",
+    "spread TOKEN 1",
+    "spread TOKEN 2",
+  )
   with_server(() => {
     gran = sit_down("gran")
     expect gran.exchange(request.replace("TOKEN", gran.token)) == ["refused no_seat"]
@@ -1484,5 +1491,177 @@ test "whoever comes, goes and answers, proposals pass and close as README.md say
     }
 
     expect room.players["watcher"].boxes() == model.shelf.map(box => "{box} {clusters_in(box)}")
+  })
+}
+
+// ## Spreading
+
+// A piece, and the x and y of its center.
+type Placed = (Int, Int, Int)
+
+const pile: List<Placed> = [(0, 525, 375), (5, 525, 375), (10, 525, 375)]
+const pile_moves: List<Placed> = [(0, 525, 225), (5, 375, 375)]
+const joined_pair: List<Placed> = [(0, 475, 375), (1, 575, 375)]
+
+// Gran and the kid, ten seconds after she set these pieces down.
+fn room_with(pieces: [Placed]) -> Room {
+  var room = Room()
+  for (piece, x, y) in pieces { room.gran_puts(piece, "{x} {y}") }
+  _ = room.play(10s)
+  places = room.places()
+  for (piece, x, y) in pieces { expect places[piece] == (x, y) }
+  room
+}
+
+fn Room.moves_since(self, before: [(Int, Int)]) -> List<Placed> {
+  var moves = List<Placed>()
+  for piece, (x, y) in @places() {
+    if (x, y) != before[piece] { moves.push((piece, x, y)) }
+  }
+
+  moves
+}
+
+// Spreads in round 1, and returns the moves that everyone then sees.
+fn Room.spread(self, name: Str = "gran") -> List<Placed> {
+  before = @places()
+  expect @ask(name, "spread 1") == ""
+  moves = @moves_since(before)
+  for _, player in @players {
+    for (piece, x, y) in moves { expect player.sees("at {piece}") == "{x} {y}" }
+  }
+
+  moves
+}
+
+fn Player.revision(self) -> Int { number(@sees("frame").words().list()[1]) }
+
+test "a pile is spread to the nearest spots, and a repeat changes nothing" {
+  with_jigsaw(4, 3, () => {
+    room = room_with(pile)
+    expect room.spread() == pile_moves
+    revision = room.players["kid"].revision()
+    expect room.spread() == [] and room.players["kid"].revision() == revision
+  })
+}
+
+test "spreading starts no grace period" {
+  with_jigsaw(4, 3, () => {
+    var room = room_with(pile)
+    room.point("kid", "525 225 up")
+    expect room.players["kid"].sees("hand kid").ends_with("idle")
+    expect room.ask("gran", "spread 1") == ""
+    room.point("kid", "525 225 down")
+    expect room.players["kid"].sees("hand kid") == "525 225 0 carrying 0"
+  })
+}
+
+test "pieces are spread if they're 99 apart, and not if they're 100" {
+  x = each(499, 500)
+  with_jigsaw(4, 3, () => {
+    moves = room_with([(0, 400, 375), (5, x, 375)]).spread()
+    if x == 499 { expect moves == [(0, 375, 375)] } else { expect moves == [] }
+  })
+}
+
+test "a loose piece is spread off a cluster, and another cluster isn't" {
+  is_loose = each(true, false)
+  with_jigsaw(4, 3, () => {
+    var pieces = joined_pair + [(11, 530, 390)]
+    if not is_loose { pieces.push((10, 430, 390)) }
+    moves = room_with(pieces).spread()
+    if is_loose { expect moves == [(11, 525, 525)] } else { expect moves == [] }
+  })
+}
+
+test "a piece that's spread to beside its neighbor only joins it when it's set down there" {
+  with_jigsaw(4, 3, () => {
+    var room = room_with(joined_pair + [(2, 580, 375)])
+    expect room.spread() == [(2, 675, 375)] and room.status(after: 5s) == "1 first 11 1"
+    room.gran_puts(2, "675 375")
+    expect room.status() == "1 first 10 1"
+  })
+}
+
+test "a spread that's refused or malformed moves nothing, and a watcher may spread" {
+  with_jigsaw(4, 3, () => {
+    var room = room_with(pile)
+    before = room.places()
+    expect room.ask("gran", "spread 2") == "refused stale" and room.ask("gran", "spread") == ""
+    for round in [1, 2] {
+      expect ask("elsewhere", "spread {room.players["gran"].token} {round}") == "refused no_seat\n"
+    }
+
+    expect room.places() == before
+    room.enter("watcher", "")
+    expect room.spread("watcher") == pile_moves
+  })
+}
+
+test "spreading leaves a proposal open, and its moves go to the shelf" {
+  with_jigsaw(4, 3, () => {
+    var room = room_with(pile)
+    before = room.places()
+    expect room.ask("kid", "propose 1 cats 2 2") == "" and room.spread("kid") == pile_moves
+    expect room.status() == "1 first 12 1, proposal kid cats 2 2, waiting gran"
+    expect room.ask("gran", "agree 1") == "" and room.ask("kid", "spread 1") == "refused stale"
+
+    send_sigterm()
+    start([])
+    room = Room()
+    room.change_to("first 4 3", 1)
+    expect room.status() == "2 first 12 2" and room.moves_since(before) == pile_moves
+  })
+}
+
+test "a pile stays if no spot is clear" {
+  with_jigsaw(5, 5, () => {
+    pieces = List.filled_by(25, piece => {
+      point = if piece < 16 { piece } else { 0 }
+      (piece, 150 + point % 4 * 300, 150 + point / 4 * 300)
+    })
+
+    expect room_with(pieces).spread() == []
+  })
+}
+
+test "a spread is saved within five seconds" {
+  with_jigsaw(4, 3, () => {
+    room = room_with(pile)
+    before = room.places()
+    expect room.ask("gran", "spread 1") == ""
+    wait(5s)
+    power_loss()
+    start([])
+    expect Room().moves_since(before) == pile_moves
+  })
+}
+
+test "spreading doesn't keep a seat" {
+  with_jigsaw(4, 3, () => {
+    room = Room(["gran"])
+    for _ in 0..10 {
+      expect room.ask("gran", "spread 1") == ""
+      wait(1s)
+    }
+
+    expect room.ask("gran", "spread 1") == "refused no_seat"
+  })
+}
+
+test "when everyone spreads at once, the piece that Gran holds or has just let go stays hers" {
+  button = each("down", "up")
+  with_jigsaw(4, 3, () => {
+    var room = room_with(pile[1..])
+    room.enter("watcher", "")
+    (x, y) = room.places()[0]
+    for pointer in ["{x} {y} down", "525 375 down"] { room.point("gran", pointer) }
+    before = room.places()
+    room.point("gran", "525 375 {button}")
+
+    names = room.players.keys()
+    replies = simulate(only: [], () => tasks.map(names, name => room.ask(name, "spread 1")))
+    expect replies == ["", "", ""] and before[0] == (525, 375)
+    expect room.moves_since(before) == [(5, 525, 225), (10, 375, 375)]
   })
 }

@@ -21,6 +21,7 @@ pub type Request =
   | play(token: Token, seen: Int, samples: List<Sample>)
   | shelf(token: Token)
   | choose(token: Token, number: Int, choice: Choice)
+  | spread(token: Token, round: Int)
 
 pub fn parse(datagram: [u8]) -> Request? {
   lines = (try datagram.utf8()).lines()
@@ -37,6 +38,9 @@ pub fn parse(datagram: [u8]) -> Request? {
       :play(try Token.of(token), try seen.parse_digits(10), samples)
     }
     ["shelf", token] if lines.size == 1 => :shelf(try Token.of(token))
+    ["spread", token, round] if lines.size == 1 => {
+      :spread(try Token.of(token), try round.parse_digits(10))
+    }
     [verb, token, number, ..] if lines.size == 1 => {
       choice = try parse_choice(verb, words[3..])
       :choose(try Token.of(token), try number.parse_digits(10), choice)

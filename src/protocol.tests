@@ -45,6 +45,12 @@ test "a request about the shelf has just its own words, each in range" {
   expect parse(request.replace("T", token)) is none
 }
 
+test "a spread has a token, a round and nothing else" {
+  expect parse("spread {token} 3\n") == :spread(token, 3)
+  request = each("spread T", "spread T -1", "spread T 1 1", "spread T 1\nmore", "spread short 1")
+  expect parse(request.replace("T", token)) is none
+}
+
 test "a frame has the time, the revision and what each hand is doing" {
   center = Point { x: 200, y: 150 }
   var game = Game(Board(Cut { columns: 1, rows: 1 }, [center]))

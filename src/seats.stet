@@ -15,7 +15,7 @@ const seat_timeout = 10s
 claim every shake: Shake { hand.max_silence + help.grace(shake) < seat_timeout }
 
 pub type Token = Text where it.size == 32
-pub type Refusal = wrong_key | name_in_use | full | no_seat
+pub type Refusal = wrong_key | name_in_use | full | no_seat | stale
 
 // A token that moves a seat to `peer`, if it comes back from there.
 pub data Offer { peer: net.Peer, token: Token }

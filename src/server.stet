@@ -192,6 +192,7 @@ fn Server.handle(edit self, datagram: [u8], sender: net.Peer) {
     :play(token, seen, samples) => @play(token, seen, samples, sender)
     :shelf(token) => @list_shelf(token, sender)
     :choose(token, number, choice) => @choose(token, number, choice, sender)
+    :spread(token, round) => @spread(token, round, sender)
   }
 }
 
@@ -301,6 +302,12 @@ fn Server.choose(edit self, token: Token, number: Int, choice: Choice, sender: n
   }
 
   @change_jigsaw_if_agreed()
+}
+
+fn Server.spread(edit self, token: Token, round: Int, sender: net.Peer) {
+  if @seats.find_active(sender, token) is none { return @refuse(sender, :no_seat) }
+  if round != @feed.round { return @refuse(sender, :stale) }
+  @game.spread()
 }
 
 pub fn new_seed() -> Int { Random.below(1 << 32) }
