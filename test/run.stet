@@ -1,5 +1,5 @@
-// A full table of players fills the shelf with the largest jigsaws and finishes one, on the built
-// server and over real sockets.
+// A full table of players fills the shelf with the largest jigsaws, finishes one and spreads
+// another out from a single pile, on the built server and over real sockets.
 import exec
 import net
 import settings
@@ -10,6 +10,7 @@ const player_count = 16
 const side = 40
 const piece_count = side * side
 const corner = 2175  // Where piece 0 goes, for the picture to be in the middle of the table.
+const middle = 4125
 
 type Row = at(x: Int, y: Int) | joined(Int)
 
@@ -20,6 +21,8 @@ type Client {
   round: Int = 0,
   seen: Int = 0,
   rows: Map<Int, Row> = Map(),
+  frame_at: MonotonicTime? = none,
+  longest_gap: Duration = 0s,  // between frames
 }
 
 fn number(word: Str) -> Int { word.to_int() else panic("{word} isn't a number") }
@@ -48,6 +51,9 @@ fn Client.read_datagram(edit self, text: Str) {
   body = text.strip_suffix("for {@token.first_bytes(8)}\n") else return
   lines = body.lines()
   if lines[0].starts_with("frame ") {
+    now = Clock.monotonic()
+    @longest_gap = max(@longest_gap, now - (@frame_at else now))
+    @frame_at = now
     latest = number(lines[1].words().list()[5])
     if latest > @round { (@round, @seen, @rows) = (latest, 0, Map()) }
   }
@@ -75,9 +81,8 @@ fn Client.catch_up(edit self) {
 }
 
 // Sends a whole drag in one datagram, so that the jigsaw takes seconds instead of days.
-fn Client.place(edit self, piece: Int) {
+fn Client.place(edit self, piece: Int, target: Str) {
   :at(x, y) = @rows[piece] else panic("piece {piece} was joined before anyone moved it")
-  target = "{corner + piece % side * 100} {corner + piece / side * 100}"
   var text = "play {@token} {@seen}\n"
   for sample in ["{x} {y} down", "{target} down", "{target} up", "{target} up"] {
     @time += 300
@@ -116,6 +121,42 @@ fn change_jigsaw(edit clients: [Client], picture: Int) {
   )
 }
 
+fn Client.pile_size(self) -> Size { @rows.count((_, row) => row == :at(middle, middle)) }
+
+// Everyone's pointer stays over the pile, which makes each frame as costly as it can be.
+fn pile_up(edit clients: [Client]) {
+  for round in 0..piece_count / player_count {
+    for i, edit client in clients {
+      client.place(round * player_count + i, "{middle} {middle}")
+      client.catch_up()
+    }
+
+    _ = tasks.sleep(20ms)
+  }
+
+  wait_until(edit clients, "everyone had the pile", client => client.pile_size() == piece_count)
+  piled_at = Clock.monotonic()
+  wait_until(edit clients, "the grace periods were over", _ => Clock.monotonic() - piled_at > 10s)
+}
+
+fn spread_pile(edit clients: [Client]) {
+  clients[0].longest_gap = 0s
+  for client in clients { send(client.socket, "spread {client.token} {client.round}") }
+  wait_until(edit clients, "everyone had it spread out", client => client.pile_size() == 1)
+
+  rows = clients[0].rows
+  if clients.any(client => client.rows != rows) { panic("the tables differ") }
+  spots = rows.values().filter(row => row is :at(x, y) and x % 150 == 75 and y % 150 == 75)
+  if Set.of(spots).size != piece_count { panic("a piece has no spot of its own") }
+  for (piece, x, y) in [(0, 4125, 3975), (1, 3975, 4125), (4, 3975, 3975), (1599, 4125, 4125)] {
+    if rows[piece] != :at(x, y) { panic("piece {piece} went to the wrong spot") }
+  }
+
+  gap = clients[0].longest_gap
+  Console.print("the longest gap between frames was {gap}")
+  if gap >= 500ms { panic("the frames stopped") }
+}
+
 fn start_server(port: net.Port) -> exec.Child {
   program = Env.get("PROGRAM") else panic("PROGRAM isn't set")
   command = exec.any_program(program, [
@@ -152,7 +193,8 @@ fn main() {
 
     for i, edit client in clients {
       // This stride visits every piece, and makes many islands that have to join up later.
-      client.place((round * player_count + i) * 777 % piece_count)
+      piece = (round * player_count + i) * 777 % piece_count
+      client.place(piece, "{corner + piece % side * 100} {corner + piece / side * 100}")
       client.catch_up()
     }
 
@@ -169,5 +211,10 @@ fn main() {
   for picture in [1, 19] { change_jigsaw(edit clients, picture) }
   if not clients[0].sees_it_finished() { panic("the shelf took the jigsaw apart") }
   change_jigsaw(edit clients, 20)
+
+  for i in 1..player_count { clients.push(Client(port, "player{i}")) }
+  wait_until(edit clients, "everyone was back", Client.has_every_piece)
+  pile_up(edit clients)
+  spread_pile(edit clients)
   if exec.stop(restarted, :term, 10s) is not :exited(0) { panic("the server didn't stop cleanly") }
 }
