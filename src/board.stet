@@ -112,6 +112,31 @@ pub spec fn keeps_holds(before: Board, after: Board) -> Bool {
   }
 }
 
+// Whether no join or hold has changed, and any piece that has moved was loose, nobody's and in a
+// pile, and is now on a spot that's clear.
+pub spec fn only_spreads(before: Board, after: Board) -> Bool {
+  before.leaders == after.leaders and every piece in 0..before.piece_count() {
+    after.hold(piece) == before.hold(piece)
+      and if after.center(piece) != before.center(piece) {
+        before.is_loose(piece)
+          and before.hold(piece) is none
+          and not before.is_clear(piece)
+          and after.cut.is_spot(after.center(piece))
+          and after.is_clear(piece)
+      }
+  }
+}
+
+spec fn Board.is_loose(self, piece: Piece) -> Bool {
+  every other, leader in @leaders { (leader == piece) == (other == piece) }
+}
+
+spec fn Board.is_clear(self, piece: Piece) -> Bool {
+  piece < @piece_count() and every other in 0..@piece_count() {
+    other == piece or not spreading.overlaps(@center(other), @center(piece))
+  }
+}
+
 spec fn changes_one_cluster(before: Board, after: Board, changed: Piece) -> Bool {
   every leader, cluster in before.clusters {
     leader == changed or after.clusters.get(leader) == cluster
@@ -315,11 +340,23 @@ fn Board.cluster_kept_on_table(self, leader: Piece, wanted: Offset) -> Offset {
 // Moves loose pieces off any others that they overlap, and returns those that moved. One that's
 // carried or in its grace period stays, whoever asks.
 pub fn Board.spread(edit self) -> Set<Piece> {
+  claim only_spreads(old self, self)
+  claim every piece in 0..@piece_count() {
+    result.has(piece) == (@center(piece) != (old self).center(piece))
+  }
+
   centers = List.filled_by(@piece_count(), piece => @center(piece))
   may_move = List.filled_by(@piece_count(), piece => @may_spread(piece))
+  new_centers = spreading.spread(@cut, centers, may_move)
 
   var moved = Set<Piece>()
-  for piece, center in spreading.spread(@cut, centers, may_move) {
+  for piece, center in new_centers {
+    invariant every other in 0..@piece_count() {
+      @cluster_of(other).hold == (old self).cluster_of(other).hold
+        and @center(other) == (if other < piece { new_centers[other] } else { centers[other] })
+        and moved.has(other) == (other < piece and new_centers[other] != centers[other])
+    }
+
     if center == centers[piece] { continue }
     @clusters[piece].offset = center.offset_from(@cut.home(piece))
     moved.add(piece)
@@ -330,6 +367,7 @@ pub fn Board.spread(edit self) -> Set<Piece> {
 
 fn Board.may_spread(self, piece: Piece) -> Bool {
   require piece < @piece_count()
+  claim result == (@hold(piece) is none and @is_loose(piece))
 
   @hold(piece) is none and @cluster_size(piece) == 1
 }

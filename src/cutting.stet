@@ -62,11 +62,28 @@ pub spec fn Cut.is_on_table(self, x: Int, y: Int) -> Bool {
   half_piece <= x <= @table_width() - half_piece and half_piece <= y <= @table_height() - half_piece
 }
 
-// The places that loose pieces are scattered or spread to, row by row.
+// Spots are the places that loose pieces are scattered or spread to.
+pub spec fn Cut.is_spot(self, place: Point) -> Bool {
+  @is_on_table(place.x, place.y) and place.x % 150 == 75 and place.y % 150 == 75
+}
+
 pub fn Cut.spots(self) -> List<Point> {
+  claim every place: Point { result.has(place) == @is_spot(place) }
+
   var spots = List<Point>()
-  for y in spacing / 2..@table_height() by spacing {
-    for x in spacing / 2..@table_width() by spacing { spots.push(Point { x, y }) }
+  for row in 0..places_along(@rows) {
+    invariant every place: Point {
+      spots.has(place) == (@is_spot(place) and place.y / spacing < row)
+    }
+
+    for column in 0..places_along(@columns) {
+      invariant every place: Point {
+        spots.has(place)
+          == (@is_spot(place) and (place.y / spacing, place.x / spacing) < (row, column))
+      }
+
+      spots.push(Point { x: column * spacing + spacing / 2, y: row * spacing + spacing / 2 })
+    }
   }
 
   spots

@@ -1,7 +1,7 @@
 // A board and the hands that are playing on it. Nothing here waits or reads a clock.
 part ticking
 
-import ./board { Board, Hold, joins_nothing, only_adds_joins, spares_others }
+import ./board { Board, Hold, joins_nothing, only_adds_joins, only_spreads, spares_others }
 import ./cutting { Piece }
 import ./hand { Hand, Sample }
 import ./help
@@ -52,7 +52,7 @@ pub type Game {
   // A piece waits to snap in the name of whoever set it down, and with their tolerance.
   claim every pub method {
     every placement in @placements.waiting {
-      (old @placements).waiting.has(placement) or was_just_placed(old @hands, @hands, placement)
+      (old @placements).include(placement) or was_just_placed(old @hands, @hands, placement)
     }
   }
 
@@ -155,6 +155,13 @@ pub fn Game.remove_player(edit self, player: Name) {
 }
 
 pub fn Game.spread(edit self) {
+  claim only_spreads(old @board, @board) and identical(@hands, old @hands)
+
+  // No join that's waiting will take in a piece that has moved.
+  claim every piece in 0..@board.piece_count() {
+    if @board.center(piece) != (old @board).center(piece) { @placements.all_leave_out(piece) }
+  }
+
   moved = @board.spread()
   @placements.leave_out(moved)
 }
@@ -196,7 +203,7 @@ pub fn Game.tick(edit self) {
   claim never uses Board.join except [Placements.snap]
   claim before Placements.snap(placements, _, _) {
     every placement in placements.waiting {
-      (old @placements).waiting.has(placement) or was_just_placed(old @hands, old @hands, placement)
+      (old @placements).include(placement) or was_just_placed(old @hands, old @hands, placement)
     }
   }
 

@@ -4,6 +4,7 @@ import error
 import keys
 import net
 import tasks
+import ./board { only_spreads }
 import ./connected { is_one_cluster }
 import ./feed { Feed }
 import ./game { Game }
@@ -305,6 +306,15 @@ fn Server.choose(edit self, token: Token, number: Int, choice: Choice, sender: n
 }
 
 fn Server.spread(edit self, token: Token, round: Int, sender: net.Peer) {
+  claim only_spreads(old @game.board, @game.board)
+  claim identical(@seats, old @seats) and identical(@proposals, old @proposals)
+  claim @feed.round == old @feed.round
+
+  // It takes a seat's current token and address, and a late one can't disturb the next jigsaw.
+  claim identical(@game, old @game)
+    or (round == @feed.round
+      and any seat in @seats.all { seat.token == token and seat.peer == sender })
+
   if @seats.find_active(sender, token) is none { return @refuse(sender, :no_seat) }
   if round != @feed.round { return @refuse(sender, :stale) }
   @game.spread()

@@ -31,12 +31,25 @@ pub spec fn Placements.has_one_by(self, player: Name) -> Bool {
   any placement in @waiting { placement.player == player }
 }
 
+// Whether this piece is waiting in this player's name and with this tolerance.
+pub spec fn Placements.include(self, placement: Placement) -> Bool {
+  any each in @waiting {
+    each.piece == placement.piece
+      and each.player == placement.player
+      and each.tolerance == placement.tolerance
+  }
+}
+
+pub spec fn Placements.all_leave_out(self, piece: Piece) -> Bool {
+  every placement in @waiting { placement.piece != piece and placement.left_out.has(piece) }
+}
+
 // This replaces any earlier placement of the same cluster.
 pub fn Placements.add(edit self, take placement: Placement, board: Board) {
   require placement.piece < board.piece_count()
   proved require @are_on(board)
   claim @waiting.has(placement)
-  claim every kept in @waiting { kept == placement or (old @waiting).has(kept) }
+  claim every kept in @waiting { kept == placement or (old self).include(kept) }
 
   @waiting.retain(earlier => board.leaders[earlier.piece] != board.leaders[placement.piece])
   for edit earlier in @waiting {
@@ -48,6 +61,10 @@ pub fn Placements.add(edit self, take placement: Placement, board: Board) {
 
 // Keeps the pieces that have just been spread out of every join that's waiting.
 pub fn Placements.leave_out(edit self, moved: Set<Piece>) {
+  claim every piece in moved { @all_leave_out(piece) }
+  claim every kept in @waiting { (old self).include(kept) }
+  claim every was in old @waiting { moved.has(was.piece) or @include(was) }
+
   @waiting.retain(placement => not moved.has(placement.piece))
   for edit placement in @waiting { placement.left_out.add_all(moved) }
 }
@@ -69,11 +86,12 @@ pub fn Placements.snap(edit self, edit board: Board, gripped: [Piece]) {
   }
 
   // Each join is of a cluster that someone set down, in their name and with their tolerance.
-  claim before Board.join(on, player, piece, _, tolerance) {
+  claim before Board.join(on, player, piece, neighbor, tolerance) {
     any placed in old @waiting {
       placed.player == player
         and placed.tolerance == tolerance
         and on.leaders.get(placed.piece) == on.leaders.get(piece)
+        and not placed.left_out.has(neighbor)
     }
   }
 
@@ -128,6 +146,7 @@ fn Placement.fitting_pairs(self, board: Board) -> List<(Piece, Piece)> {
   require @piece < board.piece_count()
   claim every pair in result { max(pair.0, pair.1) < board.piece_count() }
   claim every pair in result { board.leaders[pair.0] == board.leaders[@piece] }
+  claim every pair in result { not @left_out.has(pair.1) }
 
   var pairs = List<(Piece, Piece)>()
   for piece, leader in board.leaders {

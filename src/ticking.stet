@@ -22,7 +22,7 @@ fn tick_hands(edit hands: Map<Name, Hand>, edit board: Board, edit placements: P
   }
 
   claim every placement in placements.waiting {
-    (old placements).waiting.has(placement)
+    (old placements).include(placement)
       or (was_just_placed(old hands, hands, placement)
         and hands[placement.player].gripped() is none)
   }
@@ -57,7 +57,7 @@ fn tick_hands(edit hands: Map<Name, Hand>, edit board: Board, edit placements: P
     }
 
     invariant every placement in placements.waiting {
-      (old placements).waiting.has(placement)
+      (old placements).include(placement)
         or (not _rest.has(placement.player)
           and was_just_placed(old hands, hands, placement)
           and hands[placement.player].gripped() is none)
