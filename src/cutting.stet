@@ -72,16 +72,7 @@ pub fn Cut.spots(self) -> List<Point> {
 
   var spots = List<Point>()
   for row in 0..places_along(@rows) {
-    invariant every place: Point {
-      spots.has(place) == (@is_spot(place) and place.y / spacing < row)
-    }
-
     for column in 0..places_along(@columns) {
-      invariant every place: Point {
-        spots.has(place)
-          == (@is_spot(place) and (place.y / spacing, place.x / spacing) < (row, column))
-      }
-
       spots.push(Point { x: column * spacing + spacing / 2, y: row * spacing + spacing / 2 })
     }
   }

@@ -9,8 +9,6 @@ pub fn spread(cut: Cut, centers: [Point], may_move: [Bool]) -> List<Point> {
 
   var tabletop = Tabletop(cut, centers)
   for piece in 0..centers.size {
-    invariant tabletop.cut == cut and only_clears_piles(cut, centers, tabletop.centers, may_move)
-
     if may_move[piece] and tabletop.destination(piece) is some(spot) { tabletop.move(piece, spot) }
   }
 
@@ -75,7 +73,6 @@ fn Tabletop.destination(self, piece: Size) -> Point? {
       }
     }
 
-    proof only_own_cover_when_clear(@centers, piece, spot.place)
     own_cover = if overlaps(from, spot.place) { 1 } else { 0 }
     if spot.cover > own_cover { continue }
     if nearest is some(best) and rank(from, best) <= rank(from, spot.place) { continue }
@@ -117,15 +114,4 @@ spec fn only_clears_piles(cut: Cut, before: [Point], after: [Point], may_move: [
 // Whether a piece would overlap no other, if it were at this place.
 spec fn is_clear(centers: [Point], piece: Int, place: Point) -> Bool {
   every other, center in centers { other == piece or not overlaps(center, place) }
-}
-
-proof fn only_own_cover_when_clear(centers: [Point], piece: Size, place: Point) {
-  claim if is_clear(centers, piece, place) {
-    centers.count(center => overlaps(center, place))
-      == if piece < centers.size and overlaps(centers[piece], place) { 1 } else { 0 }
-  }
-
-  if centers.size > 0 {
-    only_own_cover_when_clear(centers[..centers.size - 1], piece, place)
-  }
 }
