@@ -130,6 +130,28 @@ puts it relative to OTHER, which may be `joined` itself, or still on its way whi
 carried clusters on top, and then smaller ones above larger. The jigsaw is finished when you've caught
 up and only one row is `at`.
 
+### Spreading out piles
+
+Any seat may send this, to uncover pieces that lie on top of each other:
+
+    spread TOKEN ROUND
+
+Success gets no reply, even if nothing moves. It gets `refused no_seat` unless it has a seat's current
+token, already played with, from its address, or else `refused stale` if ROUND isn't the table's. It
+doesn't end your silence.
+
+- A *loose* piece is joined to no other.
+- Two pieces *overlap* if their centers are less than 100 apart in both x and y.
+- A *spot* is a point on the table whose x and y are each one of 75, 225, 375 and so on.
+
+The loose pieces are taken in order of number, lowest first. One that overlaps another when its turn
+comes moves to the nearest spot where it would overlap no other, or stays if there's none. Nearest is
+by straight line, and ties go to the least y, and then the least x. A piece that's carried or in its
+grace period stays, even if it's your own, and the others keep clear of it.
+
+A move by spreading starts no grace period, and makes no join, even beside a true neighbor. The moves
+come in `pieces`, and are saved like any others. ROUND, N and an open proposal are unchanged.
+
 ### Choosing a jigsaw
 
 A jigsaw is known by its PICTURE, COLUMNS and ROWS together. PICTURE has the form of a player's name,
@@ -202,6 +224,17 @@ just where its owner put it.
 the tolerance that their shake earned as they did. That a piece which fits does snap, even when
 several players join clusters at once, is only tested.
 
+**Spreading.** It's proved that:
+- It only moves a loose piece that overlapped another, and that isn't carried or in its grace period.
+- Each piece that it moves ends up on a spot, clear of every other piece.
+- It joins nothing, and changes no hold, grace period, hand, seat, proposal or ROUND.
+- It does nothing without a seat's current token and address, and the table's ROUND.
+- The spot that's chosen for a piece in a pile is the nearest clear one, whenever there is one.
+
+That every piece gets its turn in order and makes that move, the rule for ties, the refusals, and that
+frames keep coming are only tested. It's proved that spreading takes each moved piece out of every
+join that's waiting, and only tested that it stays out until someone sets it down.
+
 **The same table.** It's proved that a client which follows the rules for ROUND and `pieces` has the
 server's places and clusters whenever it has reached the server's ROUND and REVISION, whichever pages
 were lost, repeated or reordered. It never has rows from two rounds. For a client that's behind there's
@@ -255,6 +288,7 @@ time. The other proofs are about calls that return, and assume that Stet's libra
 | board, connected, cutting, geometry | The pieces and their rules |
 | tremor, help, aim, hand | From a shaky pointer to what was meant |
 | snapping, game, ticking | Joining what's set down, and each tick of play |
+| spreading | Where piled pieces go |
 | layouts, shelf, proposals | The jigsaws that are kept, and choosing among them |
 | feed, protocol, seats, player | What's sent, and to whom |
 | main, server, saving | The socket, the clock and the disk |
