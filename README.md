@@ -229,11 +229,12 @@ several players join clusters at once, is only tested.
 - Each piece that it moves ends up on a spot, clear of every other piece.
 - It joins nothing, and changes no hold, grace period, hand, seat, proposal or ROUND.
 - It does nothing without a seat's current token and address, and the table's ROUND.
-- The spot that's chosen for a piece in a pile is the nearest clear one, whenever there is one.
+- The spot that's chosen for a piece in a pile is the nearest clear one whenever there is one, with
+  ties settled as above.
 
-That every piece gets its turn in order and makes that move, the rule for ties, the refusals, and that
-frames keep coming are only tested. It's proved that spreading takes each moved piece out of every
-join that's waiting, and only tested that it stays out until someone sets it down.
+That every piece gets its turn in order and makes that move, the refusals, and that frames keep coming
+are only tested. It's proved that spreading takes each moved piece out of every join that's waiting,
+and only tested that it stays out until someone sets it down.
 
 **The same table.** It's proved that a client which follows the rules for ROUND and `pieces` has the
 server's places and clusters whenever it has reached the server's ROUND and REVISION, whichever pages

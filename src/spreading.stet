@@ -58,7 +58,7 @@ fn Tabletop.destination(self, piece: Size) -> Point? {
 
   claim every place: Point {
     if is_piled and @cut.is_spot(place) and is_clear(@centers, piece, place) {
-      result is some(to) and rank(center, to) <= rank(center, place)
+      result is some(to) and not is_preferred(center, place, to)
     }
   }
 
@@ -114,4 +114,14 @@ spec fn only_clears_piles(cut: Cut, before: [Point], after: [Point], may_move: [
 // Whether a piece would overlap no other, if it were at this place.
 spec fn is_clear(centers: [Point], piece: Int, place: Point) -> Bool {
   every other, center in centers { other == piece or not overlaps(center, place) }
+}
+
+// Whether `a` is nearer than `b`, or wins a tie with it.
+spec fn is_preferred(from: Point, a: Point, b: Point) -> Bool {
+  (to_a, to_b) = (distance_squared(from, a), distance_squared(from, b))
+  to_a < to_b or (to_a == to_b and (a.y < b.y or (a.y == b.y and a.x < b.x)))
+}
+
+spec fn distance_squared(from: Point, to: Point) -> Int {
+  (to.x - from.x) * (to.x - from.x) + (to.y - from.y) * (to.y - from.y)
 }
