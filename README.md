@@ -214,15 +214,15 @@ and a button that's already down picks up nothing until it's pressed again.
   player's name picks it up, moves it or joins anything to it. Nothing shortens a grace period, unless
   its owner picks the piece up again.
 - A press soon after a release carries on with the same piece, if it reaches the server within the
-  grace period. Until a slip has become a drop, its piece joins nothing.
+  grace period. The piece joins nothing while the release can still be forgiven.
 - A piece only counts as carried while it's in the hand of someone at the table.
 
 These count time in ticks, and that a tick lasts 20 ms is only tested. So is that a piece ends up
 just where its owner put it.
 
 **Snapping.** It's proved that each join in play is of a cluster that someone set down, and is within
-the tolerance that their shake earned as they did. That a piece which fits does snap, even when
-several players join clusters at once, is only tested.
+the tolerance that they had when they set it down, whoever placed the other piece. That a piece which
+fits does snap, even when several players join clusters at once, is only tested.
 
 **Spreading.** It's proved that:
 - It only moves a loose piece that overlapped another, and that isn't carried or in its grace period.
@@ -231,10 +231,11 @@ several players join clusters at once, is only tested.
 - It does nothing without a seat's current token and address, and the table's ROUND.
 - The spot that's chosen for a piece in a pile is the nearest clear one whenever there is one, with
   ties settled as above.
+- It takes each piece that it moves out of every join that's waiting.
 
-That every piece gets its turn in order and makes that move, the refusals, and that frames keep coming
-are only tested. It's proved that spreading takes each moved piece out of every join that's waiting,
-and only tested that it stays out until someone sets it down.
+It's only tested that piles do get spread, with each piece moving to its chosen spot in turn, and that
+a moved piece stays out of waiting joins until someone sets it down. The refusals, and that frames keep
+coming, are only tested too.
 
 **The same table.** It's proved that a client which follows the rules for ROUND and `pieces` has the
 server's places and clusters whenever it has reached the server's ROUND and REVISION, whichever pages
@@ -243,30 +244,34 @@ always a page that takes it further, and a table at rest has no new revisions. T
 frames, and sending each client its pages, are only tested. The proof is for one run of the server, and
 that `for TAG` keeps out the datagrams of an earlier run is only tested.
 
-**Saving.** It's proved that a join or a change of jigsaw is saved before it's shown to anyone, and
-that a saved layout loads with exactly its joins and places. Every save is checked at run time for an
-undone join or a lost unfinished jigsaw. That the store gives back the last shelf, even after a crash,
-and that older folders open, are only tested.
+**Saving.** It's proved that nobody is shown a join or a change of jigsaw until its save has finished,
+and that a jigsaw which is rebuilt from what was saved has exactly its joins and places. Writing the
+shelf to disk and reading it back are only tested. So it's only tested that your jigsaws survive a
+restart or a crash, that moves are saved within five seconds, and that older folders open.
+
+Every save is checked at run time for an undone join or a lost unfinished jigsaw.
 
 **Changing jigsaws.** It's proved that:
 - No jigsaw leaves the table during anyone's hold or grace period, and no unfinished one unless every
   player has agreed.
 - An answer only counts with its seat's current token and address, and only toward the proposal with
   its N. No two proposals in a run have the same N.
-- A jigsaw is shelved and comes back with exactly its joins and places, and an unfinished one is never
-  thrown away.
+- While the server runs, a jigsaw comes back from the shelf with exactly its joins and places, and an
+  unfinished one is never thrown away.
 - Seats, pointers and shakes carry on.
 
-That a proposal does pass or close when it should, the refusals, waiting for a snap, which finished
-jigsaw is displaced, a button that's already down, and the text of `table` and `shelf` are only tested.
+It's only tested that a proposal does pass or close when it should, that it waits for a snap, that
+agreement is lost with a seat, and that a button that's already down picks up nothing. The refusals,
+which finished jigsaw is displaced, and the text of `table` and `shelf` are only tested too.
 
 **Seats.** It's proved that no two seats share a name, that a seat only accepts its own tokens, each
 from its own address, that it's only lost by silence, and that a `join` changes nothing in the game.
 Checking the key, reading datagrams and passing each sample to its sender's hand are only tested.
 
 **A new address.** Proved of every `join` and `play`:
-- Nobody at another address can play in your name, or move your seat, without one of its tokens.
-- A move isn't a restart. One with no samples changes no piece, grace period, drag, clock or shake.
+- While you have a seat, nobody at another address can play in your name, or move your seat, without
+  one of its tokens.
+- Moving your seat doesn't by itself change any piece, grace period, drag, clock or shake.
 - Nothing is streamed to an address until a token that was issued to it has come back from it. A
   request gets at most one reply, which goes to its sender.
 
@@ -279,8 +284,10 @@ intended piece, and measuring and smoothing shake are only tested, on simulated 
 with noise, ripples and edges, and not on real people.
 
 **Crashes.** It's proved that no input makes the server's own code index out of range or overflow,
-short of counting to 2^63. The few things that it assumes are written as `panic`, and checked at run
-time. The other proofs are about calls that return, and assume that Stet's libraries work as they say.
+short of counting to 2^63. It isn't proved that the server keeps running. It stops if one of its few
+`panic` checks fails, or the check on a save does, and ordinary play can fail that one when the shelf
+is full (bug 1 in REVIEWS.md). The other proofs hold for as long as it runs, and assume that Stet's
+libraries work as they say.
 
 ## Where things are
 
