@@ -974,8 +974,15 @@ test "only a seat's current token, already played with, is heeded from its addre
 
 // ## Choosing
 
+// How far x strays to either side, and how many times a second.
+type Rhythm = (Int, F64)
+
 // Clients that keep sending. A pointer is the `X Y BUTTON` of a sample, or "" for a watcher.
-data Room { players: Map<Text, Player> = Map(), pointers: Map<Text, Text> = Map() }
+data Room {
+  players: Map<Text, Player> = Map(),
+  pointers: Map<Text, Text> = Map(),
+  tremors: Map<Text, List<Rhythm>> = Map(),
+}
 
 const bare_table = "9000 9000 up"
 
@@ -995,15 +1002,28 @@ fn Room.point(edit self, name: Str, pointer: Str) {
   _ = @play(40ms)
 }
 
+// A hand with a tremor takes 60 samples a second, and sends the last two.
+fn Room.samples(self, name: Str, now: Int) -> Text {
+  [x, y, button] = @pointers[name].words().list()[..] else return ""
+  rhythms = @tremors.get(name) else return "{now} {x} {y} {button}"
+  latest = now * 60 / 1000
+  samples = [latest - 1, latest].map(i => {
+    var stray = 0.0
+    for (size, hertz) in rhythms { stray += F64(size) * (tau * hertz * F64(i) / 60.0).sin() }
+    "{i * 1000 / 60} {number(x) + stray.round().to_int_clamped(-9000, 9000)} {y} {button}"
+  })
+
+  samples.join("\n")
+}
+
 // Returns the lines that each one got in the last tick.
 fn Room.play(self, time: Duration) -> Map<Text, List<Text>> {
   var received = Map<Text, List<Text>>()
   for _, player in @players { _ = player.unread() }
   for _ in 0..time / 20ms {
     now = checkpoint().at
-    for name, pointer in @pointers {
-      sample = if pointer.is_empty() { "" } else { "{now} {pointer}" }
-      @players[name].send("play {@players[name].token} 999999\n{sample}")
+    for name, _ in @pointers {
+      @players[name].send("play {@players[name].token} 999999\n{@samples(name, now)}")
     }
 
     wait(20ms)
@@ -1250,6 +1270,73 @@ test "a full shelf takes a new jigsaw only in place of the earliest finished one
     start([])
     room = Room(["gran"])
     expect room.status() == "1 p20 2 1" and room.players["gran"].boxes() == expected
+  })
+}
+
+// Picks up a loose piece, and holds it at a place until the smoothing has caught up.
+fn Room.carry(edit self, name: Str, piece: Int, place: Str) {
+  from = @players[name].sees("at {piece}")
+  for pointer in ["{from} up", "{from} down", "{place} down"] {
+    @point(name, pointer)
+    _ = @play(if @tremors.has(name) { 4s } else { 200ms })
+  }
+}
+
+fn Room.let_go(edit self, name: Str, time: Duration) {
+  @pointers[name] = @pointers[name].replace("down", "up")
+  _ = @play(time)
+}
+
+// The shelf has `first`, which is on the table, then the finished `done`, and then p0 to p17.
+fn room_with_full_shelf(first: Str) -> Room {
+  var room = Room([])
+  room.enter("watcher", "")
+  jigsaws = ["done 1 1"] + List.filled_by(18, i => "p{i} 2 2") + ["first {first}"]
+  for i, jigsaw in jigsaws { expect room.ask("watcher", "propose {i + 1} {jigsaw}") == "" }
+  for name in ["gran", "kid"] { room.enter(name, "") }
+  room
+}
+
+fn Room.expect_cats_to_displace_first(self) {
+  since = checkpoint()
+  _ = @play(2s)
+  expect since.exit_codes() == [] and @status() == "22 cats 9 22"
+
+  boxes = ["done 1 1 1"] + List.filled_by(18, i => "p{i} 2 2 4") + ["cats 3 3 9"]
+  expect @players["kid"].boxes() == boxes
+  power_loss()
+  start([])
+  expect Room().players["kid"].boxes() == boxes
+}
+
+test "a jigsaw that a waiting join finishes can make way for the next at once" {
+  with_jigsaw(2, 1, () => {
+    var room = room_with_full_shelf("2 1")
+    room.tremors["gran"] = [(40, 5.0)]
+    room.carry("kid", 1, "350 225")
+    room.carry("gran", 0, "225 225")
+    room.let_go("gran", 3s)
+    room.change_to("cats 3 3", 21)
+    expect room.status() == "21 first 2 21, proposal kid cats 3 3"
+
+    room.let_go("kid", 20ms)
+    room.expect_cats_to_displace_first()
+  })
+}
+
+test "a jigsaw that a silent hand finishes can make way for the next at once" {
+  with_jigsaw(4, 3, () => {
+    var room = room_with_full_shelf("4 3")
+    for piece in 0..12 {
+      room.carry("kid", piece, "{375 + piece % 4 * 100} {275 + piece / 4 * 100}")
+      if piece < 11 { room.let_go("kid", 600ms) }
+    }
+
+    expect room.ask("kid", "propose 21 cats 3 3") == ""
+    expect room.status() == "21 first 2 21, proposal kid cats 3 3"
+
+    room.point("kid", "")
+    room.expect_cats_to_displace_first()
   })
 }
 
