@@ -2,6 +2,7 @@
 import server/rules
 import server/saved_state
 import server/store
+import ./connected { includes_joins }
 import ./layouts { Layout }
 import ./shelf { Jigsaw, Shelf, max_jigsaws }
 
@@ -39,6 +40,16 @@ pub State is saved_state.Stored {
           was.layout.is_finished() and kept.size == max_jigsaws,
         )
       }
+    }
+  }
+}
+
+// What those rules ask of a save. They only see what's saved, so a jigsaw has to be finished on
+// disk before it can be thrown away.
+pub spec fn may_replace(before: Shelf, after: Shelf) -> Bool {
+  every was in before.jigsaws {
+    (was.layout.is_finished() and after.jigsaws.size == max_jigsaws) or any now in after.jigsaws {
+      now.id() == was.id() and includes_joins(was.layout.leaders, now.layout.leaders)
     }
   }
 }

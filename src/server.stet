@@ -5,7 +5,7 @@ import keys
 import net
 import tasks
 import ./board { only_spreads }
-import ./connected { is_one_cluster }
+import ./connected { includes_joins, is_one_cluster }
 import ./feed { Feed }
 import ./game { Game }
 import ./hand { Sample }
@@ -36,6 +36,8 @@ type Server {
   proposals: Proposals = Proposals(),
 }
   claim @saved.on_table().layout.cut == @game.board.cut
+  claim includes_joins(@saved.on_table().layout.leaders, @game.board.leaders)
+  claim if @proposals.open is some(proposal) { @saved.has_room_for(proposal.jigsaw) }
   claim @feed.can_follow(@game.board)
   claim every method { @feed.comes_after(old @feed) }
 
@@ -53,6 +55,9 @@ pub fn run(socket: net.Socket, family_key: keys.Key, saved: Shelf) {
   claim never uses Proposals.choose except [Server.choose]
   claim never uses Shelf.put_on_table except [Server.change_jigsaw_if_agreed]
   claim never uses Game.with_board except [Server.change_jigsaw_if_agreed]
+
+  // Every save has to be one that the store will accept.
+  claim never uses saving.save except [save_over]
 
   board = saved.on_table().layout.to_board()
   var server = Server { socket, family_key, feed: Feed(board), game: Game(board), saved }
@@ -105,12 +110,18 @@ fn Server.tick(edit self) {
 }
 
 // A failure stops the server, since play would otherwise go on with joins that could come apart.
+fn save_over(last_saved: Shelf, shelf: Shelf) {
+  proved require saving.may_replace(last_saved, shelf)
+
+  tasks.uncanceled(save_timeout, () => saving.save(shelf))
+}
+
 fn Server.save(edit self) {
   layout = Layout(@game.board)
   if layout != @saved.on_table().layout {
     var shelf = @saved
     shelf.record(layout)
-    tasks.uncanceled(save_timeout, () => saving.save(shelf))
+    save_over(@saved, shelf)
     @saved = shelf
   }
 
@@ -153,7 +164,7 @@ fn Server.change_jigsaw_if_agreed(edit self) {
   var shelf = @saved
   shelf.record(Layout(@game.board))
   shelf.put_on_table(proposal.jigsaw, new_seed())
-  tasks.uncanceled(save_timeout, () => saving.save(shelf))
+  save_over(@saved, shelf)
 
   @saved = shelf
   @game = @game.with_board(@saved.on_table().layout.to_board())
