@@ -57,7 +57,7 @@ pub fn run(socket: net.Socket, family_key: keys.Key, saved: Shelf) {
   claim never uses Game.with_board except [Server.change_jigsaw_if_agreed]
 
   // Every save has to be one that the store will accept.
-  claim never uses saving.save except [save_over]
+  claim never uses saving.save except [Server.write]
 
   board = saved.on_table().layout.to_board()
   var server = Server { socket, family_key, feed: Feed(board), game: Game(board), saved }
@@ -72,6 +72,9 @@ pub fn run(socket: net.Socket, family_key: keys.Key, saved: Shelf) {
 }
 
 fn Server.receive_until(edit self, deadline: MonotonicTime) {
+  proved require @has_saved_every_join()
+  claim @has_saved_every_join()
+
   loop {
     time_left = deadline - Clock.monotonic()
     if time_left <= 0s { return }
@@ -91,6 +94,7 @@ fn Server.receive_until(edit self, deadline: MonotonicTime) {
 }
 
 fn Server.tick(edit self) {
+  claim if succeeds { @has_saved_every_join() }
   claim every seat in @seats.all { (old @seats.all).has(seat) }
 
   for name in @seats.remove_silent(@game.board.now) {
@@ -100,18 +104,29 @@ fn Server.tick(edit self) {
 
   @game.tick()
   @proposals.expire(@game.board.now)
+
+  // A jigsaw that this tick has finished can't be displaced until it's finished on disk.
+  if @has_unsaved_joins() { @save() }
   @change_jigsaw_if_agreed()
 
   // Nobody sees a join until it's on disk.
-  has_joined = @game.board.leaders != @saved.on_table().layout.leaders
-  if has_joined or @game.board.now - @saved_at >= save_interval { @save() }
+  if @has_unsaved_joins() or @game.board.now - @saved_at >= save_interval { @save() }
 
   @broadcast()
 }
 
+// A jigsaw that's just back from the shelf may count too, since its clusters can have new leaders.
+fn Server.has_unsaved_joins(self) -> Bool {
+  @game.board.leaders != @saved.on_table().layout.leaders
+}
+
+spec fn Server.has_saved_every_join(self) -> Bool {
+  includes_joins(@game.board.leaders, @saved.on_table().layout.leaders)
+}
+
 // A failure stops the server, since play would otherwise go on with joins that could come apart.
-fn save_over(last_saved: Shelf, shelf: Shelf) {
-  proved require saving.may_replace(last_saved, shelf)
+fn Server.write(self, shelf: Shelf) {
+  proved require saving.may_replace(@saved, shelf)
 
   tasks.uncanceled(save_timeout, () => saving.save(shelf))
 }
@@ -121,7 +136,7 @@ fn Server.save(edit self) {
   if layout != @saved.on_table().layout {
     var shelf = @saved
     shelf.record(layout)
-    save_over(@saved, shelf)
+    @write(shelf)
     @saved = shelf
   }
 
@@ -129,6 +144,8 @@ fn Server.save(edit self) {
 }
 
 fn Server.change_jigsaw_if_agreed(edit self) {
+  proved require @has_saved_every_join()
+  claim @has_saved_every_join()
   claim identical(@seats, old @seats)
   claim if @feed.round == old @feed.round { identical(self, old self) }
 
@@ -164,7 +181,7 @@ fn Server.change_jigsaw_if_agreed(edit self) {
   var shelf = @saved
   shelf.record(Layout(@game.board))
   shelf.put_on_table(proposal.jigsaw, new_seed())
-  save_over(@saved, shelf)
+  @write(shelf)
 
   @saved = shelf
   @game = @game.with_board(@saved.on_table().layout.to_board())
@@ -194,6 +211,8 @@ fn Server.stream(self, seat: Seat, text: Str) {
 }
 
 fn Server.handle(edit self, datagram: [u8], sender: net.Peer) {
+  proved require @has_saved_every_join()
+  claim @has_saved_every_join()
   claim before Udp.reply(_, to, _) { to == sender }
   claim Udp.reply.calls.size <= 1
 
@@ -301,6 +320,9 @@ fn Server.list_shelf(self, token: Token, sender: net.Peer) {
 }
 
 fn Server.choose(edit self, token: Token, number: Int, choice: Choice, sender: net.Peer) {
+  proved require @has_saved_every_join()
+  claim @has_saved_every_join()
+
   // Nobody can answer in my name without my current token, or from another address.
   claim before Proposals.choose(_, name, its_number, its_choice, _, _) {
     its_number == number and its_choice == choice and any seat in old @seats.all {
