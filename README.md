@@ -284,10 +284,10 @@ intended piece, and measuring and smoothing shake are only tested, on simulated 
 with noise, ripples and edges, and not on real people.
 
 **Crashes.** It's proved that no input makes the server's own code index out of range or overflow,
-short of counting to 2^63. It isn't proved that the server keeps running. It stops if one of its few
-`panic` checks fails, or the check on a save does, and ordinary play can fail that one when the shelf
-is full (bug 1 in REVIEWS.md). The other proofs hold for as long as it runs, and assume that Stet's
-libraries work as they say.
+short of counting to 2^63, and that no sample, snap or choice of jigsaw fails one of its `panic` checks.
+It's also proved that each save keeps every join of the save before, and only drops a jigsaw that was
+finished in that one, from a full shelf. That the check on a save then passes, and so that the server
+keeps running, is only tested. All of the proofs assume that Stet's libraries work as they say.
 
 ## Where things are
 

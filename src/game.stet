@@ -88,6 +88,7 @@ pub fn Game.with_board(self, take board: Board) -> Game {
 }
 
 pub fn Game.add_sample(edit self, player: Name, sample: Sample) {
+  claim never panics
   claim spares_others(old @board, @board, player)
 
   // A release starts the grace period, and no other sample makes a hand lose its piece.

@@ -61,7 +61,14 @@ pub fn Shelf.record(edit self, take layout: Layout) {
 
 // `seed` scatters the pieces, if the jigsaw has to be cut.
 pub fn Shelf.put_on_table(edit self, id: JigsawId, seed: Int) {
+  proved require @has_room_for(id)
+  claim never panics
   claim @on_table().id() == id
+
+  // Only a finished one makes way, and only on a full shelf.
+  claim every was in old @jigsaws {
+    @jigsaws.has(was) or (was.layout.is_finished() and @jigsaws.size == max_jigsaws)
+  }
 
   // One that's on the shelf isn't cut again.
   claim if (old @jigsaws).any(was => was.id() == id) { @jigsaws == old @jigsaws }

@@ -105,6 +105,7 @@ type Outcome = done | must_wait
 fn Placement.snap(self, edit board: Board, gripped: [Piece]) -> Outcome {
   require @piece < board.piece_count()
   proved require every piece in gripped { piece < board.piece_count() }
+  claim never panics
   claim every piece in gripped { leaves_alone(old board, board, piece) }
   claim board.cut == old board.cut
   claim only_adds_joins(old board, board)
@@ -115,6 +116,7 @@ fn Placement.snap(self, edit board: Board, gripped: [Piece]) -> Outcome {
 
   // Each join may bring more neighbors into line, as when a piece bridges a gap.
   loop {
+    invariant board.cut == old board.cut
     invariant every held in gripped { leaves_alone(old board, board, held) }
     invariant keeps_holds(old board, board)
     invariant spares_what_is_carried(old board, board)
@@ -145,6 +147,7 @@ fn is_in_hand(board: Board, gripped: [Piece], piece: Piece) -> Bool {
 fn Placement.fitting_pairs(self, board: Board) -> List<(Piece, Piece)> {
   require @piece < board.piece_count()
   claim every pair in result { max(pair.0, pair.1) < board.piece_count() }
+  claim every pair in result { board.fits(pair.0, pair.1, @tolerance) }
   claim every pair in result { board.leaders[pair.0] == board.leaders[@piece] }
   claim every pair in result { not @left_out.has(pair.1) }
 
