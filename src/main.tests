@@ -1752,3 +1752,51 @@ test "when everyone spreads at once, the piece that Gran holds or has just let g
     expect room.moves_since(before) == [(5, 525, 225), (10, 375, 375)]
   })
 }
+
+// Gran has a tremor, and holds piece 0 at about this x, in the middle row of the table.
+fn room_with_gran_at(x: Int, pieces: [Placed]) -> Room {
+  var room = room_with(pieces)
+  room.tremors["gran"] = [(40, 5.0)]
+  room.carry("gran", 0, "{x} 375")
+  room
+}
+
+// Returns the moves that the kid's `spread` makes, apart from the sway of the piece in Gran's hand.
+fn Room.spread_around_gran(self, before: [(Int, Int)]) -> List<Placed> {
+  expect @ask("kid", "spread 1") == ""
+  @moves_since(before).filter(((piece, x, _)) => piece != 0 or (x - before[0].0).abs() > 4)
+}
+
+test "spreading leaves the neighbor that Gran has lined her piece up with" {
+  has_let_go = each(false, true)
+  with_jigsaw(4, 3, () => {
+    var room = room_with_gran_at(510, [(1, 600, 375), (11, 600, 375)])
+    before = room.places()
+    if has_let_go { room.let_go("gran", 200ms) }
+    expect room.spread_around_gran(before) == [(11, 525, 225)]
+
+    room.let_go("gran", 1s)
+    expect room.status() == "1 first 11 1" and room.places()[0] == (500, 375)
+  })
+}
+
+test "a neighbor that's outside Gran's tolerance is still spread" {
+  with_jigsaw(4, 3, () => {
+    room = room_with_gran_at(555, [(1, 600, 375)])
+    expect room.spread_around_gran(room.places()) == [(1, 675, 375)]
+  })
+}
+
+test "spreading leaves Gran's piece while it waits to join the kid's" {
+  with_jigsaw(4, 3, () => {
+    var room = Room()
+    room.tremors["gran"] = [(40, 5.0)]
+    room.carry("kid", 0, "450 375")
+    room.carry("gran", 1, "525 375")
+    room.let_go("gran", 3s)
+    expect room.spread("kid") == []
+
+    room.let_go("kid", 600ms)
+    expect room.status() == "1 first 11 1"
+  })
+}
