@@ -158,6 +158,15 @@ pub fn Game.remove_player(edit self, player: Name) {
 pub fn Game.spread(edit self) {
   claim only_spreads(old @board, @board) and identical(@hands, old @hands)
 
+  // It never parts two pieces that are lined up.
+  claim every a in 0..@board.piece_count() {
+    every b in 0..@board.piece_count() {
+      if (old self).is_lined_up(a, b) {
+        @board.center(a) == (old @board).center(a) and @board.center(b) == (old @board).center(b)
+      }
+    }
+  }
+
   // No join that's waiting will take in a piece that has moved.
   claim every piece in 0..@board.piece_count() {
     if @board.center(piece) != (old @board).center(piece) { @placements.all_leave_out(piece) }
@@ -218,6 +227,23 @@ pub fn Game.tick(edit self) {
 pub spec fn Game.carries_on_from(self, before: Game) -> Bool {
   identical(@board, before.board) and every name, was in before.hands {
     @hands.get(name) is some(hand) and hand.carries_on_from(was)
+  }
+}
+
+// Whether a piece's cluster is in a hand or waiting to snap, and the piece fits this neighbor
+// within that player's tolerance.
+spec fn Game.is_lined_up(self, piece: Piece, neighbor: Piece) -> Bool {
+  if max(piece, neighbor) >= @board.piece_count() { return false }
+  is_in_hand = any _, hand in @hands {
+    hand.gripped() is some(gripped)
+      and @board.leaders.get(gripped) == @board.leaders[piece]
+      and @board.fits(piece, neighbor, help.tolerance(hand.shake()))
+  }
+
+  is_in_hand or any placement in @placements.waiting {
+    @board.leaders.get(placement.piece) == @board.leaders[piece]
+      and @board.fits(piece, neighbor, placement.tolerance)
+      and not placement.left_out.has(neighbor)
   }
 }
 
