@@ -1,14 +1,8 @@
 # Notes
 
 ## Open questions
-- **Does spreading move a piece that's carried, or in its grace period?** The ticket makes no
-  exception, but rule 1 outranks it. So that piece stays, and loose ones that overlap it move away.
-- **Even if it's the sender's own?** Taken as staying too, since a `spread` that arrives late or
-  twice would otherwise move a piece that has since slipped from their hand.
-- **Does spreading move a piece that's waiting to snap, once its own grace period is over?** Taken as
-  yes, if it's loose and overlaps another. Its join is then forgotten.
-- **What if a piece is spread to beside a true neighbor that's in a hand?** They join as usual if
-  that's then set down there, even if it had already `slipped` before the `spread`.
+- **Is a piece lined up while it's still gliding to its place?** Taken as going by where everyone
+  sees it when the `spread` arrives, and not by where it's heading.
 
 ## Rules that must always hold
 1. Nobody can take or move my piece while I hold it, or during my grace period after a slip.
@@ -30,6 +24,8 @@
     another proposal.
 14. Spreading never joins pieces, and never moves a joined piece or one that overlaps nothing.
 15. A piece that's moved by spreading lands clear of every other piece.
+16. Spreading never costs me a join that I've lined up.
+17. No order of allowed play and requests stops the server, so long as the disk is sound.
 
 ## Other rules
 - A server is for one family, who share one key. They're trusted to give their own names, and not to
@@ -41,8 +37,10 @@
   Nor does anything join it meanwhile, even its owner's other pieces.
 - In a join, the smaller cluster moves to the larger. Any other neighbor that then fits joins too,
   within the same placer's tolerance.
-- A join that's waiting is forgotten if its cluster is picked up or spread, or if it no longer fits.
+- A join that's waiting is forgotten if its cluster is picked up, or if it no longer fits.
 - A join that's waiting leaves out any piece that's spread meanwhile, until someone sets that down.
+- A piece that's spread to beside a true neighbor in someone's hand joins it as usual if that's then
+  set down there, even if it had already `slipped`.
 - A second with no new sample is a slip. If the button is still down when the samples return within
   the grace period, the drag goes on.
 - A press is aimed by the smoothed pointer, unless that's more than twice the shake plus 20 units

@@ -143,11 +143,13 @@ doesn't end your silence.
 - A *loose* piece is joined to no other.
 - Two pieces *overlap* if their centers are less than 100 apart in both x and y.
 - A *spot* is a point on the table whose x and y are each one of 75, 225, 375 and so on.
+- Two true neighbors are *lined up* if a join between them is waiting, or if one is carried or has
+  slipped and isn't yet set down, alone or in a cluster, and they fit within its player's tolerance.
 
 The loose pieces are taken in order of number, lowest first. One that overlaps another when its turn
 comes moves to the nearest spot where it would overlap no other, or stays if there's none. Nearest is
-by straight line, and ties go to the least y, and then the least x. A piece that's carried or in its
-grace period stays, even if it's your own, and the others keep clear of it.
+by straight line, and ties go to the least y, and then the least x. A piece that's carried, in its
+grace period or lined up stays, even if it's your own, and the others keep clear of it.
 
 A move by spreading starts no grace period, and makes no join, even beside a true neighbor. The moves
 come in `pieces`, and are saved like any others. ROUND, N and an open proposal are unchanged.
@@ -226,6 +228,7 @@ fits does snap, even when several players join clusters at once, is only tested.
 
 **Spreading.** It's proved that:
 - It only moves a loose piece that overlapped another, and that isn't carried or in its grace period.
+- It never moves either of two pieces that are lined up. That they go on to join is only tested.
 - Each piece that it moves ends up on a spot, clear of every other piece.
 - It joins nothing, and changes no hold, grace period, hand, seat, proposal or ROUND.
 - It does nothing without a seat's current token and address, and the table's ROUND.

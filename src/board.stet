@@ -338,15 +338,16 @@ fn Board.cluster_kept_on_table(self, leader: Piece, wanted: Offset) -> Offset {
 }
 
 // Moves loose pieces off any others that they overlap, and returns those that moved. One that's
-// carried or in its grace period stays, whoever asks.
-pub fn Board.spread(edit self) -> Set<Piece> {
+// carried or in its grace period stays, whoever asks, as do those in `staying`.
+pub fn Board.spread(edit self, staying: Set<Piece>) -> Set<Piece> {
   claim only_spreads(old self, self)
+  claim every piece in 0..@piece_count() { not (staying.has(piece) and result.has(piece)) }
   claim every piece in 0..@piece_count() {
     result.has(piece) == (@center(piece) != (old self).center(piece))
   }
 
   centers = List.filled_by(@piece_count(), piece => @center(piece))
-  may_move = List.filled_by(@piece_count(), piece => @may_spread(piece))
+  may_move = List.filled_by(@piece_count(), piece => @may_spread(piece) and not staying.has(piece))
   new_centers = spreading.spread(@cut, centers, may_move)
 
   var moved = Set<Piece>()

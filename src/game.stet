@@ -172,8 +172,18 @@ pub fn Game.spread(edit self) {
     if @board.center(piece) != (old @board).center(piece) { @placements.all_leave_out(piece) }
   }
 
-  moved = @board.spread()
+  moved = @board.spread(staying: @lined_up_pieces())
   @placements.leave_out(moved)
+}
+
+// Both pieces of each join that's waiting, or that would be if a hand set its cluster down now.
+fn Game.lined_up_pieces(self) -> Set<Piece> {
+  claim every a: Piece, b: Piece {
+    if @is_lined_up(a, b) { result.has(a) and result.has(b) }
+  }
+
+  in_hand = @hands.filter_map((_, hand) => hand.placement())
+  snapping.lined_up_pieces(@board, @placements.waiting + in_hand)
 }
 
 pub fn Game.tick(edit self) {
@@ -240,11 +250,7 @@ spec fn Game.is_lined_up(self, piece: Piece, neighbor: Piece) -> Bool {
       and @board.fits(piece, neighbor, help.tolerance(hand.shake()))
   }
 
-  is_in_hand or any placement in @placements.waiting {
-    @board.leaders.get(placement.piece) == @board.leaders[piece]
-      and @board.fits(piece, neighbor, placement.tolerance)
-      and not placement.left_out.has(neighbor)
-  }
+  is_in_hand or any placement in @placements.waiting { placement.lines_up(@board, piece, neighbor) }
 }
 
 spec fn hold_all_that_is_carried(hands: Map<Name, Hand>, board: Board) -> Bool {

@@ -536,7 +536,7 @@ test "spreading leaves a piece alone while it's carried, slipped or in its grace
   expect family.game.hands == before.hands
 }
 
-test "a piece that's spread while it waits to snap joins nothing" {
+test "a piece that's waiting to snap isn't spread, and gets its join" {
   var family = family_with_pieces_at([272, 525, 675])
   family.gran_presses(true, 100ms)
   family.gran_presses(false, 1s)
@@ -545,9 +545,25 @@ test "a piece that's spread while it waits to snap joins nothing" {
   expect family.game.placements.waiting.size == 1
 
   family.game.spread()
+  expect family.game.board.center(1).x == 365
   family.play(5s)
-  expect family.game.board.center(1).x == 375 and family.game.board.fits(0, 1, 12)
-  expect family.game.is_at_rest()
+  expect family.game.board.leaders == [0, 0, 2] and family.game.is_at_rest()
+}
+
+test "a neighbor of any piece of a carried cluster stays, if it's within the carrier's tolerance" {
+  x = each(413, 412)
+  var family = family_with_pieces_at([125, 675, x])
+  family.kid_puts(1, 225)
+  family.kid.is_pressed = true
+  for aim in [125, 225] {
+    family.kid.aim.x = aim
+    family.play(200ms)
+  }
+
+  expect family.activity("kid") == :carrying(0) and family.game.board.leaders == [0, 0, 2]
+
+  family.game.spread()
+  expect family.game.board.center(2).x == if x == 413 { 413 } else { 525 }
 }
 
 // The kid's piece 1 waits for Gran's grace period on 0, and 2 has just been spread to beside it.

@@ -119,6 +119,11 @@ pub spec fn Hand.carries_on_from(self, was: Hand) -> Bool {
 
 pub fn Hand.shake(self) -> Shake { @steadier.shake() }
 
+// What setting down the gripped piece would ask for.
+pub fn Hand.placement(self) -> Placement? {
+  Placement { player: @name, piece: try @gripped(), tolerance: help.tolerance(@shake()) }
+}
+
 pub fn Hand.is_silent(self, now: Duration) -> Bool { now - @heard_at > max_silence }
 
 pub fn Hand.activity(self, board: Board) -> Activity {
@@ -208,10 +213,11 @@ fn Hand.set_down(edit self, edit board: Board) -> Placement? {
   require @is_playing_on(board)
   claim if result is some(placement) { placement.piece < board.piece_count() }
 
+  placement = @placement()
   grip = try @grip.take()
   board.move(@name, grip.piece, grip.target)
   @dropped = grip.piece
-  Placement { player: @name, piece: grip.piece, tolerance: help.tolerance(@shake()) }
+  placement
 }
 
 // ## Time

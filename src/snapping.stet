@@ -143,6 +143,36 @@ fn is_in_hand(board: Board, gripped: [Piece], piece: Piece) -> Bool {
   gripped.any(held => board.leaders.get(held) == board.leaders[piece])
 }
 
+// Both pieces of each pair that one of these placements would join.
+pub fn lined_up_pieces(board: Board, placements: [Placement]) -> Set<Piece> {
+  proved require every placement in placements { placement.piece < board.piece_count() }
+  claim every placement in placements { placement.only_lines_up(board, result) }
+
+  var pieces = Set<Piece>()
+  for at, placement in placements {
+    invariant every done in placements[..at] { done.only_lines_up(board, pieces) }
+
+    pairs = placement.fitting_pairs(board)
+    pieces.extend(pairs.map(pair => pair.0))
+    pieces.extend(pairs.map(pair => pair.1))
+  }
+
+  pieces
+}
+
+pub spec fn Placement.only_lines_up(self, board: Board, pieces: Set<Piece>) -> Bool {
+  every a: Piece, b: Piece {
+    if @lines_up(board, a, b) { pieces.has(a) and pieces.has(b) }
+  }
+}
+
+pub spec fn Placement.lines_up(self, board: Board, piece: Piece, neighbor: Piece) -> Bool {
+  max(piece, neighbor) < board.piece_count()
+    and board.leaders.get(@piece) == board.leaders[piece]
+    and board.fits(piece, neighbor, @tolerance)
+    and not @left_out.has(neighbor)
+}
+
 // Each piece of the placed cluster, paired with each outside piece that it fits.
 fn Placement.fitting_pairs(self, board: Board) -> List<(Piece, Piece)> {
   require @piece < board.piece_count()
@@ -150,11 +180,24 @@ fn Placement.fitting_pairs(self, board: Board) -> List<(Piece, Piece)> {
   claim every pair in result { board.fits(pair.0, pair.1, @tolerance) }
   claim every pair in result { board.leaders[pair.0] == board.leaders[@piece] }
   claim every pair in result { not @left_out.has(pair.1) }
+  claim every a: Piece, b: Piece {
+    if @lines_up(board, a, b) { result.has((a, b)) }
+  }
 
   var pairs = List<(Piece, Piece)>()
   for piece, leader in board.leaders {
+    invariant every a: Piece, b: Piece {
+      if a < piece and @lines_up(board, a, b) { pairs.has((a, b)) }
+    }
+
     if leader != board.leaders[@piece] { continue }
-    for neighbor in board.cut.neighbors(piece) {
+    neighbors = board.cut.neighbors(piece)
+    for at, neighbor in neighbors {
+      invariant every a: Piece, b: Piece {
+        is_done = a < piece or (a == piece and neighbors[..at].has(b))
+        if is_done and @lines_up(board, a, b) { pairs.has((a, b)) }
+      }
+
       if @left_out.has(neighbor) { continue }
       if board.fits(piece, neighbor, @tolerance) { pairs.push((piece, neighbor)) }
     }
