@@ -1800,3 +1800,40 @@ test "spreading leaves Gran's piece while it waits to join the kid's" {
     expect room.status() == "1 first 11 1"
   })
 }
+
+// ## Tremors that vary
+
+// Plays a tick, and returns the X, Y, SHAKE and activity of this player's hand.
+fn Room.hand(self, name: Str) -> List<Text> {
+  lines = @play(20ms)[name]
+  line = lines.last_where(line => line.starts_with("hand {name} ")) else panic("there's no hand")
+  line.words().list()[2..].map(word => copy word)
+}
+
+fn room_with_gran_carrying(tremor: [Rhythm]) -> Room {
+  var room = Room()
+  room.gran_puts(0, "450 375")
+  room.tremors["gran"] = tremor
+  _ = room.play(4s)
+  room.point("gran", "450 375 down")
+  expect room.hand("gran")[3..] == ["carrying", "0"]
+  room
+}
+
+fn Room.expect_kid_to_get_nothing(edit self, after_release: Duration) {
+  @let_go("gran", after_release)
+  @point("kid", "450 375 down")
+  _ = @play(100ms)
+  expect @hand("kid")[3..] == ["idle"]
+}
+
+test "two calmer seconds don't let the kid take Gran's piece early" {
+  (usual, calmer, least) = each((20, 5, 20), (15, 4, 15), (40, 6, 30))
+  with_jigsaw(4, 3, () => {
+    var room = room_with_gran_carrying([(usual, 5.0)])
+    room.tremors["gran"] = [(calmer, 5.0)]
+    _ = room.play(2s)
+    expect least <= number(room.hand("gran")[2]) <= usual
+    room.expect_kid_to_get_nothing(after_release: 1100ms)
+  })
+}

@@ -169,3 +169,51 @@ test "a sensor's quickest noise is told apart from a hand's quickest tremor" {
   var rng = random.new(12), steadier = Steadier(middle)
   expect steadier.least_shake(time => wave(20, hertz, time) + jitter(noise, edit rng), step) >= 16
 }
+
+// ## Tremors that vary
+
+// A hand that takes 60 samples a second, and moves along a line at this angle to x.
+data Trial { steadier: Steadier = Steadier(far_middle), angle: F64 = 0.0, samples: Int = 0 }
+
+// What everyone would see after each sample.
+data Seen { xs: List<Int> = [], shakes: List<Int> = [] }
+
+const far_middle = Point { x: 4125, y: 4125 }
+
+// The path's time carries on from the last one's.
+fn Trial.follow(edit self, time: Duration, path: fn(F64) -> F64) -> Seen {
+  var seen = Seen {}
+  for _ in 0..time * 60 / 1s {
+    gap = 1ms * ((@samples + 1) * 1000 / 60 - @samples * 1000 / 60)
+    @samples += 1
+    distance = path(@seconds())
+    x = far_middle.x + (distance * @angle.cos()).round().to_int_clamped(-4000, 4000)
+    y = far_middle.y + (distance * @angle.sin()).round().to_int_clamped(-4000, 4000)
+    @steadier.add(Point { x, y }, gap)
+    seen.xs.push(@steadier.position().x - far_middle.x)
+    seen.shakes.push(@shake())
+  }
+
+  seen
+}
+
+fn Trial.seconds(self) -> F64 { F64(@samples) / 60.0 }
+fn Trial.shake(self) -> Int { @steadier.shake() }
+
+fn Trial.tremble(edit self, time: Duration, amplitude: Int, hertz: Int) {
+  _ = @follow(time, now => wave(amplitude, hertz, now))
+}
+
+test "a tremor that dies away over two seconds keeps most of its shake" {
+  var trial = Trial {}
+  trial.tremble(4s, 40, 5)
+  _ = trial.follow(2s, time => wave(40, 5, time) * (6.0 - time) / 2.0)
+  expect trial.follow(2s, _ => 0.0).shakes.all(shake => shake >= 30)
+}
+
+test "a tremor that halves for a minute is measured at about its new size" {
+  var trial = Trial {}
+  trial.tremble(4s, 40, 5)
+  trial.tremble(1m, 20, 5)
+  expect 18 <= trial.shake() <= 25
+}
