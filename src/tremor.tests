@@ -217,3 +217,90 @@ test "a tremor that halves for a minute is measured at about its new size" {
   trial.tremble(1m, 20, 5)
   expect 18 <= trial.shake() <= 25
 }
+
+// Four or five seconds of any tremor of at least this size, in any direction.
+fn draw_trial(least: Int, edit rng: random.Rng) -> Trial {
+  var trial = Trial { angle: if rng.chance(0.3) { 0.0 } else { pi * rng.float() } }
+  amplitude = least + rng.below(if rng.chance(0.5) { 5 } else { 101 - least })
+  trial.tremble(4s + 1ms * rng.below(1000), amplitude, draw_hertz(edit rng))
+  trial
+}
+
+fn draw_hertz(edit rng: random.Rng) -> Int { 3 + rng.below(10) }
+
+test "no wobble of up to 10 from end to end lowers a shake of 15 or more" (seed: u32) {
+  var rng = random.new(seed), trial = draw_trial(15, edit rng)
+  shake = trial.shake()
+  if shake < 15 { return }  // The samples missed its peaks.
+
+  trial.angle = pi * F64(rng.below(4)) / 4.0
+  (amplitude, tenths_of_hertz) = (1 + rng.below(5), 1 + rng.below(each(25, 200)))
+  wobbling = trial.follow(10s, time => wave(amplitude, tenths_of_hertz, time / 10.0))
+  flickering = trial.follow(2s, _ => F64(rng.below(11) - 5))
+  expect (wobbling.shakes + flickering.shakes).all(later => later >= shake)
+}
+
+test "nothing lowers a shake of 15 or more by over a quarter in two seconds" (seed: u32) {
+  var rng = random.new(seed), trial = draw_trial(15, edit rng)
+  var shakes: List<Int> = [trial.shake()]
+  for _ in 0..6 {
+    (amplitude, hertz) = (rng.below(15), draw_hertz(edit rng))
+    (stroke, noise) = ([0, 0, 30, 300][rng.below(4)], rng.below(5))
+    trial.angle += if rng.chance(0.3) { rng.float() } else { 0.0 }
+    seen = trial.follow(
+      1ms * rng.below(3000),
+      time => wave(amplitude, hertz, time) + wave(stroke, 1, time / 2.0) + jitter(noise, edit rng),
+    )
+    shakes.extend(seen.shakes)
+  }
+
+  for at, later in shakes {
+    earlier = shakes[max(at - 120, 0)..=at].max() else panic("the range isn't empty")
+    expect earlier < 15 or later * 4 >= earlier * 3
+  }
+}
+
+test "any tremor that stays smaller comes down to about its new size in a minute" (seed: u32) {
+  var rng = random.new(seed), trial = draw_trial(30, edit rng)
+  amplitude = 10 + rng.below(20)
+  trial.angle = pi * rng.float()
+  trial.tremble(1m, amplitude, draw_hertz(edit rng))
+  expect (trial.shake() - amplitude).abs() <= 1 + amplitude / 5
+}
+
+test "the pointer is still calm when a tremor returns from a calm moment" (seed: u32) {
+  var rng = random.new(seed), trial = Trial {}
+  (amplitude, hertz) = (15 + rng.below(26), draw_hertz(edit rng))
+  trial.tremble(4s, amplitude, hertz)
+  trial.tremble(2s, rng.below(10), draw_hertz(edit rng))
+  expect trial.follow(2s, time => wave(amplitude, hertz, time)).range() <= 14
+}
+
+// How much x varies.
+fn Seen.range(self) -> Int {
+  xs = @xs.sorted()
+  xs[xs.size - 1] - xs[0]
+}
+
+// Moves 400 in 0.2 seconds with this tremor, and counts the samples that show it over 12 short.
+fn Trial.lag(edit self, amplitude: Int = 0, hertz: Int = 0) -> Int {
+  began = @seconds()
+  @angle = 0.0
+  seen = @follow(8s, time => min(2000.0 * (time - began), 400.0) + wave(amplitude, hertz, time))
+  seen.xs.find_where(x => x >= 388) else seen.xs.size
+}
+
+// These are the lags that smoothing by the latest swings alone gives, with a sample for rounding.
+test "a tremor with one rhythm has no more lag than it needs" {
+  (amplitude, lags) = each(
+    (5, [32, 23, 18, 15]),
+    (20, [66, 41, 30, 21]),
+    (40, [90, 56, 40, 27]),
+    (100, [146, 88, 61, 37]),
+  )
+  for i, hertz in [3, 5, 8, 12] {
+    var trial = Trial {}
+    trial.tremble(4s, amplitude, hertz)
+    expect trial.lag(amplitude, hertz) <= lags[i] + 1
+  }
+}
