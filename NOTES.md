@@ -3,6 +3,9 @@
 ## Open questions
 - **Is a piece lined up while it's still gliding to its place?** Taken as going by where everyone
   sees it when the `spread` arrives, and not by where it's heading.
+- **Is a slanting wobble rest?** Taken as yes if it's up to 10 from end to end in both x and y.
+- **Does a tremor that shrinks for good to a wobble of up to 10 come down?** Taken as no, since that's
+  rest. The shake then only fades with steady movement.
 
 ## Rules that must always hold
 1. Nobody can take or move my piece while I hold it, or during my grace period after a slip.
@@ -10,7 +13,7 @@
 3. Joined pieces never come apart, even across a restart.
 4. Every piece is in exactly one cluster, even when two of us join clusters at once.
 5. We all see the same table, even if the network loses, repeats or reorders datagrams.
-6. My shake doesn't shake the piece, and shaking more never gets me less help.
+6. My shake doesn't shake the piece, and neither shaking more nor a calm moment takes my help away.
 7. No piece is lost off the edge of the table.
 8. While I have a seat, nobody at another address can play in my name, or move my seat, without my
    token.
@@ -48,8 +51,7 @@
 - A press that finds no piece keeps trying for as long as a release would be forgiven.
 - The piece that a player just dropped is preferred to a nearer one, while it's theirs and in reach.
 - A press on someone else's piece picks up nothing, not even what's beneath it.
-- Shake is measured afresh for each new seat, which takes about a second. It fades with steady
-  movement, but not with rest. For a shaky hand, a wobble of up to 10 units counts as rest.
+- Shake is measured afresh for each new seat, which takes about a second.
 - A client that restarts in its seat keeps its shake, and the restart counts as a slip.
 - After a move or a restart, measuring shake pauses for a few swings.
 - A pointer outside 0 to 10,000 counts as being at that edge.

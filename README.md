@@ -56,13 +56,14 @@ A piece is 100 units across. *Shake* is how far a pointer strays to either side,
 | After a release, a press anywhere resumes the drag for | 80 ms | 380 ms | 680 ms | 800 ms |
 | Nobody else can take the piece for (the grace period) | 0.5 s | 1.5 s | 2.5 s | 5.5 s |
 
+A calm moment costs little help. With a shake of 15 or more, a wobble of up to 10 from end to end is
+rest, which doesn't lower it, and nothing else lowers it by over a quarter in two seconds. If a tremor
+stays smaller, the shake comes down to about its new size within a minute.
+
 Waving the pointer counts as a tremor, since the server can't tell them apart. A second of wide waving
 earns a shake of 100, and the lag that goes with it. That falls to between 10 and 40 after a minute of
 steady movement, and takes two or three minutes to fade away, or longer with only short, quick moves.
 It doesn't fade while the pointer rests.
-
-Samples that are lost at the same address may briefly lower a shake. A gap that hides a peak can take
-40 to about 27 for a few swings.
 
 Carrying has no time limit, even for the main cluster.
 

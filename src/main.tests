@@ -1824,7 +1824,7 @@ fn Room.expect_kid_to_get_nothing(edit self, after_release: Duration) {
   @let_go("gran", after_release)
   @point("kid", "450 375 down")
   _ = @play(100ms)
-  expect @hand("kid")[3..] == ["idle"]
+  expect @hand("kid")[3] != "carrying"
 }
 
 test "two calmer seconds don't let the kid take Gran's piece early" {

@@ -5,6 +5,7 @@
 // smoothing is only as strong as that shake needs, which leaves a steady hand with no lag.
 import math { pi }
 import ./geometry { Point, max_coordinate }
+import ./swings { Reading, Swing }
 
 // How far a pointer strays to either side of where it's meant to be. Any more than a whole piece
 // counts as a whole piece.
@@ -19,6 +20,8 @@ const coarse_noise = 10.0    // Nor does this, from a hand that shakes by at lea
 const calm_shake = 1.5       // The smoothing aims to leave this much.
 const swing_weight = 0.3     // How far each swing moves the measurement.
 const forgetting_time = 20s  // A measurement fades over about this much steady movement.
+const settling_time = 12s    // It comes down to a smaller tremor over about this long.
+const firm_shake = 15        // From this shake on, swings of up to `coarse_noise` are rest.
 
 // A cycle's swings may be uneven, as when the pointer waits at an edge, so they're timed together.
 const longest_cycle = 2 * longest_swing
@@ -26,23 +29,31 @@ const longest_cycle = 2 * longest_swing
 // A longer gap between samples says nothing about what the hand did in it.
 const longest_step = 50ms
 
-data Swing { size: F64, seconds: F64 }
+// A reading covers this much of a run.
+const reading_time = 3 * longest_swing
 
-// The measurement along one axis.
+// What a sample shows along one axis. `swung` means that there's a new reading.
+type Motion = swung | steady | unclear
+
+// Follows the latest swings along one axis.
 type Meter {
   turned_at: F64,                 // where the current swing began
   furthest: F64,                  // and how far it has reached
   furthest_after: Duration = 0s,  // and how long that took
   direction: F64 = 1.0,           // 1 or -1
   elapsed: Duration = 0s,         // since it began
+  slow_travel: F64 = 0.0,         // how far it has gone since it stopped being brief
   run: List<Swing> = [],          // the latest brief swings in a row
+  reading: Reading = Reading {},  // which is empty unless the run can still go on
   is_interrupted: Bool = false,   // whether part of the current swing was lost
   amplitude: F64 = 0.0,
   swing_seconds: F64 = 0.1,
 }
 
-fn Meter.add(edit self, position: F64, gap: Duration) {
+fn Meter.add(edit self, position: F64, gap: Duration) -> Motion {
   @elapsed += gap
+  if not @is_brief() { @reading = Reading {} }
+
   progress = (position - @furthest) * @direction
   if progress > 0.0 {
     @furthest = position
@@ -50,15 +61,25 @@ fn Meter.add(edit self, position: F64, gap: Duration) {
 
     // Only movement counts as steady. A pointer at rest may have no hand on it.
     if @elapsed > longest_swing and not @is_interrupted {
-      @amplitude *= 1.0 - min(gap, longest_step).float_seconds() / forgetting_time.float_seconds()
+      @slow_travel += progress
+      if @slow_travel > coarse_noise { return :steady }
     }
   } else if progress < -@smallest_turn() and @elapsed - @furthest_after >= briefest_turn {
-    @end_swing()
+    motion = @end_swing()
     @turned_at = @furthest
     @furthest = position
     @direction = -@direction
-    (@elapsed, @furthest_after) = (0s, 0s)
+    (@elapsed, @furthest_after, @slow_travel) = (0s, 0s, 0.0)
+    return motion
   }
+
+  :unclear
+}
+
+// Whether the current swing could still be part of the run.
+fn Meter.is_brief(self) -> Bool {
+  other_half = @run.last()?.seconds else longest_swing.float_seconds()
+  @elapsed.float_seconds() + other_half <= longest_cycle.float_seconds()
 }
 
 fn Meter.swing_size(self) -> F64 { (@furthest - @turned_at).abs() }
@@ -71,29 +92,70 @@ fn Meter.smallest_turn(self) -> F64 {
   if @elapsed > longest_cycle { noise } else { max(noise, @swing_size() / 3.0) }
 }
 
-fn Meter.end_swing(edit self) {
-  if replace(edit @is_interrupted, false) { return @run.clear() }
-  seconds = @elapsed.float_seconds()
-  other_half = @run.last()?.seconds else longest_swing.float_seconds()
-  if seconds + other_half > longest_cycle.float_seconds() { return @run.clear() }
-  @run.push(Swing { size: @swing_size(), seconds })
+fn Meter.end_swing(edit self) -> Motion {
+  if replace(edit @is_interrupted, false) or not @is_brief() {
+    (@run, @reading) = ([], Reading {})
+    return :unclear
+  }
+
+  @run.push(Swing { from: @turned_at, to: @furthest, seconds: @elapsed.float_seconds() })
+  while @run.size > 4 and @run[2..].sum(swing => swing.seconds) >= reading_time.float_seconds() {
+    _ = @run.remove(0)
+  }
 
   // A run may begin partway through a swing, so its first is left out.
-  [_, a, b, c] = @run[..] else return
+  [_, a, b, c] = @run.last_items(4) else return :unclear
+  @reading = Reading(@run[1..])
 
   // The median leaves out a deliberate dash between two swings.
-  @amplitude += swing_weight * (median(a.size, b.size, c.size) / 2.0 - @amplitude)
+  @amplitude += swing_weight * (median(a.size(), b.size(), c.size()) / 2.0 - @amplitude)
   @swing_seconds += swing_weight * (median(a.seconds, b.seconds, c.seconds) - @swing_seconds)
-  _ = @run.remove(0)
+  :swung
 }
 
 fn median(a: F64, b: F64, c: F64) -> F64 { max(min(a, b), min(max(a, b), c)) }
 
-// The time constant, in seconds, with which a Filter would bring this shake down to `calm_shake`.
-// It divides a wave of angular frequency w by 1 + (w * time constant)².
-fn Meter.time_constant(self) -> F64 {
-  if @amplitude <= calm_shake { return 0.0 }
-  (@amplitude / calm_shake - 1.0).sqrt() * @swing_seconds / pi
+fn Meter.time_constant(self) -> F64 { time_constant_for(@amplitude, @swing_seconds, calm_shake) }
+
+// The time constant, in seconds, with which a Filter would bring a wave down to `leaving`. It
+// divides a wave of angular frequency w by 1 + (w * time constant)².
+fn time_constant_for(amplitude: F64, swing_seconds: F64, leaving: F64) -> F64 {
+  if amplitude <= leaving { return 0.0 }
+  (amplitude / leaving - 1.0).sqrt() * swing_seconds / pi
+}
+
+// The tremor that a person is known to have. It's learned quickly and forgotten slowly, so that a
+// calm moment doesn't cost them their help.
+type Tremor {
+  amplitude: F64 = 0.0,
+  swing_seconds: F64 = 0.0,  // when it was last near its full size
+  last_reading: Reading = Reading {},
+  since_reading: Duration = 0s,
+}
+
+// `reading` covers both axes, and `swing_seconds` is from the one that shakes more.
+fn Tremor.learn(edit self, reading: Reading, swing_seconds: F64) {
+  settling = replace(edit @since_reading, 0s).float_seconds() / settling_time.float_seconds()
+
+  // It takes two small readings in a row, since the axes may not come to rest together.
+  at_most = max(replace(edit @last_reading, reading).at_most, reading.at_most)
+  if reading.at_least > @amplitude {
+    @amplitude += swing_weight * (reading.at_least - @amplitude)
+  } else if at_most < @amplitude {
+    @amplitude += settling * (at_most - @amplitude)
+  }
+
+  if reading.at_least >= 0.75 * @amplitude { @swing_seconds = swing_seconds }
+}
+
+fn Tremor.fade(edit self, step: Duration) {
+  @amplitude *= 1.0 - step.float_seconds() / forgetting_time.float_seconds()
+}
+
+// Enough smoothing for the tremor's return, until the meters catch up. It leaves more than they do,
+// so that it adds no lag while the tremor is over half its full size.
+fn Tremor.time_constant(self) -> F64 {
+  time_constant_for(@amplitude, @swing_seconds, 2.0 * calm_shake)
 }
 
 // Two low-pass stages in a row, along one axis. It never overshoots.
@@ -112,7 +174,7 @@ fn Axis.new(start: F64) -> Axis {
   Axis { meter: Meter { turned_at: start, furthest: start }, filter: Filter(start) }
 }
 
-pub type Steadier { x: Axis, y: Axis }
+pub type Steadier { x: Axis, y: Axis, tremor: Tremor = Tremor {} }
 
 pub fn Steadier.new(start: Point) -> Steadier {
   Steadier { x: Axis(F64(start.x)), y: Axis(F64(start.y)) }
@@ -120,12 +182,12 @@ pub fn Steadier.new(start: Point) -> Steadier {
 
 // Takes the pointer's next position, which came `gap` after the last.
 pub fn Steadier.add(edit self, position: Point, gap: Duration) {
-  @x.meter.add(F64(position.x), gap)
-  @y.meter.add(F64(position.y), gap)
+  step = min(gap, longest_step)
+  @measure([@x.meter.add(F64(position.x), gap), @y.meter.add(F64(position.y), gap)], step)
 
   // Both axes lag equally, or a straight move would come out curved.
-  time_constant = max(@x.meter.time_constant(), @y.meter.time_constant())
-  step = min(gap, longest_step)
+  for_latest_swings = max(@x.meter.time_constant(), @y.meter.time_constant())
+  time_constant = max(for_latest_swings, @tremor.time_constant())
   weight = if time_constant > 0.0 {
     1.0 - (-step.float_seconds() / time_constant).exp()
   } else {
@@ -134,6 +196,25 @@ pub fn Steadier.add(edit self, position: Point, gap: Duration) {
 
   @x.filter.add(F64(position.x), weight)
   @y.filter.add(F64(position.y), weight)
+}
+
+fn Steadier.measure(edit self, motions: [Motion], step: Duration) {
+  reading = @x.meter.reading.with_other_axis(@y.meter.reading)
+  widest_at_rest = if @shake() >= firm_shake { coarse_noise } else { 0.0 }
+  if reading.latest_swing > widest_at_rest {
+    @tremor.since_reading += step
+    shakier = if @x.meter.reading.at_least >= @y.meter.reading.at_least { @x } else { @y }
+    if motions.has(:swung) { @tremor.learn(reading, shakier.meter.swing_seconds) }
+  } else if motions.has(:steady) {
+    @tremor.fade(step)
+  }
+
+  // Nobody gets more lag than their shake calls for, so the meters fade with it.
+  measured = @x.meter.amplitude.hypot(@y.meter.amplitude)
+  if measured > @tremor.amplitude {
+    @x.meter.amplitude *= @tremor.amplitude / measured
+    @y.meter.amplitude *= @tremor.amplitude / measured
+  }
 }
 
 // Notes that samples may be missing before the next one. If they held a peak, what's left on either
@@ -145,9 +226,7 @@ pub fn Steadier.note_gap(edit self) {
   @y.meter.is_interrupted = true
 }
 
-fn Steadier.amplitude(self) -> F64 { @x.meter.amplitude.hypot(@y.meter.amplitude) }
-
-pub fn Steadier.shake(self) -> Shake { @amplitude().round().to_int_clamped(0, max_shake) }
+pub fn Steadier.shake(self) -> Shake { @tremor.amplitude.round().to_int_clamped(0, max_shake) }
 
 // Where the person means to point.
 pub fn Steadier.position(self) -> Point {
@@ -160,7 +239,7 @@ pub fn Steadier.position(self) -> Point {
 // Whether the pointer is further from `position` than a whole swing of the tremor could take it.
 pub fn Steadier.is_far_behind(self, pointer: Point) -> Bool {
   lag = (F64(pointer.x) - @x.filter.output).hypot(F64(pointer.y) - @y.filter.output)
-  lag > 2.0 * (@amplitude() + coarse_noise)
+  lag > 2.0 * (@tremor.amplitude + coarse_noise)
 }
 
 // Skips to the pointer if it's far ahead. The measured shake is kept.

@@ -229,6 +229,14 @@ fn draw_trial(least: Int, edit rng: random.Rng) -> Trial {
 fn draw_hertz(edit rng: random.Rng) -> Int { 3 + rng.below(10) }
 
 test "no wobble of up to 10 from end to end lowers a shake of 15 or more" (seed: u32) {
+  expect_wobbles_to_be_rest(seed)
+}
+
+test "a tremor's last swing along x may end after y has come to rest" {
+  expect_wobbles_to_be_rest(15129)
+}
+
+fn expect_wobbles_to_be_rest(seed: u32) {
   var rng = random.new(seed), trial = draw_trial(15, edit rng)
   shake = trial.shake()
   if shake < 15 { return }  // The samples missed its peaks.
@@ -274,6 +282,17 @@ test "the pointer is still calm when a tremor returns from a calm moment" (seed:
   trial.tremble(4s, amplitude, hertz)
   trial.tremble(2s, rng.below(10), draw_hertz(edit rng))
   expect trial.follow(2s, time => wave(amplitude, hertz, time)).range() <= 14
+}
+
+test "samples that are lost, singly or in gaps, hardly lower a shake" (hertz: Hertz, seed: u32) {
+  var rng = random.new(seed), steadier = Steadier(middle), time = 4s
+  _ = steadier.follow(time, now => wave(40, hertz, now))
+  while time < 10s {
+    gap = if rng.chance(0.05) { 150ms } else if rng.chance(0.3) { 32ms } else { 16ms }
+    time += gap
+    _ = steadier.follow(gap, _ => wave(40, hertz, time.float_seconds()), gap)
+    expect steadier.shake() >= 36
+  }
 }
 
 // How much x varies.
