@@ -323,3 +323,19 @@ test "a tremor with one rhythm has no more lag than it needs" {
     expect trial.lag(amplitude, hertz) <= lags[i] + 1
   }
 }
+
+// One-second strokes of 600 along x.
+fn Trial.stroke(edit self, time: Duration) {
+  @angle = 0.0
+  _ = @follow(time, now => wave(300, 1, now / 2.0))
+}
+
+test "a second of wide waving doesn't slow a pointer for long" {
+  var trial = Trial {}
+  trial.tremble(1s, each(800, 2000), 4)
+  _ = trial.follow(10s, _ => 0.0)
+  expect trial.lag() < 120
+
+  trial.stroke(1m)
+  expect trial.shake() <= 40
+}
