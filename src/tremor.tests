@@ -339,3 +339,24 @@ test "a second of wide waving doesn't slow a pointer for long" {
   trial.stroke(1m)
   expect trial.shake() <= 40
 }
+
+test "no waving leaves more lag than a tremor of 100 at its rate, or fades later" (seed: u32) {
+  var rng = random.new(seed)
+  (angle, hertz) = (pi * rng.float(), draw_hertz(edit rng))
+  var waver = Trial { angle }, trembler = Trial { angle }
+  waver.tremble(1s * (1 + rng.below(4)), 100 + rng.below(3900), hertz)
+  trembler.tremble(4s, 100, hertz)
+  _ = waver.follow(10s, _ => 0.0)
+  _ = trembler.follow(10s, _ => 0.0)
+
+  // Samples may miss the tremor's peaks, so what it gets is scaled up to a shake of 100.
+  shake = trembler.shake()
+  expect waver.lag() <= trembler.lag() * 100 / shake + 2
+  for _ in 0..6 {
+    waver.stroke(10s)
+    trembler.stroke(10s)
+    expect waver.shake() <= trembler.shake() * 100 / shake + 2
+  }
+
+  expect waver.shake() <= 40
+}
