@@ -60,10 +60,10 @@ A calm moment costs little help. With a shake of 15 or more, a wobble of up to 1
 rest, which doesn't lower it, and nothing else lowers it by over a quarter in two seconds. If a tremor
 stays smaller, the shake comes down to about its new size within a minute.
 
-Waving the pointer counts as a tremor, since the server can't tell them apart. A second of wide waving
-earns a shake of 100, and the lag that goes with it. That falls to between 10 and 40 after a minute of
-steady movement, and takes two or three minutes to fade away, or longer with only short, quick moves.
-It doesn't fade while the pointer rests.
+Waving the pointer counts as a tremor, since the server can't tell them apart. However wide it is, it
+leaves at most a shake of 100, and the lag of a tremor of 100 at the same rate. That falls to 40 or less
+after a minute of steady movement in any direction, and takes two or three minutes to fade away, or
+longer with only short, quick moves. It doesn't fade while the pointer rests.
 
 Carrying has no time limit, even for the main cluster.
 

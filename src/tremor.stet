@@ -140,7 +140,7 @@ fn Tremor.learn(edit self, reading: Reading, swing_seconds: F64) {
   // It takes two small readings in a row, since the axes may not come to rest together.
   at_most = max(replace(edit @last_reading, reading).at_most, reading.at_most)
   if reading.at_least > @amplitude {
-    @amplitude += swing_weight * (reading.at_least - @amplitude)
+    @amplitude = min(@amplitude + swing_weight * (reading.at_least - @amplitude), F64(max_shake))
   } else if at_most < @amplitude {
     @amplitude += settling * (at_most - @amplitude)
   }
@@ -198,8 +198,13 @@ pub fn Steadier.add(edit self, position: Point, gap: Duration) {
   @y.filter.add(F64(position.y), weight)
 }
 
+fn Steadier.reading(self) -> Reading { @x.meter.reading.with_other_axis(@y.meter.reading) }
+
+// A tremor may be wider than the largest shake, but that only counts while it lasts.
+fn Steadier.amplitude(self) -> F64 { max(@tremor.amplitude, @reading().at_least) }
+
 fn Steadier.measure(edit self, motions: [Motion], step: Duration) {
-  reading = @x.meter.reading.with_other_axis(@y.meter.reading)
+  reading = @reading()
   widest_at_rest = if @shake() >= firm_shake { coarse_noise } else { 0.0 }
   if reading.latest_swing > widest_at_rest {
     @tremor.since_reading += step
@@ -209,11 +214,11 @@ fn Steadier.measure(edit self, motions: [Motion], step: Duration) {
     @tremor.fade(step)
   }
 
-  // Nobody gets more lag than their shake calls for, so the meters fade with it.
-  measured = @x.meter.amplitude.hypot(@y.meter.amplitude)
-  if measured > @tremor.amplitude {
-    @x.meter.amplitude *= @tremor.amplitude / measured
-    @y.meter.amplitude *= @tremor.amplitude / measured
+  // The meters fade with the tremor, or they'd leave more lag than it calls for.
+  (measured, limit) = (@x.meter.amplitude.hypot(@y.meter.amplitude), @amplitude())
+  if measured > limit {
+    @x.meter.amplitude *= limit / measured
+    @y.meter.amplitude *= limit / measured
   }
 }
 
@@ -239,7 +244,7 @@ pub fn Steadier.position(self) -> Point {
 // Whether the pointer is further from `position` than a whole swing of the tremor could take it.
 pub fn Steadier.is_far_behind(self, pointer: Point) -> Bool {
   lag = (F64(pointer.x) - @x.filter.output).hypot(F64(pointer.y) - @y.filter.output)
-  lag > 2.0 * (@tremor.amplitude + coarse_noise)
+  lag > 2.0 * (@amplitude() + coarse_noise)
 }
 
 // Skips to the pointer if it's far ahead. The measured shake is kept.

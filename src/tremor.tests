@@ -74,7 +74,7 @@ test "waving counts as a tremor, and fades over two or three minutes of steady m
   _ = steadier.follow(1s, time => wave(200, 4, time))
   expect steadier.shake() == 100
   _ = steadier.follow(1m, time => wave(300, 1, time / stroke_seconds / 2.0))
-  expect 10 <= steadier.shake() <= 40
+  expect 9 <= steadier.shake() <= 40
   _ = steadier.follow(2m, time => wave(300, 1, time / stroke_seconds / 2.0))
   expect steadier.shake() <= 1
 }
@@ -359,4 +359,14 @@ test "no waving leaves more lag than a tremor of 100 at its rate, or fades later
   }
 
   expect waver.shake() <= 40
+}
+
+test "a tremor of over 100 is still calmed, and isn't taken for a dash" (hertz: Hertz) {
+  var trial = Trial {}
+  trial.tremble(6s, 250, hertz)
+  for _ in 0..60 {
+    trial.tremble(17ms, 250, hertz)
+    expect (trial.steadier.position().x - far_middle.x).abs() <= 7
+    expect not trial.steadier.is_far_behind(Point { ..far_middle, x: far_middle.x + 250 })
+  }
 }
