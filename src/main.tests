@@ -1017,13 +1017,13 @@ fn Room.samples(self, name: Str, now: Int) -> Text {
 }
 
 // Returns the lines that each one got in the last tick.
-fn Room.play(self, time: Duration) -> Map<Text, List<Text>> {
+fn Room.play(self, time: Duration, seen: Int = 999999) -> Map<Text, List<Text>> {
   var received = Map<Text, List<Text>>()
   for _, player in @players { _ = player.unread() }
   for _ in 0..time / 20ms {
     now = checkpoint().at
     for name, _ in @pointers {
-      @players[name].send("play {@players[name].token} 999999\n{@samples(name, now)}")
+      @players[name].send("play {@players[name].token} {seen}\n{@samples(name, now)}")
     }
 
     wait(20ms)
@@ -1835,5 +1835,22 @@ test "two calmer seconds don't let the kid take Gran's piece early" {
     _ = room.play(2s)
     expect least <= number(room.hand("gran")[2]) <= usual
     room.expect_kid_to_get_nothing(after_release: 1100ms)
+  })
+}
+
+test "with two rhythms, Gran's piece is calm and she keeps her help" {
+  (slow, quick) = each(((40, 3.0), (25, 11.0)), ((40, 3.0), (20, 10.0)), ((40, 3.5), (25, 11.0)))
+  with_jigsaw(4, 3, () => {
+    var room = room_with_gran_carrying([slow, quick]), xs = List<Int>()
+    for _ in 0..6s / 20ms {
+      lines = room.play(20ms, seen: 0)["kid"]
+      row = lines.last_where(line => line.starts_with("at 0 ")) else panic("piece 0 has no row")
+      xs.push(number(row.words().list()[2]))
+      expect least_shake(lines) >= 40
+    }
+
+    xs.sort()
+    expect xs[xs.size - 1] - xs[0] <= 14
+    room.expect_kid_to_get_nothing(after_release: 2200ms)
   })
 }
