@@ -370,3 +370,32 @@ test "a tremor of over 100 is still calmed, and isn't taken for a dash" (hertz: 
     expect not trial.steadier.is_far_behind(Point { ..far_middle, x: far_middle.x + 250 })
   }
 }
+
+data Rhythm { amplitude: Int, hertz: F64, phase: F64 }
+
+fn Rhythm.at(self, time: F64) -> F64 { F64(@amplitude) * (2.0 * pi * @hertz * time + @phase).sin() }
+
+// Whole rates keep in step, and others drift through every phase.
+fn draw_rhythm(amplitude: Int, is_whole: Bool, edit rng: random.Rng) -> Rhythm {
+  hertz = if is_whole { F64(draw_hertz(edit rng)) } else { 3.0 + 9.0 * rng.float() }
+  Rhythm { amplitude, hertz, phase: 2.0 * pi * rng.float() }
+}
+
+test "any two rhythms are calmed, and earn what the larger would alone" (
+  seed: u32,
+  is_whole: Bool,
+) {
+  var rng = random.new(seed), alone = Trial {}, mixed = Trial {}
+  larger = draw_rhythm(10 + rng.below(91), is_whole, edit rng)
+  smaller = draw_rhythm(1 + rng.below(larger.amplitude), is_whole, edit rng)
+  _ = alone.follow(5s, time => larger.at(time))
+  _ = mixed.follow(5s, time => larger.at(time) + smaller.at(time))
+  seen = mixed.follow(6s, time => larger.at(time) + smaller.at(time))
+  expect seen.range() <= max(14, (larger.amplitude + smaller.amplitude) / 6)
+
+  // These are README.md's limits.
+  if (larger.hertz - smaller.hertz).abs() < 0.5 { return }
+  may_flatten = (smaller.hertz - 3.0 * larger.hertz).abs() < 0.5
+  least = if may_flatten { alone.shake() * 5 / 6 } else { alone.shake() }
+  expect seen.shakes.sorted()[0] >= least
+}
