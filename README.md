@@ -60,6 +60,17 @@ A calm moment costs little help. With a shake of 15 or more, a wobble of up to 1
 rest, which doesn't lower it, and nothing else lowers it by over a quarter in two seconds. If a tremor
 stays smaller, the shake comes down to about its new size within a minute.
 
+A tremor may have two rhythms, each from 3 to 12 Hz. Once they've been measured, a held piece varies
+by at most 14 units, or by a sixth of their two sizes together if that's more. The shake is usually
+near that sum, and no less than the larger rhythm would earn alone, with these limits:
+- If the smaller is about 1.5 or 3 times as quick as the larger, it can flatten the larger's peaks.
+  The shake may then be up to a sixth less.
+- Rhythms that are under half a hertz apart are one tremor that waxes and wanes. Until it has waxed,
+  or if it wanes for many seconds, the shake follows the smaller size.
+- Other mixes may fall 1 or 2 short, depending on which peaks the samples catch.
+
+At 30 samples a second, or with many lost, a very quick tremor can be taken for two rhythms, and get more lag.
+
 Waving the pointer counts as a tremor, since the server can't tell them apart. However wide it is, it
 leaves at most a shake of 100, and the lag of a tremor of 100 at the same rate. That falls to 40 or less
 after a minute of steady movement in any direction, and takes two or three minutes to fade away, or
@@ -285,7 +296,7 @@ and that those lost on the way don't lower your shake are only tested.
 **Shake.** It's proved that more measured shake never gets less of any help in the table above, and
 that the grace period is always longer than a forgiven release. The table's numbers, choosing the
 intended piece, and measuring and smoothing shake are only tested, on simulated tremors of 3 to 12 Hz
-with noise, ripples and edges, and not on real people.
+with noise, edges, second rhythms, calm moments and waving, and not on real people.
 
 **Crashes.** It's proved that no input makes the server's own code index out of range or overflow,
 short of counting to 2^63, and that no sample, snap or choice of jigsaw fails one of its `panic` checks.
@@ -298,7 +309,7 @@ keeps running, is only tested. All of the proofs assume that Stet's libraries wo
 | In src/ | |
 |-|-|
 | board, connected, cutting, geometry | The pieces and their rules |
-| tremor, help, aim, hand | From a shaky pointer to what was meant |
+| swings, tremor, help, aim, hand | From a shaky pointer to what was meant |
 | snapping, game, ticking | Joining what's set down, and each tick of play |
 | spreading | Where piled pieces go |
 | layouts, shelf, proposals | The jigsaws that are kept, and choosing among them |

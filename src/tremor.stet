@@ -29,8 +29,10 @@ const longest_cycle = 2 * longest_swing
 // A longer gap between samples says nothing about what the hand did in it.
 const longest_step = 50ms
 
-// A reading covers this much of a run.
+// A reading covers enough of a run for three swings of any slower rhythm.
 const reading_time = 3 * longest_swing
+
+const slowest_swing_seconds = 1.0 / 6.0  // at 3 Hz
 
 // What a sample shows along one axis. `swung` means that there's a new reading.
 type Motion = swung | steady | unclear
@@ -78,8 +80,15 @@ fn Meter.add(edit self, position: F64, gap: Duration) -> Motion {
 
 // Whether the current swing could still be part of the run.
 fn Meter.is_brief(self) -> Bool {
+  seconds = @elapsed.float_seconds()
   other_half = @run.last()?.seconds else longest_swing.float_seconds()
-  @elapsed.float_seconds() + other_half <= longest_cycle.float_seconds()
+  if seconds + other_half <= longest_cycle.float_seconds() { return true }
+
+  // Two slow rhythms make whole cycles uneven, so a swing may be timed with the two before it. One
+  // that's far longer than they were is a deliberate move.
+  [.., a, b] = @run[..] else return false
+  cycle = a.seconds + b.seconds
+  seconds <= 1.5 * cycle and seconds + cycle <= 3.0 * longest_swing.float_seconds()
 }
 
 fn Meter.swing_size(self) -> F64 { (@furthest - @turned_at).abs() }
@@ -129,12 +138,12 @@ fn time_constant_for(amplitude: F64, swing_seconds: F64, leaving: F64) -> F64 {
 type Tremor {
   amplitude: F64 = 0.0,
   swing_seconds: F64 = 0.0,  // when it was last near its full size
+  sway: F64 = 0.0,           // the amplitude of its slower rhythm, if it has two
   last_reading: Reading = Reading {},
   since_reading: Duration = 0s,
 }
 
-// `reading` covers both axes, and `swing_seconds` is from the one that shakes more.
-fn Tremor.learn(edit self, reading: Reading, swing_seconds: F64) {
+fn Tremor.learn(edit self, reading: Reading) {
   settling = replace(edit @since_reading, 0s).float_seconds() / settling_time.float_seconds()
 
   // It takes two small readings in a row, since the axes may not come to rest together.
@@ -145,17 +154,25 @@ fn Tremor.learn(edit self, reading: Reading, swing_seconds: F64) {
     @amplitude += settling * (at_most - @amplitude)
   }
 
-  if reading.at_least >= 0.75 * @amplitude { @swing_seconds = swing_seconds }
+  // Wide waving is scaled down, as its amplitude is.
+  sway = reading.sway / max(reading.at_least / F64(max_shake), 1.0)
+  @sway = max(sway, @sway + settling * (sway - @sway))
 }
 
 fn Tremor.fade(edit self, step: Duration) {
-  @amplitude *= 1.0 - step.float_seconds() / forgetting_time.float_seconds()
+  kept = 1.0 - step.float_seconds() / forgetting_time.float_seconds()
+  @amplitude *= kept
+  @sway *= kept
 }
 
-// Enough smoothing for the tremor's return, until the meters catch up. It leaves more than they do,
-// so that it adds no lag while the tremor is over half its full size.
+// The smoothing that's needed for what the latest swings don't show.
 fn Tremor.time_constant(self) -> F64 {
-  time_constant_for(@amplitude, @swing_seconds, 2.0 * calm_shake)
+  // After a calm moment, this lasts until the meters catch up. It leaves more than they do, so that
+  // it adds no lag while the tremor is over half its full size.
+  for_return = time_constant_for(@amplitude, @swing_seconds, 2.0 * calm_shake)
+
+  // The quicker swings hide a sway's turns, so it's taken to be as slow as a tremor can be.
+  max(for_return, time_constant_for(@sway, slowest_swing_seconds, calm_shake))
 }
 
 // Two low-pass stages in a row, along one axis. It never overshoots.
@@ -208,14 +225,20 @@ fn Steadier.measure(edit self, motions: [Motion], step: Duration) {
   widest_at_rest = if @shake() >= firm_shake { coarse_noise } else { 0.0 }
   if reading.latest_swing > widest_at_rest {
     @tremor.since_reading += step
-    shakier = if @x.meter.reading.at_least >= @y.meter.reading.at_least { @x } else { @y }
-    if motions.has(:swung) { @tremor.learn(reading, shakier.meter.swing_seconds) }
+    if motions.has(:swung) { @tremor.learn(reading) }
   } else if motions.has(:steady) {
     @tremor.fade(step)
   }
 
+  // A calm moment may have a rhythm of its own, which isn't the one to remember.
+  measured = @x.meter.amplitude.hypot(@y.meter.amplitude)
+  if measured >= 0.85 * @tremor.amplitude {
+    shakier = if @x.meter.amplitude >= @y.meter.amplitude { @x } else { @y }
+    @tremor.swing_seconds = shakier.meter.swing_seconds
+  }
+
   // The meters fade with the tremor, or they'd leave more lag than it calls for.
-  (measured, limit) = (@x.meter.amplitude.hypot(@y.meter.amplitude), @amplitude())
+  limit = @amplitude()
   if measured > limit {
     @x.meter.amplitude *= limit / measured
     @y.meter.amplitude *= limit / measured

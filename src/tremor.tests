@@ -395,7 +395,32 @@ test "any two rhythms are calmed, and earn what the larger would alone" (
 
   // These are README.md's limits.
   if (larger.hertz - smaller.hertz).abs() < 0.5 { return }
-  may_flatten = (smaller.hertz - 3.0 * larger.hertz).abs() < 0.5
-  least = if may_flatten { alone.shake() * 5 / 6 } else { alone.shake() }
+  may_flatten = [1.5, 3.0].any(ratio => (smaller.hertz - ratio * larger.hertz).abs() < 0.25)
+  least = if may_flatten { alone.shake() * 5 / 6 } else { alone.shake() - 2 }
   expect seen.shakes.sorted()[0] >= least
+}
+
+test "two slow rhythms are measured, however uneven they make the cycles" {
+  quicker = Rhythm { amplitude: 30, hertz: each(4.5, 7.0), phase: F64(each(0..12)) / 4.0 }
+  var trial = Trial {}
+  _ = trial.follow(4s, time => wave(40, 3, time) + quicker.at(time))
+  seen = trial.follow(4s, time => wave(40, 3, time) + quicker.at(time))
+  expect seen.range() <= 14 and seen.shakes.all(shake => shake >= 40)
+}
+
+test "two rhythms are still calm at the end of a drag" {
+  var trial = Trial {}
+  _ = trial.follow(
+    8s,
+    time => 200.0 * (time - 4.0).clamp(0.0, 2.0) + wave(40, 3, time) + wave(25, 11, time),
+  )
+  expect trial.follow(2s, time => 400.0 + wave(40, 3, time) + wave(25, 11, time)).range() <= 14
+}
+
+test "a tremor is measured in a hand that never stops moving, and a dash doesn't add to it" {
+  var trial = Trial {}
+  _ = trial.follow(4s, time => 300.0 * (time - 4.0) + wave(40, 5, time))
+  there = trial.follow(300ms, time => 500.0 + wave(40, 5, time))
+  back = trial.follow(2s, time => wave(40, 5, time))
+  expect (there.shakes + back.shakes).all(shake => 38 <= shake <= 42)
 }
