@@ -12,7 +12,7 @@ nothing to calibrate, and a steady hand isn't slowed down.
     tmp/main --listen 127.0.0.1:9000 --picture harbor --columns 8 --rows 6
 
 Choose a key of your own that's hard to guess, and give it to the family. It needs at least 32
-characters, counting the spaces inside it. A key with a line break, or with white space at either end,
+bytes, counting the spaces inside it. A key with a line break, or with white space at either end,
 lets nobody in. The server can't warn you of that, since it never reads the key's text. Don't begin a
 key with `hex:` or `base64:`. It would be taken as encoded, which can stop the server from starting.
 

@@ -29,7 +29,7 @@ data Options is cli.Cli {
 fn read_family_key() -> keys.Key {
   key = Keys.get("FAMILY_KEY") else fail config.exit_error(2, "FAMILY_KEY isn't set")
   if not keys.has_min_size(key, server.min_key_size) {
-    fail config.exit_error(2, "FAMILY_KEY needs at least {server.min_key_size} characters")
+    fail config.exit_error(2, "FAMILY_KEY needs at least {server.min_key_size} bytes")
   }
 
   key

@@ -132,6 +132,13 @@ test "the key may be a phrase" {
   })
 }
 
+test "a key's length is counted in bytes" {
+  pieces = "🧩".repeat(8)
+  with_settings(pieces, 1, 1, () => {
+    expect ask("gran", "join gran {pieces}").starts_with("seat ")
+  })
+}
+
 // Returns a line that's long enough to be a key, with no white space at its ends.
 fn draw_key(edit rng: random.Rng) -> Text {
   words = ["join", "gran", "a", "Tea,", "it's", "4=2+2", "#1", "奶奶", "café"]
