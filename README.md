@@ -66,15 +66,16 @@ near that sum, and no less than the larger rhythm would earn alone, with these l
 - If the smaller is about 1.5 or 3 times as quick as the larger, it can flatten the larger's peaks.
   The shake may then be up to a sixth less.
 - Rhythms that are under half a hertz apart are one tremor that waxes and wanes. Until it has waxed,
-  or if it wanes for many seconds, the shake follows the smaller size.
+  or if it wanes for many seconds, the shake may be much less.
 - Other mixes may fall 1 or 2 short, depending on which peaks the samples catch.
 
-At 30 samples a second, or with many lost, a very quick tremor can be taken for two rhythms, and get more lag.
+At 30 samples a second, or with many lost, a very quick tremor can be taken for two rhythms, and get
+more lag.
 
 Waving the pointer counts as a tremor, since the server can't tell them apart. However wide it is, it
-leaves at most a shake of 100, and the lag of a tremor of 100 at the same rate. That falls to 40 or less
-after a minute of steady movement in any direction, and takes two or three minutes to fade away, or
-longer with only short, quick moves. It doesn't fade while the pointer rests.
+leaves at most a shake of 100, and the lag of a tremor of 100 at the same rate. That falls to 40 or
+less after a minute of steady movement in any direction, and takes two or three minutes to fade away,
+or longer with only short, quick moves. It doesn't fade while the pointer rests.
 
 Carrying has no time limit, even for the main cluster.
 
@@ -299,10 +300,11 @@ intended piece, and measuring and smoothing shake are only tested, on simulated 
 with noise, edges, second rhythms, calm moments and waving, and not on real people.
 
 **Crashes.** It's proved that no input makes the server's own code index out of range or overflow,
-short of counting to 2^63, and that no sample, snap or choice of jigsaw fails one of its `panic` checks.
-It's also proved that each save keeps every join of the save before, and only drops a jigsaw that was
-finished in that one, from a full shelf. That the check on a save then passes, and so that the server
-keeps running, is only tested. All of the proofs assume that Stet's libraries work as they say.
+short of counting to 2^63, and that no sample, snap or choice of jigsaw fails one of its `panic`
+checks. It's also proved that each save keeps every jigsaw of the save before, with all of its joins,
+unless the shelf is full and that jigsaw was already saved as finished. That the check on a save then
+passes, and so that the server keeps running, is only tested. All of the proofs assume that Stet's
+libraries work as they say.
 
 ## Where things are
 
