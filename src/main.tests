@@ -2,14 +2,11 @@
 import math { tau }
 import random
 import tasks
-import server/scenarios {
-  checkpoint, power_loss, send_sigterm, set_disk_fault, start, udp_connect_to, wait, write_bytes,
-}
+import server/scenarios { checkpoint, power_loss, send_sigterm, set_disk_fault, start, wait }
+import ./client { Client, ask, is_join, is_reply, key, number, sit_down, tag_of, tags }
 import ./seats
 
 with scenarios
-
-const key = "0123456789abcdef0123456789abcdef"
 
 fn with_server(scene: fn()) { with_jigsaw(3, 1, scene) }
 
@@ -31,70 +28,23 @@ fn with_settings(family_key: Str, columns: Int, rows: Int, scene: fn()) {
   )
 }
 
-// Sends a datagram from the named socket, and returns the next one to arrive, or "" for silence.
-fn ask(socket: Str, datagram: [u8]) -> Text {
-  udp_connect_to(socket, 8090)
-  write_bytes(socket, datagram, 100ms).bytes().utf8_lossy()
-}
-
-// A client with a steady hand. It has its own socket, since `ask` can't keep up with the stream.
-data Player { name: Text, socket: net.Socket, token: Text = "" }
-
-// Each one has a new address.
-fn Player.new(name: Str, token: Str = "") -> Player {
-  :ok(socket) = Udp.connect("127.0.0.1", 8090) else panic("{name} has no socket")
-  Player { name, socket, token }
-}
-
-fn sit_down(name: Str) -> Player {
-  var player = Player(name)
-  [reply] = player.exchange("join {name} {key}")[..] else panic("{name} didn't get one reply")
-  player.token = reply.strip_prefix("seat ") else panic("{name} has no seat")
-  player
-}
-
-// Sends a datagram, and returns the lines that arrive in the next 200 ms.
-fn Player.exchange(self, datagram: Str) -> List<Text> {
-  expect Udp.write(@socket, datagram) is :sent
-  var received = List<u8>()
-  tasks.limit_waits(200ms, () => {
-    while Udp.receive(@socket, edit received, 1200) is :ok(_, _) {}
-  })
-
-  received.utf8_lossy().lines().map(line => copy line)
-}
-
-// Returns the token in the reply.
-fn Player.join_again(self) -> Text {
-  lines = @exchange("join {@name} {key}")
-  reply = lines.first_where(line => line.starts_with("seat ")) else panic("{@name} has no seat")
-  reply.trim_prefix("seat ")
-}
-
-fn Player.point(self, place: Str, button: Str) {
+fn Client.point(self, place: Str, button: Str) {
   _ = @exchange("play {@token} 0\n{checkpoint().at} {place} {button}")
 }
 
-// Returns the rest of the latest line that begins with these words.
-fn Player.sees(self, words: Str) -> Text {
-  line =
-    @exchange("play {@token} 0").last_where(line => line.starts_with("{words} ")) else return ""
-  line.trim_prefix("{words} ")
-}
-
 // Returns the row of each piece.
-fn Player.sees_table(self) -> List<Text> {
+fn Client.sees_table(self) -> List<Text> {
   lines = @exchange("play {@token} 0")
   header = lines.find_last_where(line => line.starts_with("pieces 0 ")) else return []
   lines[header + 1..header + 4].sorted()
 }
 
-fn Player.drag(self, piece: Int, place: Str) {
+fn Client.drag(self, piece: Int, place: Str) {
   @point(@sees("at {piece}"), "down")
   @point(place, "down")
 }
 
-fn Player.release(self, place: Str) {
+fn Client.release(self, place: Str) {
   for _ in 0..2 { @point(place, "up") }
 }
 
@@ -284,7 +234,7 @@ test "a client that restarts at the same address can start its clock again" {
 }
 
 // Swings 40 to either side of 300 225, five times a second.
-fn Player.tremble(self, button: Str, time: Duration) {
+fn Client.tremble(self, button: Str, time: Duration) {
   for _ in 0..time / 200ms {
     now = checkpoint().at
     _ = @exchange("play {@token} 0\n{now} 260 225 {button}\n{now + 100} 340 225 {button}")
@@ -292,7 +242,7 @@ fn Player.tremble(self, button: Str, time: Duration) {
 }
 
 // Clicks on a piece for 600 ms, and returns whether that picked it up.
-fn Player.snatches(self, piece: Int) -> Bool {
+fn Client.snatches(self, piece: Int) -> Bool {
   place = @sees("at {piece}")
   now = checkpoint().at
   _ = @exchange("play {@token} 0\n{now} {place} up\n{now + 1} {place} down")
@@ -353,13 +303,11 @@ test "a silent player's seat and piece are freed" {
 }
 
 // Puts piece 0 down, and brings piece 1 up to it without letting go.
-fn Player.line_up_two_pieces(self) {
+fn Client.line_up_two_pieces(self) {
   @drag(0, "270 225")
   @release("270 225")
   @drag(1, "375 225")
 }
-
-fn is_join(line: Str) -> Bool { line.starts_with("joined ") }
 
 test "a join that anyone has seen outlasts a crash, a bad disk or a power cut" {
   with_server(() => {
@@ -406,7 +354,7 @@ test "a move is saved by a shutdown, or within five seconds" {
 
 // A client that follows README.md, on a network that loses, repeats and reorders datagrams.
 data FarPlayer {
-  player: Player,
+  player: Client,
   sent: List<Text>,
   received: List<Text> = [],
   round: Int = 0,
@@ -467,8 +415,6 @@ fn FarPlayer.read(edit self, datagram: Str) {
     else => {}
   }
 }
-
-fn number(word: Str) -> Int { word.to_int() else panic("{word} isn't a number") }
 
 test "players on a bad network make their joins, and end up with the same table" (seed: u32) {
   with_jigsaw(16, 14, () => {
@@ -577,24 +523,8 @@ test "whatever arrives late from before a restart, everyone sees the same table 
 
 // ## Moving to a new address
 
-fn Player.send(self, datagram: Str) { expect Udp.write(@socket, datagram) is :sent }
-
-// Returns the lines that have arrived and haven't been read yet.
-fn Player.unread(self) -> List<Text> {
-  var received = List<u8>()
-  while Udp.receive_now(@socket, edit received, 1200) is :ok(_, _) {}
-  received.utf8_lossy().lines().map(line => copy line)
-}
-
-// Plays from an address that isn't the seat's, and returns the token that's offered.
-fn Player.ask_to_move(self, samples: Str = "") -> Text {
-  lines = @exchange("play {@token} 0\n{samples}")
-  expect lines.size == 1 and lines[0].starts_with("moved ")
-  lines[0].trim_prefix("moved ")
-}
-
 // Swings smoothly 40 to either side of x, and returns the lines that arrive.
-fn Player.shake_about(self, x: Int, button: Str, time: Duration, hertz: Int = 5) -> List<Text> {
+fn Client.shake_about(self, x: Int, button: Str, time: Duration, hertz: Int = 5) -> List<Text> {
   var lines = List<Text>()
   for _ in 0..time / 20ms {
     now = checkpoint().at
@@ -611,7 +541,7 @@ fn Player.shake_about(self, x: Int, button: Str, time: Duration, hertz: Int = 5)
   lines
 }
 
-fn gran_carrying_piece_0() -> Player {
+fn gran_carrying_piece_0() -> Client {
   gran = sit_down("gran")
   gran.drag(0, "500 375")
   _ = gran.shake_about(500, "down", 3s)
@@ -630,17 +560,10 @@ fn gran_is(activity: Str, lines: [Text]) -> Bool {
   frames > 0 and matching == frames
 }
 
-// The lines that end frames and pages, without repeats.
-fn tags(lines: [Text]) -> List<Text> {
-  Set.of(lines.filter(line => line.starts_with("for "))).keys()
-}
-
-fn tag_of(token: Str) -> Text { "for {token.first_bytes(8)}" }
-
 test "Gran's seat, piece and shake follow her to a new address" {
   with_jigsaw(4, 3, () => {
     a = gran_carrying_piece_0()
-    var b = Player("gran", a.token)
+    var b = Client("gran", a.token)
     offered = b.ask_to_move()
     expect b.ask_to_move() == offered
     expect gran_is("carrying 0", a.unread())
@@ -658,7 +581,7 @@ test "Gran's seat, piece and shake follow her to a new address" {
 test "an offer that's never used picks nothing up, and doesn't keep the seat" {
   with_jigsaw(4, 3, () => {
     a = sit_down("gran")
-    b = Player("gran", a.token)
+    b = Client("gran", a.token)
     offered = b.ask_to_move("0 {a.sees("at 0")} down")
     expect a.sees("hand gran") == ""
 
@@ -670,15 +593,11 @@ test "an offer that's never used picks nothing up, and doesn't keep the seat" {
   })
 }
 
-fn Player.is_refused(self, token: Str) -> Bool {
-  @exchange("play {token} 0").filter(is_reply) == ["refused no_seat"]
-}
-
 test "a move after two seconds of silence carries on from the slip, whatever a child does" {
   with_jigsaw(4, 3, () => {
     kid = sit_down("kid")
     a = gran_carrying_piece_0()
-    var b = Player("gran", a.token), lines = List<Text>()
+    var b = Client("gran", a.token), lines = List<Text>()
     for step in 0..250 {
       if step == 100 { b.token = b.ask_to_move() }
       kid.send("play {kid.token} 0\n{2 * step} 500 375 up\n{2 * step + 1} 500 375 down")
@@ -698,7 +617,7 @@ test "a move after two seconds of silence carries on from the slip, whatever a c
 test "an offer to a third address replaces the first, and a move retires the old token" {
   with_jigsaw(4, 3, () => {
     a = gran_carrying_piece_0()
-    (b, c) = (Player("gran", a.token), Player("gran", a.token))
+    (b, c) = (Client("gran", a.token), Client("gran", a.token))
     (replaced, offered) = (b.ask_to_move(), c.ask_to_move())
     expect b.is_refused(replaced) and b.is_refused(offered) and a.is_refused(offered)
     expect not c.is_refused(offered)
@@ -712,7 +631,7 @@ test "an offer to a third address replaces the first, and a move retires the old
 test "a token for a restart can't move a seat, and a move retires it" {
   with_jigsaw(4, 3, () => {
     a = gran_carrying_piece_0()
-    b = Player("gran", a.token)
+    b = Client("gran", a.token)
     for_restart = a.join_again()
     expect b.is_refused(for_restart)
     expect not b.is_refused(b.ask_to_move())
@@ -725,7 +644,7 @@ test "a move doesn't shorten a grace period" {
     kid = sit_down("kid")
     a = gran_carrying_piece_0()
     _ = a.shake_about(500, "up", 200ms)
-    var b = Player("gran", a.token)
+    var b = Client("gran", a.token)
     b.token = b.ask_to_move()
     _ = b.shake_about(500, "up", 1800ms)
     expect not kid.snatches(0)  // He presses 2.4 s after the release, and then 3 s after it.
@@ -761,7 +680,7 @@ fn least_shake(lines: [Text]) -> Int {
 test "the samples that a quick move loses don't lower Gran's shake" {
   with_jigsaw(4, 3, () => {
     a = gran_carrying_piece_0()
-    var b = Player("gran", a.token)
+    var b = Client("gran", a.token)
     b.token = b.ask_to_move()
     _ = a.shake_about(500, "down", 2s)
 
@@ -781,7 +700,7 @@ test "wherever in a tremor it comes, a move or a restart keeps the shake and the
     _ = gran.shake_about(500, "down", 2s, hertz)
     for _ in 0..8 {
       is_restart = rng.chance(0.3)
-      elsewhere = Player("gran", gran.token)
+      elsewhere = Client("gran", gran.token)
       token = if is_restart { gran.join_again() } else { elsewhere.ask_to_move() }
       _ = gran.shake_about(500, "down", 1s + 20ms * rng.below(16), hertz)
       shake = least_shake(gran.shake_about(500, "down", 300ms, hertz))
@@ -862,12 +781,10 @@ fn ModelSeat.expect_stream(self, to: Int, lines: [Text]) {
   }
 }
 
-fn is_reply(line: Str) -> Bool { line.cut(' ').0 is "seat" | "moved" | "refused" }
-
 test "whichever tokens come from whichever addresses, a seat does as README.md says" (seed: u32) {
   with_jigsaw(1, 1, () => {
     var rng = random.new(seed), seat = ModelSeat {}, issued: List<Text> = ["0".repeat(32)]
-    sockets = List.filled_by(3, _ => Player("gran"))
+    sockets = List.filled_by(3, _ => Client("gran"))
     for step in 0..60 {
       if rng.chance(0.08) {
         wait(6s)
@@ -910,14 +827,6 @@ test "whichever tokens come from whichever addresses, a seat does as README.md s
 }
 
 // ## The shelf
-
-// Returns the `box` lines of the reply to `shelf`, without that word.
-fn Player.boxes(self) -> List<Text> {
-  lines = @exchange("shelf {@token}")
-  rest = lines[(lines.find("shelf") else panic("{@name} got no shelf")) + 1..]
-  end = rest.find(tag_of(@token)) else panic("the shelf has no tag")
-  rest[..end].map(line => copy line.strip_prefix("box ") else panic("{line} isn't a box"))
-}
 
 const harbor_settings: List<Text> = [
   "FAMILY_KEY={key}",
@@ -970,7 +879,7 @@ test "only a seat's current token, already played with, is heeded from its addre
     expect gran.exchange(request.replace("TOKEN", gran.token)) == ["refused no_seat"]
 
     gran.point("0 0", "up")
-    elsewhere = Player("gran", gran.token)
+    elsewhere = Client("gran", gran.token)
     for token in [gran.token, gran.join_again(), elsewhere.ask_to_move()] {
       datagram = request.replace("TOKEN", token)
       expect elsewhere.exchange(datagram) == ["refused no_seat"]
@@ -986,7 +895,7 @@ type Rhythm = (Int, F64)
 
 // Clients that keep sending. A pointer is the `X Y BUTTON` of a sample, or "" for a watcher.
 data Room {
-  players: Map<Text, Player> = Map(),
+  players: Map<Text, Client> = Map(),
   pointers: Map<Text, Text> = Map(),
   tremors: Map<Text, List<Rhythm>> = Map(),
 }
@@ -1228,7 +1137,7 @@ test "agreement survives a move or a restart, and a newcomer is waited for until
     var room = Room()
     expect room.ask("kid", "propose 1 cats 2 2") == ""
     edit kid = room.players["kid"]
-    if moves { kid = Player("kid", kid.token) }
+    if moves { kid = Client("kid", kid.token) }
     kid.token = if moves { kid.ask_to_move() } else { kid.join_again() }
 
     room.enter("tom", bare_table)
@@ -1627,8 +1536,6 @@ fn Room.spread(self, name: Str = "gran") -> List<Placed> {
 
   moves
 }
-
-fn Player.revision(self) -> Int { number(@sees("frame").words().list()[1]) }
 
 test "a pile is spread to the nearest spots, and a repeat changes nothing" {
   with_jigsaw(4, 3, () => {
