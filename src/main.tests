@@ -4,6 +4,7 @@ import random
 import tasks
 import server/scenarios { checkpoint, power_loss, send_sigterm, set_disk_fault, start, wait }
 import ./client { Client, ask, is_join, is_reply, key, number, sit_down, tag_of, tags }
+import ./room { Placed, Rhythm, Room, bare_table }
 import ./seats
 
 with scenarios
@@ -890,88 +891,6 @@ test "only a seat's current token, already played with, is heeded from its addre
 
 // ## Choosing
 
-// How far x strays to either side, and how many times a second.
-type Rhythm = (Int, F64)
-
-// Clients that keep sending. A pointer is the `X Y BUTTON` of a sample, or "" for a watcher.
-data Room {
-  players: Map<Text, Client> = Map(),
-  pointers: Map<Text, Text> = Map(),
-  tremors: Map<Text, List<Rhythm>> = Map(),
-}
-
-const bare_table = "9000 9000 up"
-
-fn Room.new(names: [Str] = ["gran", "kid"]) -> Room {
-  var room = Room {}
-  for name in names { room.enter(name, bare_table) }
-  room
-}
-
-fn Room.enter(edit self, name: Str, pointer: Str) {
-  @players[name] = sit_down(name)
-  @point(name, pointer)
-}
-
-fn Room.point(edit self, name: Str, pointer: Str) {
-  @pointers[name] = pointer
-  _ = @play(40ms)
-}
-
-// A hand with a tremor takes 60 samples a second, and sends the last two.
-fn Room.samples(self, name: Str, now: Int) -> Text {
-  [x, y, button] = @pointers[name].words().list()[..] else return ""
-  rhythms = @tremors.get(name) else return "{now} {x} {y} {button}"
-  latest = now * 60 / 1000
-  samples = [latest - 1, latest].map(i => {
-    var stray = 0.0
-    for (size, hertz) in rhythms { stray += F64(size) * (tau * hertz * F64(i) / 60.0).sin() }
-    "{i * 1000 / 60} {number(x) + stray.round().to_int_clamped(-9000, 9000)} {y} {button}"
-  })
-
-  samples.join("\n")
-}
-
-// Returns the lines that each one got in the last tick.
-fn Room.play(self, time: Duration, seen: Int = 999999) -> Map<Text, List<Text>> {
-  var received = Map<Text, List<Text>>()
-  for _, player in @players { _ = player.unread() }
-  for _ in 0..time / 20ms {
-    now = checkpoint().at
-    for name, _ in @pointers {
-      @players[name].send("play {@players[name].token} {seen}\n{@samples(name, now)}")
-    }
-
-    wait(20ms)
-    for name, _ in @pointers { received[name] = @players[name].unread() }
-  }
-
-  received
-}
-
-// Sends a request, with the sender's token after its first word, and returns any refusal.
-fn Room.ask(self, name: Str, request: Str) -> Text {
-  player = @players[name]
-  (verb, rest) = request.cut(' ')
-  player.send("{verb} {player.token} {rest else ""}")
-  wait(20ms)
-  player.unread().filter(is_reply).join("\n")
-}
-
-// Plays on, and returns the `table` datagram that everyone then gets, from ROUND up to the tag.
-fn Room.status(self, after: Duration = 20ms) -> Text {
-  statuses = @play(after).map((name, lines) => {
-    frame = lines.last_where(line => line.starts_with("frame ")) else panic("there's no frame")
-    prefix = "table {frame.words().list()[1]} "
-    from = lines.find_where(line => line.starts_with(prefix)) else panic("there's no table")
-    expect lines.last() == tag_of(@players[name].token)
-    copy lines[from..lines.size - 1].join(", ").trim_prefix(prefix)
-  })
-
-  expect statuses.all(status => status == statuses[0])
-  statuses[0]
-}
-
 test "a choice gets the first refusal that applies, and a late one doesn't count" {
   with_jigsaw(4, 3, () => {
     room = Room()
@@ -986,7 +905,7 @@ test "a choice gets the first refusal that applies, and a late one doesn't count
       expect room.ask("gran", "propose 1 {jigsaw}") == "refused busy"
     }
 
-    token = room.players["gran"].token
+    token = room.clients["gran"].token
     for request in ["agree {token} 1", "agree {token} 2", "shelf {token}"] {
       expect ask("elsewhere", request) == "refused no_seat\n"
     }
@@ -1029,43 +948,10 @@ test "a proposal closes with its proposer's seat, which none of the four request
 
 // ## Changing
 
-// Returns where each piece is drawn, by the rule in README.md.
-fn Room.places(self) -> List<(Int, Int)> {
-  lines =
-    @players["gran"].exchange("play {@players["gran"].token} 0").map(line => line.words().list())
-  jigsaw = lines.last_where(words => words[0] == "jigsaw") else panic("there's no frame")
-  columns = number(jigsaw[1])
-  List.filled_by(columns * number(jigsaw[2]), piece => {
-    var other = piece
-    loop {
-      row = lines.last_where(words => words[0] is "at" | "joined" and words[1] == "{other}")
-        else panic("piece {other} has no row")
-      if row[0] == "at" {
-        (across, down) = (piece % columns - other % columns, piece / columns - other / columns)
-        return (number(row[2]) + 100 * across, number(row[3]) + 100 * down)
-      }
-
-      other = number(row[2])
-    }
-  })
-}
-
-fn Room.gran_puts(edit self, piece: Int, place: Str) {
-  (x, y) = @places()[piece]
-  for pointer in ["{x} {y} down", "{place} down", "{place} up"] {
-    @point("gran", pointer)
-    _ = @play(600ms)
-  }
-}
-
 // Joins piece 0 to piece 1, and lets the grace period pass.
 fn Room.gran_joins_two(edit self) {
   @gran_puts(1, "350 225")
   @gran_puts(0, "250 225")
-}
-
-fn Room.change_to(self, jigsaw: Str, n: Int) {
-  expect @ask("kid", "propose {n} {jigsaw}") == "" and @ask("gran", "agree {n}") == ""
 }
 
 test "the players change to another jigsaw, and come back to Gran's as she left it" {
@@ -1080,8 +966,8 @@ test "the players change to another jigsaw, and come back to Gran's as she left 
     expect room.ask("kid", "propose 1 cats 2 2") == ""
     expect room.status() == "1 harbor 11 1, proposal kid cats 2 2, waiting gran"
     expect room.ask("gran", "agree 1") == "" and room.status() == "2 cats 4 2"
-    expect room.players["gran"].sees("jigsaw") == "2 2 600 600 2"
-    expect room.players["gran"].boxes() == ["harbor 4 3 11", "cats 2 2 4"]
+    expect room.clients["gran"].sees("jigsaw") == "2 2 600 600 2"
+    expect room.clients["gran"].boxes() == ["harbor 4 3 11", "cats 2 2 4"]
 
     expect room.ask("gran", "propose 2 harbor 4 3") == "" and room.ask("kid", "agree 2") == ""
     expect room.status() == "3 harbor 11 3" and room.places() == places
@@ -1094,7 +980,7 @@ test "a change waits for Gran's hold and grace period, and keeps her join and he
     room.gran_puts(1, "620 375")
     room.point("kid", "9000 9000 down")
     _ = room.pointers.swap_remove("gran")
-    gran = room.players.swap_remove("gran") else panic("Gran isn't there")
+    gran = room.clients.swap_remove("gran") else panic("Gran isn't there")
     gran.drag(0, "500 375")
     _ = gran.shake_about(500, "down", 3s)
 
@@ -1136,7 +1022,7 @@ test "agreement survives a move or a restart, and a newcomer is waited for until
   with_jigsaw(4, 3, () => {
     var room = Room()
     expect room.ask("kid", "propose 1 cats 2 2") == ""
-    edit kid = room.players["kid"]
+    edit kid = room.clients["kid"]
     if moves { kid = Client("kid", kid.token) }
     kid.token = if moves { kid.ask_to_move() } else { kid.join_again() }
 
@@ -1167,8 +1053,8 @@ test "agreement is lost with a seat, and the longest seated is listed first" {
 test "a full shelf takes a new jigsaw only in place of the earliest finished one" {
   with_jigsaw(4, 3, () => {
     var room = Room(["gran"])
-    token = room.players["gran"].token
-    for n in 1..=19 { room.players["gran"].send("propose {token} {n} p{n} 2 1") }
+    token = room.clients["gran"].token
+    for n in 1..=19 { room.clients["gran"].send("propose {token} {n} p{n} 2 1") }
     expect room.status(after: 1s) == "20 p19 2 20"
     expect room.ask("gran", "propose 20 p20 2 1") == "refused shelf_full"
 
@@ -1180,27 +1066,13 @@ test "a full shelf takes a new jigsaw only in place of the earliest finished one
     expect room.ask("gran", "propose 22 p20 2 1") == ""
     var expected: List<Text> = ["first 4 3 12", "p1 2 1 2", "p2 2 1 2"]
     for n in 4..=20 { expected.push("p{n} 2 1 {if n == 7 { 1 } else { 2 }}") }
-    expect room.players["gran"].boxes() == expected
+    expect room.clients["gran"].boxes() == expected
 
     power_loss()
     start([])
     room = Room(["gran"])
-    expect room.status() == "1 p20 2 1" and room.players["gran"].boxes() == expected
+    expect room.status() == "1 p20 2 1" and room.clients["gran"].boxes() == expected
   })
-}
-
-// Picks up a loose piece, and holds it at a place until the smoothing has caught up.
-fn Room.carry(edit self, name: Str, piece: Int, place: Str) {
-  from = @players[name].sees("at {piece}")
-  for pointer in ["{from} up", "{from} down", "{place} down"] {
-    @point(name, pointer)
-    _ = @play(if @tremors.has(name) { 4s } else { 200ms })
-  }
-}
-
-fn Room.let_go(edit self, name: Str, time: Duration) {
-  @pointers[name] = @pointers[name].replace("down", "up")
-  _ = @play(time)
 }
 
 // The shelf has `first`, which is on the table, then the finished `done`, and then p0 to p17.
@@ -1219,10 +1091,10 @@ fn Room.expect_cats_to_displace_first(self) {
   expect since.exit_codes() == [] and @status() == "22 cats 9 22"
 
   boxes = ["done 1 1 1"] + List.filled_by(18, i => "p{i} 2 2 4") + ["cats 3 3 9"]
-  expect @players["kid"].boxes() == boxes
+  expect @clients["kid"].boxes() == boxes
   power_loss()
   start([])
-  expect Room().players["kid"].boxes() == boxes
+  expect Room().clients["kid"].boxes() == boxes
 }
 
 test "a jigsaw that a waiting join finishes can make way for the next at once" {
@@ -1308,7 +1180,7 @@ test "a change that anyone has seen outlasts a crash, a bad disk or a power cut"
   with_old_folder(() => {
     var room = Room(["gran"])
     places = room.places()
-    gran = room.players["gran"]
+    gran = room.clients["gran"]
     lines = simulate(() => {
       _ = Udp.write(gran.socket, "propose {gran.token} 1 cats 2 2")
       gran.exchange("shelf {gran.token}")
@@ -1335,7 +1207,7 @@ test "a change that anyone has seen outlasts a crash, a bad disk or a power cut"
 test "a change that can't be saved isn't shown, and stops the server" {
   with_server(() => {
     room = Room(["gran"])
-    gran = room.players["gran"]
+    gran = room.clients["gran"]
     since = checkpoint()
     set_disk_fault(:error)
     gran.send("propose {gran.token} 1 cats 2 2")
@@ -1350,7 +1222,7 @@ test "of those who propose at once, one is heard, and the rest still have to agr
     names = ["ann", "bo", "cy"]
     room = Room(names)
     replies = simulate(only: [], () => tasks.map(names, name => {
-      player = room.players[name]
+      player = room.clients[name]
       player.exchange("propose {player.token} 1 {name} 2 2").filter(is_reply).join("\n")
     }))
 
@@ -1378,7 +1250,7 @@ test "with 16 players and the longest names, the shelf and a proposal each fit i
     expect room.ask(names[0], "propose 20 {1.zero_pad(32)} 10 10") == ""
 
     // Both of these look for the tag, which a datagram of over 1,200 bytes would lose.
-    expect room.status().count("waiting") == 15 and room.players[names[0]].boxes().size == 20
+    expect room.status().count("waiting") == 15 and room.clients[names[0]].boxes().size == 20
   })
 }
 
@@ -1453,7 +1325,7 @@ fn ModelRoom.status(self) -> Text {
 // Someone sits down, starts to play, goes silent for good or sends a choice.
 fn draw_action(edit room: Room, edit model: ModelRoom, edit rng: random.Rng) {
   name = ["ann", "bo", "cy"][rng.below(3)]
-  if not room.players.has(name) or (not model.seated.has(name) and rng.chance(0.8)) {
+  if not room.clients.has(name) or (not model.seated.has(name) and rng.chance(0.8)) {
     is_watching = rng.chance(0.3)
     room.enter(name, if is_watching { "" } else { bare_table })
     model.seated.push(name)
@@ -1469,7 +1341,7 @@ fn draw_action(edit room: Room, edit model: ModelRoom, edit rng: random.Rng) {
     verb = ["propose", "propose", "propose", "agree", "agree", "agree", "decline"][rng.below(7)]
     n = model.n + [0, 0, 0, 0, -1, 1][rng.below(6)]
     jigsaw = ["first 2 1", "first 1 1", "cats 1 1"][rng.below(3)]
-    _ = room.players[name].unread()
+    _ = room.clients[name].unread()
     reply = room.ask(name, "{verb} {n} {if verb == "propose" { jigsaw } else { "" }}")
     expect reply == model.reply(name, verb, n, jigsaw)
   }
@@ -1493,14 +1365,11 @@ test "whoever comes, goes and answers, proposals pass and close as README.md say
       expect room.status(after: 40ms) == model.status()
     }
 
-    expect room.players["watcher"].boxes() == model.shelf.map(box => "{box} {clusters_in(box)}")
+    expect room.clients["watcher"].boxes() == model.shelf.map(box => "{box} {clusters_in(box)}")
   })
 }
 
 // ## Spreading
-
-// A piece, and the x and y of its center.
-type Placed = (Int, Int, Int)
 
 const pile: List<Placed> = [(0, 525, 375), (5, 525, 375), (10, 525, 375)]
 const pile_moves: List<Placed> = [(0, 525, 225), (5, 375, 375)]
@@ -1516,33 +1385,12 @@ fn room_with(pieces: [Placed]) -> Room {
   room
 }
 
-fn Room.moves_since(self, before: [(Int, Int)]) -> List<Placed> {
-  var moves = List<Placed>()
-  for piece, (x, y) in @places() {
-    if (x, y) != before[piece] { moves.push((piece, x, y)) }
-  }
-
-  moves
-}
-
-// Spreads in round 1, and returns the moves that everyone then sees.
-fn Room.spread(self, name: Str = "gran") -> List<Placed> {
-  before = @places()
-  expect @ask(name, "spread 1") == ""
-  moves = @moves_since(before)
-  for _, player in @players {
-    for (piece, x, y) in moves { expect player.sees("at {piece}") == "{x} {y}" }
-  }
-
-  moves
-}
-
 test "a pile is spread to the nearest spots, and a repeat changes nothing" {
   with_jigsaw(4, 3, () => {
     room = room_with(pile)
     expect room.spread() == pile_moves
-    revision = room.players["kid"].revision()
-    expect room.spread() == [] and room.players["kid"].revision() == revision
+    revision = room.clients["kid"].revision()
+    expect room.spread() == [] and room.clients["kid"].revision() == revision
   })
 }
 
@@ -1550,10 +1398,10 @@ test "spreading starts no grace period" {
   with_jigsaw(4, 3, () => {
     var room = room_with(pile)
     room.point("kid", "525 225 up")
-    expect room.players["kid"].sees("hand kid").ends_with("idle")
+    expect room.clients["kid"].sees("hand kid").ends_with("idle")
     expect room.ask("gran", "spread 1") == ""
     room.point("kid", "525 225 down")
-    expect room.players["kid"].sees("hand kid") == "525 225 0 carrying 0"
+    expect room.clients["kid"].sees("hand kid") == "525 225 0 carrying 0"
   })
 }
 
@@ -1590,7 +1438,7 @@ test "a spread that's refused or malformed moves nothing, and a watcher may spre
     before = room.places()
     expect room.ask("gran", "spread 2") == "refused stale" and room.ask("gran", "spread") == ""
     for round in [1, 2] {
-      expect ask("elsewhere", "spread {room.players["gran"].token} {round}") == "refused no_seat\n"
+      expect ask("elsewhere", "spread {room.clients["gran"].token} {round}") == "refused no_seat\n"
     }
 
     expect room.places() == before
@@ -1660,7 +1508,7 @@ test "when everyone spreads at once, the piece that Gran holds or has just let g
     before = room.places()
     room.point("gran", "525 375 {button}")
 
-    names = room.players.keys()
+    names = room.clients.keys()
     replies = simulate(only: [], () => tasks.map(names, name => room.ask(name, "spread 1")))
     expect replies == ["", "", ""] and before[0] == (525, 375)
     expect room.moves_since(before) == [(5, 525, 225), (10, 375, 375)]
@@ -1716,13 +1564,6 @@ test "spreading leaves Gran's piece while it waits to join the kid's" {
 }
 
 // ## Tremors that vary
-
-// Plays a tick, and returns the X, Y, SHAKE and activity of this player's hand.
-fn Room.hand(self, name: Str) -> List<Text> {
-  lines = @play(20ms)[name]
-  line = lines.last_where(line => line.starts_with("hand {name} ")) else panic("there's no hand")
-  line.words().list()[2..].map(word => copy word)
-}
 
 fn room_with_gran_carrying(tremor: [Rhythm]) -> Room {
   var room = Room()

@@ -1,0 +1,170 @@
+// People who sit at the table and keep sending, for a scene about what they do there.
+import math { tau }
+import server/scenarios { checkpoint, wait }
+import ./client { Client, is_reply, number, sit_down, tag_of }
+
+// How far x strays to either side, and how many times a second.
+pub type Rhythm = (Int, F64)
+
+// Clients that keep sending. A pointer is the `X Y BUTTON` of a sample, or "" for a watcher.
+pub data Room {
+  clients: Map<Text, Client> = Map(),
+  pointers: Map<Text, Text> = Map(),
+  tremors: Map<Text, List<Rhythm>> = Map(),
+}
+
+pub const bare_table = "9000 9000 up"
+
+pub fn Room.new(names: [Str] = ["gran", "kid"]) -> Room {
+  var room = Room {}
+  for name in names { room.enter(name, bare_table) }
+  room
+}
+
+pub fn Room.enter(edit self, name: Str, pointer: Str) {
+  @clients[name] = sit_down(name)
+  @point(name, pointer)
+}
+
+// Returns the lines that each one got in the last tick.
+pub fn Room.play(self, time: Duration, seen: Int = 999999) -> Map<Text, List<Text>> {
+  var received = Map<Text, List<Text>>()
+  for _, client in @clients { _ = client.unread() }
+  for _ in 0..time / 20ms {
+    now = checkpoint().at
+    for name, _ in @pointers {
+      @clients[name].send("play {@clients[name].token} {seen}\n{@samples(name, now)}")
+    }
+
+    wait(20ms)
+    for name, _ in @pointers { received[name] = @clients[name].unread() }
+  }
+
+  received
+}
+
+// A hand with a tremor takes 60 samples a second, and sends the last two.
+fn Room.samples(self, name: Str, now: Int) -> Text {
+  [x, y, button] = @pointers[name].words().list()[..] else return ""
+  rhythms = @tremors.get(name) else return "{now} {x} {y} {button}"
+  latest = now * 60 / 1000
+  samples = [latest - 1, latest].map(i => {
+    var stray = 0.0
+    for (size, hertz) in rhythms { stray += F64(size) * (tau * hertz * F64(i) / 60.0).sin() }
+    "{i * 1000 / 60} {number(x) + stray.round().to_int_clamped(-9000, 9000)} {y} {button}"
+  })
+
+  samples.join("\n")
+}
+
+// ## Hands
+
+pub fn Room.point(edit self, name: Str, pointer: Str) {
+  @pointers[name] = pointer
+  _ = @play(40ms)
+}
+
+// Picks up a loose piece, and holds it at a place until the smoothing has caught up.
+pub fn Room.carry(edit self, name: Str, piece: Int, place: Str) {
+  from = @clients[name].sees("at {piece}")
+  for pointer in ["{from} up", "{from} down", "{place} down"] {
+    @point(name, pointer)
+    _ = @play(if @tremors.has(name) { 4s } else { 200ms })
+  }
+}
+
+pub fn Room.let_go(edit self, name: Str, time: Duration) {
+  @pointers[name] = @pointers[name].replace("down", "up")
+  _ = @play(time)
+}
+
+pub fn Room.gran_puts(edit self, piece: Int, place: Str) {
+  (x, y) = @places()[piece]
+  for pointer in ["{x} {y} down", "{place} down", "{place} up"] {
+    @point("gran", pointer)
+    _ = @play(600ms)
+  }
+}
+
+// ## Requests
+
+// Sends a request, with the sender's token after its first word, and returns any refusal.
+pub fn Room.ask(self, name: Str, request: Str) -> Text {
+  client = @clients[name]
+  (verb, rest) = request.cut(' ')
+  client.send("{verb} {client.token} {rest else ""}")
+  wait(20ms)
+  client.unread().filter(is_reply).join("\n")
+}
+
+pub fn Room.change_to(self, jigsaw: Str, n: Int) {
+  expect @ask("kid", "propose {n} {jigsaw}") == "" and @ask("gran", "agree {n}") == ""
+}
+
+// Spreads in round 1, and returns the moves that everyone then sees.
+pub fn Room.spread(self, name: Str = "gran") -> List<Placed> {
+  before = @places()
+  expect @ask(name, "spread 1") == ""
+  moves = @moves_since(before)
+  for _, client in @clients {
+    for (piece, x, y) in moves { expect client.sees("at {piece}") == "{x} {y}" }
+  }
+
+  moves
+}
+
+// ## Looking
+
+// Plays a tick, and returns the X, Y, SHAKE and activity of this player's hand.
+pub fn Room.hand(self, name: Str) -> List<Text> {
+  lines = @play(20ms)[name]
+  line = lines.last_where(line => line.starts_with("hand {name} ")) else panic("there's no hand")
+  line.words().list()[2..].map(word => copy word)
+}
+
+// Plays on, and returns the `table` datagram that everyone then gets, from ROUND up to the tag.
+pub fn Room.status(self, after: Duration = 20ms) -> Text {
+  statuses = @play(after).map((name, lines) => {
+    frame = lines.last_where(line => line.starts_with("frame ")) else panic("there's no frame")
+    prefix = "table {frame.words().list()[1]} "
+    from = lines.find_where(line => line.starts_with(prefix)) else panic("there's no table")
+    expect lines.last() == tag_of(@clients[name].token)
+    copy lines[from..lines.size - 1].join(", ").trim_prefix(prefix)
+  })
+
+  expect statuses.all(status => status == statuses[0])
+  statuses[0]
+}
+
+// Returns where each piece is drawn, by the rule in README.md.
+pub fn Room.places(self) -> List<(Int, Int)> {
+  lines =
+    @clients["gran"].exchange("play {@clients["gran"].token} 0").map(line => line.words().list())
+  jigsaw = lines.last_where(words => words[0] == "jigsaw") else panic("there's no frame")
+  columns = number(jigsaw[1])
+  List.filled_by(columns * number(jigsaw[2]), piece => {
+    var other = piece
+    loop {
+      row = lines.last_where(words => words[0] is "at" | "joined" and words[1] == "{other}")
+        else panic("piece {other} has no row")
+      if row[0] == "at" {
+        (across, down) = (piece % columns - other % columns, piece / columns - other / columns)
+        return (number(row[2]) + 100 * across, number(row[3]) + 100 * down)
+      }
+
+      other = number(row[2])
+    }
+  })
+}
+
+// A piece, and the x and y of its center.
+pub type Placed = (Int, Int, Int)
+
+pub fn Room.moves_since(self, before: [(Int, Int)]) -> List<Placed> {
+  var moves = List<Placed>()
+  for piece, (x, y) in @places() {
+    if (x, y) != before[piece] { moves.push((piece, x, y)) }
+  }
+
+  moves
+}
