@@ -104,3 +104,48 @@ pub fn tag_of(token: Str) -> Text { "for {token.first_bytes(8)}" }
 pub fn tags(lines: [Text]) -> List<Text> {
   Set.of(lines.filter(line => line.starts_with("for "))).keys()
 }
+
+// A `hand` line of a frame. `activity` is the words after SHAKE, such as "carrying 0".
+pub data SeenHand { x: Int, y: Int, shake: Int, activity: Text }
+
+// Returns this player's hand in each frame that shows it.
+pub fn hands_of(name: Str, lines: [Text]) -> List<SeenHand> {
+  lines.filter(line => line.starts_with("hand {name} ")).map(line => {
+    words = line.words().list()
+    [_, _, x, y, shake, ..] = words[..] else panic("{line} isn't a hand")
+    SeenHand { x: number(x), y: number(y), shake: number(shake), activity: words[5..].join(" ") }
+  })
+}
+
+pub fn least_shake(name: Str, lines: [Text]) -> Int {
+  hands_of(name, lines).map(hand => hand.shake).min() else panic("no frame shows {name}")
+}
+
+// A row is a piece's `at` or `joined` line.
+pub data SeenTable { columns: Int, rows: List<Text> }
+
+// Reads the latest row of every piece in the latest frame's jigsaw. A `play` with a SEEN of 0 only
+// gets all of them if there are at most 200.
+pub fn SeenTable.new(lines: [Text]) -> SeenTable {
+  jigsaw = lines.last_where(line => line.starts_with("jigsaw ")) else panic("there's no frame")
+  [_, columns, rows, ..] = jigsaw.words().list()[..] else panic("{jigsaw} has no sides")
+  SeenTable {
+    columns: number(columns),
+    rows: List.filled_by(number(columns) * number(rows), piece => {
+      starts = ["at {piece} ", "joined {piece} "]
+      copy lines.last_where(line => starts.any(start => line.starts_with(start)))
+        else panic("piece {piece} has no row")
+    }),
+  }
+}
+
+// Where a piece is drawn, by the rule in README.md.
+pub fn SeenTable.place(self, piece: Int) -> (Int, Int) {
+  words = @rows[piece].words().list()
+  if words[0] == "at" { return (number(words[2]), number(words[3])) }
+
+  other = number(words[2])
+  (x, y) = @place(other)
+  (across, down) = (piece % @columns - other % @columns, piece / @columns - other / @columns)
+  (x + 100 * across, y + 100 * down)
+}

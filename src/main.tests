@@ -3,7 +3,10 @@ import math { tau }
 import random
 import tasks
 import server/scenarios { checkpoint, power_loss, send_sigterm, set_disk_fault, start, wait }
-import ./client { Client, ask, is_join, is_reply, key, number, sit_down, tag_of, tags }
+import ./client {
+  Client, SeenTable, ask, hands_of, is_join, is_reply, key, least_shake, number, sit_down, tag_of,
+  tags,
+}
 import ./room { Placed, Rhythm, Room, bare_table }
 import ./seats
 
@@ -31,13 +34,6 @@ fn with_settings(family_key: Str, columns: Int, rows: Int, scene: fn()) {
 
 fn Client.point(self, place: Str, button: Str) {
   _ = @exchange("play {@token} 0\n{checkpoint().at} {place} {button}")
-}
-
-// Returns the row of each piece.
-fn Client.sees_table(self) -> List<Text> {
-  lines = @exchange("play {@token} 0")
-  header = lines.find_last_where(line => line.starts_with("pieces 0 ")) else return []
-  lines[header + 1..header + 4].sorted()
 }
 
 fn Client.drag(self, piece: Int, place: Str) {
@@ -211,9 +207,9 @@ test "three players who join their pieces at once make one cluster" {
     _ = simulate(only: [], () => tasks.map_index(3, i => players[i].release(places[i])))
     wait(1s)
 
-    tables = players.map(player => player.sees_table())
+    tables = players.map(player => SeenTable(player.play()).rows)
     expect tables.all(rows => rows == tables[0])
-    expect tables[0].count(row => row.starts_with("joined")) == 2
+    expect tables[0].count(is_join) == 2
   })
 }
 
@@ -319,7 +315,7 @@ test "a join that anyone has seen outlasts a crash, a bad disk or a power cut" {
     was_seen = simulate(() => gran.exchange(release)).any(is_join)
     power_loss()
     start([])
-    rows = sit_down("kid").sees_table()
+    rows = SeenTable(sit_down("kid").play()).rows
     expect rows.size == 3 and (rows.any(is_join) or not was_seen)
   })
 }
@@ -553,11 +549,8 @@ fn gran_carrying_piece_0() -> Client {
 // Whether there are frames, and each shows Gran doing this with a shake of 40, give or take 2.
 fn gran_is(activity: Str, lines: [Text]) -> Bool {
   frames = lines.count(line => line.starts_with("frame "))
-  matching = lines.count(
-    line => line.starts_with("hand gran ")
-      and line.ends_with(activity)
-      and 38 <= number(line.words().list()[4]) <= 42
-  )
+  matching =
+    hands_of("gran", lines).count(hand => hand.activity == activity and 38 <= hand.shake <= 42)
   frames > 0 and matching == frames
 }
 
@@ -606,12 +599,10 @@ test "a move after two seconds of silence carries on from the slip, whatever a c
       lines.append(kid.unread())
     }
 
-    var activities = lines
-      .filter(line => line.starts_with("hand gran "))
-      .map(line => line.words().list()[5..].join(" "))
+    var activities = hands_of("gran", lines).map(hand => hand.activity)
     activities.dedup()
     expect activities == ["carrying 0", "slipped 0", "carrying 0"]
-    expect not lines.any(line => line.starts_with("hand kid ") and line.ends_with("carrying 0"))
+    expect hands_of("kid", lines).all(hand => hand.activity != "carrying 0")
   })
 }
 
@@ -673,11 +664,6 @@ test "players who take each other's addresses at once keep their own pieces" {
   })
 }
 
-fn least_shake(lines: [Text]) -> Int {
-  hands = lines.filter(line => line.starts_with("hand gran "))
-  hands.map(line => number(line.words().list()[4])).min() else panic("no frame shows Gran")
-}
-
 test "the samples that a quick move loses don't lower Gran's shake" {
   with_jigsaw(4, 3, () => {
     a = gran_carrying_piece_0()
@@ -688,7 +674,7 @@ test "the samples that a quick move loses don't lower Gran's shake" {
     // The gap begins just after a peak, and hides the opposite one.
     while not (100 <= checkpoint().at % 200 < 120) { _ = a.shake_about(500, "down", 20ms) }
     wait(100ms)
-    expect least_shake(b.shake_about(500, "down", 1s)) >= 38
+    expect least_shake("gran", b.shake_about(500, "down", 1s)) >= 38
   })
 }
 
@@ -704,15 +690,15 @@ test "wherever in a tremor it comes, a move or a restart keeps the shake and the
       elsewhere = Client("gran", gran.token)
       token = if is_restart { gran.join_again() } else { elsewhere.ask_to_move() }
       _ = gran.shake_about(500, "down", 1s + 20ms * rng.below(16), hertz)
-      shake = least_shake(gran.shake_about(500, "down", 300ms, hertz))
+      shake = least_shake("gran", gran.shake_about(500, "down", 300ms, hertz))
 
       wait(10ms * rng.below(if rng.chance(0.8) { 25 } else { 95 }))
       if not is_restart { gran = elsewhere }
       gran.token = token
       _ = gran.unread()
       lines = gran.shake_about(500, "down", 1s, hertz)
-      expect least_shake(lines) >= shake - 1  // It's rounded.
-      expect lines.all(line => not line.starts_with("hand ") or line.ends_with("carrying 0"))
+      expect least_shake("gran", lines) >= shake - 1  // It's rounded.
+      expect hands_of("gran", lines).all(hand => hand.activity == "carrying 0")
     }
   })
 }
@@ -994,7 +980,7 @@ test "a change waits for Gran's hold and grace period, and keeps her join and he
     // The very next frame shows the change, once that has been saved.
     lines = gran.shake_about(500, "up", 60ms)
     expect lines.first_where(line => line.starts_with("jigsaw ")) == "jigsaw 2 2 600 600 2"
-    expect least_shake(lines) == 40
+    expect least_shake("gran", lines) == 40
     expect gran.boxes() == ["first 4 3 11", "cats 2 2 4"]
 
     place = gran.sees("at 0")
@@ -1398,7 +1384,7 @@ test "spreading starts no grace period" {
   with_jigsaw(4, 3, () => {
     var room = room_with(pile)
     room.point("kid", "525 225 up")
-    expect room.clients["kid"].sees("hand kid").ends_with("idle")
+    expect room.hand("kid").activity == "idle"
     expect room.ask("gran", "spread 1") == ""
     room.point("kid", "525 225 down")
     expect room.clients["kid"].sees("hand kid") == "525 225 0 carrying 0"
@@ -1571,7 +1557,7 @@ fn room_with_gran_carrying(tremor: [Rhythm]) -> Room {
   room.tremors["gran"] = tremor
   _ = room.play(4s)
   room.point("gran", "450 375 down")
-  expect room.hand("gran")[3..] == ["carrying", "0"]
+  expect room.hand("gran").activity == "carrying 0"
   room
 }
 
@@ -1579,7 +1565,7 @@ fn Room.expect_kid_to_get_nothing(edit self, after_release: Duration) {
   @let_go("gran", after_release)
   @point("kid", "450 375 down")
   _ = @play(100ms)
-  expect @hand("kid")[3] != "carrying"
+  expect not @hand("kid").activity.starts_with("carrying")
 }
 
 test "two calmer seconds don't let the kid take Gran's piece early" {
@@ -1588,7 +1574,7 @@ test "two calmer seconds don't let the kid take Gran's piece early" {
     var room = room_with_gran_carrying([(usual, 5.0)])
     room.tremors["gran"] = [(calmer, 5.0)]
     _ = room.play(2s)
-    expect least <= number(room.hand("gran")[2]) <= usual
+    expect least <= room.hand("gran").shake <= usual
     room.expect_kid_to_get_nothing(after_release: 1100ms)
   })
 }
@@ -1599,9 +1585,8 @@ test "with two rhythms, Gran's piece is calm and she keeps her help" {
     var room = room_with_gran_carrying([slow, quick]), xs = List<Int>()
     for _ in 0..6s / 20ms {
       lines = room.play(20ms, seen: 0)["kid"]
-      row = lines.last_where(line => line.starts_with("at 0 ")) else panic("piece 0 has no row")
-      xs.push(number(row.words().list()[2]))
-      expect least_shake(lines) >= 40
+      xs.push(SeenTable(lines).place(0).0)
+      expect least_shake("gran", lines) >= 40
     }
 
     xs.sort()

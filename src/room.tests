@@ -1,7 +1,7 @@
 // People who sit at the table and keep sending, for a scene about what they do there.
 import math { tau }
 import server/scenarios { checkpoint, wait }
-import ./client { Client, is_reply, number, sit_down, tag_of }
+import ./client { Client, SeenHand, SeenTable, hands_of, is_reply, number, sit_down, tag_of }
 
 // How far x strays to either side, and how many times a second.
 pub type Rhythm = (Int, F64)
@@ -115,11 +115,9 @@ pub fn Room.spread(self, name: Str = "gran") -> List<Placed> {
 
 // ## Looking
 
-// Plays a tick, and returns the X, Y, SHAKE and activity of this player's hand.
-pub fn Room.hand(self, name: Str) -> List<Text> {
-  lines = @play(20ms)[name]
-  line = lines.last_where(line => line.starts_with("hand {name} ")) else panic("there's no hand")
-  line.words().list()[2..].map(word => copy word)
+// Plays a tick, and returns this player's hand.
+pub fn Room.hand(self, name: Str) -> SeenHand {
+  hands_of(name, @play(20ms)[name]).last() else panic("{name} has no hand")
 }
 
 // Plays on, and returns the `table` datagram that everyone then gets, from ROUND up to the tag.
@@ -136,25 +134,10 @@ pub fn Room.status(self, after: Duration = 20ms) -> Text {
   statuses[0]
 }
 
-// Returns where each piece is drawn, by the rule in README.md.
+// Plays for 200 ms, and returns where each piece is then drawn.
 pub fn Room.places(self) -> List<(Int, Int)> {
-  lines =
-    @clients["gran"].exchange("play {@clients["gran"].token} 0").map(line => line.words().list())
-  jigsaw = lines.last_where(words => words[0] == "jigsaw") else panic("there's no frame")
-  columns = number(jigsaw[1])
-  List.filled_by(columns * number(jigsaw[2]), piece => {
-    var other = piece
-    loop {
-      row = lines.last_where(words => words[0] is "at" | "joined" and words[1] == "{other}")
-        else panic("piece {other} has no row")
-      if row[0] == "at" {
-        (across, down) = (piece % columns - other % columns, piece / columns - other / columns)
-        return (number(row[2]) + 100 * across, number(row[3]) + 100 * down)
-      }
-
-      other = number(row[2])
-    }
-  })
+  seen = SeenTable(@play(200ms, seen: 0)[@pointers.keys()[0]])
+  List.filled_by(seen.rows.size, piece => seen.place(piece))
 }
 
 // A piece, and the x and y of its center.
