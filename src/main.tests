@@ -7,7 +7,8 @@ import ./client {
   Client, SeenTable, ask, hands_of, is_join, is_reply, key, least_shake, number, sit_down, tag_of,
   tags,
 }
-import ./room { Placed, Rhythm, Room, bare_table }
+import ./rhythm { Rhythm }
+import ./room { Placed, Room, bare_table, gran_tremor }
 import ./seats
 
 with scenarios
@@ -918,7 +919,7 @@ test "a proposal that Gran never answers closes at 60 seconds" {
 test "a proposal closes with its proposer's seat, which none of the four requests keeps" {
   with_jigsaw(4, 3, () => {
     var room = Room()
-    _ = room.pointers.swap_remove("kid")
+    room.go_silent("kid")
     for _ in 0..10 {
       for request in ["propose 1 cats 2 2", "shelf", "agree 1", "decline 2"] {
         expect room.ask("kid", request) != "refused no_seat"
@@ -936,8 +937,8 @@ test "a proposal closes with its proposer's seat, which none of the four request
 
 // Joins piece 0 to piece 1, and lets the grace period pass.
 fn Room.gran_joins_two(edit self) {
-  @gran_puts(1, "350 225")
-  @gran_puts(0, "250 225")
+  @put("gran", 1, "350 225")
+  @put("gran", 0, "250 225")
 }
 
 test "the players change to another jigsaw, and come back to Gran's as she left it" {
@@ -946,7 +947,7 @@ test "the players change to another jigsaw, and come back to Gran's as she left 
     room.enter("watcher", "")
     expect room.status() == "1 harbor 12 1"
     room.gran_joins_two()
-    room.gran_puts(5, "600 400")  // Nothing but the change saves this in time.
+    room.put("gran", 5, "600 400")  // Nothing but the change saves this in time.
     places = room.places()
 
     expect room.ask("kid", "propose 1 cats 2 2") == ""
@@ -963,9 +964,9 @@ test "the players change to another jigsaw, and come back to Gran's as she left 
 test "a change waits for Gran's hold and grace period, and keeps her join and her shake" {
   with_jigsaw(4, 3, () => {
     var room = Room()
-    room.gran_puts(1, "620 375")
+    room.put("gran", 1, "620 375")
     room.point("kid", "9000 9000 down")
-    _ = room.pointers.swap_remove("gran")
+    room.go_silent("gran")
     gran = room.clients.swap_remove("gran") else panic("Gran isn't there")
     gran.drag(0, "500 375")
     _ = gran.shake_about(500, "down", 3s)
@@ -1015,7 +1016,7 @@ test "agreement survives a move or a restart, and a newcomer is waited for until
     room.enter("tom", bare_table)
     expect room.status() == "1 first 12 1, proposal kid cats 2 2, waiting gran, waiting tom"
     expect room.ask("gran", "agree 1") == ""
-    _ = room.pointers.swap_remove("tom")
+    room.go_silent("tom")
     expect room.status(after: 9900ms) == "1 first 12 1, proposal kid cats 2 2, waiting tom"
     expect room.status(after: 200ms) == "2 cats 4 2"
   })
@@ -1029,7 +1030,7 @@ test "agreement is lost with a seat, and the longest seated is listed first" {
     room.point("tom", bare_table)
     room.change_to("cats 2 2", 1)
 
-    _ = room.pointers.swap_remove("gran")
+    room.go_silent("gran")
     _ = room.play(11s)
     room.enter("gran", bare_table)
     expect room.status().ends_with("cats 2 2, waiting tom, waiting ann, waiting gran")
@@ -1086,7 +1087,7 @@ fn Room.expect_cats_to_displace_first(self) {
 test "a jigsaw that a waiting join finishes can make way for the next at once" {
   with_jigsaw(2, 1, () => {
     var room = room_with_full_shelf("2 1")
-    room.tremors["gran"] = [(40, 5.0)]
+    room.tremors["gran"] = gran_tremor
     room.carry("kid", 1, "350 225")
     room.carry("gran", 0, "225 225")
     room.let_go("gran", 3s)
@@ -1321,7 +1322,7 @@ fn draw_action(edit room: Room, edit model: ModelRoom, edit rng: random.Rng) {
     room.point(name, bare_table)
     model.players.push(name)
   } else if room.pointers.has(name) and rng.chance(0.1) {
-    _ = room.pointers.swap_remove(name)
+    room.go_silent(name)
     model.seconds_silent[name] = 0
   } else {
     verb = ["propose", "propose", "propose", "agree", "agree", "agree", "decline"][rng.below(7)]
@@ -1364,7 +1365,7 @@ const joined_pair: List<Placed> = [(0, 475, 375), (1, 575, 375)]
 // Gran and the kid, ten seconds after she set these pieces down.
 fn room_with(pieces: [Placed]) -> Room {
   var room = Room()
-  for (piece, x, y) in pieces { room.gran_puts(piece, "{x} {y}") }
+  for (piece, x, y) in pieces { room.put("gran", piece, "{x} {y}") }
   _ = room.play(10s)
   places = room.places()
   for (piece, x, y) in pieces { expect places[piece] == (x, y) }
@@ -1413,7 +1414,7 @@ test "a piece that's spread to beside its neighbor only joins it when it's set d
   with_jigsaw(4, 3, () => {
     var room = room_with(joined_pair + [(2, 580, 375)])
     expect room.spread() == [(2, 675, 375)] and room.status(after: 5s) == "1 first 11 1"
-    room.gran_puts(2, "675 375")
+    room.put("gran", 2, "675 375")
     expect room.status() == "1 first 10 1"
   })
 }
@@ -1489,8 +1490,7 @@ test "when everyone spreads at once, the piece that Gran holds or has just let g
   with_jigsaw(4, 3, () => {
     var room = room_with(pile[1..])
     room.enter("watcher", "")
-    (x, y) = room.places()[0]
-    for pointer in ["{x} {y} down", "525 375 down"] { room.point("gran", pointer) }
+    room.carry("gran", 0, "525 375")
     before = room.places()
     room.point("gran", "525 375 {button}")
 
@@ -1501,11 +1501,11 @@ test "when everyone spreads at once, the piece that Gran holds or has just let g
   })
 }
 
-// Gran has a tremor, and holds piece 0 at about this x, in the middle row of the table.
-fn room_with_gran_at(x: Int, pieces: [Placed]) -> Room {
+// The same, but Gran then has her tremor, and holds piece 0 at about this place.
+fn room_with_gran_carrying(place: Str, pieces: [Placed] = []) -> Room {
   var room = room_with(pieces)
-  room.tremors["gran"] = [(40, 5.0)]
-  room.carry("gran", 0, "{x} 375")
+  room.tremors["gran"] = gran_tremor
+  room.carry("gran", 0, place)
   room
 }
 
@@ -1518,7 +1518,7 @@ fn Room.spread_around_gran(self, before: [(Int, Int)]) -> List<Placed> {
 test "spreading leaves the neighbor that Gran has lined her piece up with" {
   has_let_go = each(false, true)
   with_jigsaw(4, 3, () => {
-    var room = room_with_gran_at(510, [(1, 600, 375), (11, 600, 375)])
+    var room = room_with_gran_carrying("510 375", [(1, 600, 375), (11, 600, 375)])
     before = room.places()
     if has_let_go { room.let_go("gran", 200ms) }
     expect room.spread_around_gran(before) == [(11, 525, 225)]
@@ -1530,7 +1530,7 @@ test "spreading leaves the neighbor that Gran has lined her piece up with" {
 
 test "a neighbor that's outside Gran's tolerance is still spread" {
   with_jigsaw(4, 3, () => {
-    room = room_with_gran_at(555, [(1, 600, 375)])
+    room = room_with_gran_carrying("555 375", [(1, 600, 375)])
     expect room.spread_around_gran(room.places()) == [(1, 675, 375)]
   })
 }
@@ -1538,7 +1538,7 @@ test "a neighbor that's outside Gran's tolerance is still spread" {
 test "spreading leaves Gran's piece while it waits to join the kid's" {
   with_jigsaw(4, 3, () => {
     var room = Room()
-    room.tremors["gran"] = [(40, 5.0)]
+    room.tremors["gran"] = gran_tremor
     room.carry("kid", 0, "450 375")
     room.carry("gran", 1, "525 375")
     room.let_go("gran", 3s)
@@ -1551,38 +1551,30 @@ test "spreading leaves Gran's piece while it waits to join the kid's" {
 
 // ## Tremors that vary
 
-fn room_with_gran_carrying(tremor: [Rhythm]) -> Room {
-  var room = Room()
-  room.gran_puts(0, "450 375")
-  room.tremors["gran"] = tremor
-  _ = room.play(4s)
-  room.point("gran", "450 375 down")
-  expect room.hand("gran").activity == "carrying 0"
-  room
-}
-
-fn Room.expect_kid_to_get_nothing(edit self, after_release: Duration) {
-  @let_go("gran", after_release)
-  @point("kid", "450 375 down")
-  _ = @play(100ms)
-  expect not @hand("kid").activity.starts_with("carrying")
-}
-
 test "two calmer seconds don't let the kid take Gran's piece early" {
   (usual, calmer, least) = each((20, 5, 20), (15, 4, 15), (40, 6, 30))
   with_jigsaw(4, 3, () => {
-    var room = room_with_gran_carrying([(usual, 5.0)])
-    room.tremors["gran"] = [(calmer, 5.0)]
+    var room = room_with([(0, 450, 375)])
+    room.tremors["gran"] = [Rhythm(usual, 5.0)]
+    room.pick_up("gran", 0)
+    room.tremors["gran"] = [Rhythm(calmer, 5.0)]
     _ = room.play(2s)
     expect least <= room.hand("gran").shake <= usual
-    room.expect_kid_to_get_nothing(after_release: 1100ms)
+    room.let_go("gran", 20ms)
+    expect not room.snatches("kid", "450 375", 1200ms)
   })
 }
 
 test "with two rhythms, Gran's piece is calm and she keeps her help" {
-  (slow, quick) = each(((40, 3.0), (25, 11.0)), ((40, 3.0), (20, 10.0)), ((40, 3.5), (25, 11.0)))
+  (slow, quick) = each(
+    (Rhythm(40, 3.0), Rhythm(25, 11.0)),
+    (Rhythm(40, 3.0), Rhythm(20, 10.0)),
+    (Rhythm(40, 3.5), Rhythm(25, 11.0)),
+  )
   with_jigsaw(4, 3, () => {
-    var room = room_with_gran_carrying([slow, quick]), xs = List<Int>()
+    var room = room_with([(0, 450, 375)]), xs = List<Int>()
+    room.tremors["gran"] = [slow, quick]
+    room.pick_up("gran", 0)
     for _ in 0..6s / 20ms {
       lines = room.play(20ms, seen: 0)["kid"]
       xs.push(SeenTable(lines).place(0).0)
@@ -1591,6 +1583,7 @@ test "with two rhythms, Gran's piece is calm and she keeps her help" {
 
     xs.sort()
     expect xs[xs.size - 1] - xs[0] <= 14
-    room.expect_kid_to_get_nothing(after_release: 2200ms)
+    room.let_go("gran", 20ms)
+    expect not room.snatches("kid", "450 375", 2400ms)
   })
 }

@@ -1,16 +1,15 @@
 // People who sit at the table and keep sending, for a scene about what they do there.
-import math { tau }
 import server/scenarios { checkpoint, wait }
 import ./client { Client, SeenHand, SeenTable, hands_of, is_reply, number, sit_down, tag_of }
+import ./rhythm { Rhythm }
 
-// How far x strays to either side, and how many times a second.
-pub type Rhythm = (Int, F64)
+pub const gran_tremor: List<Rhythm> = [Rhythm(40, 5.0)]
 
 // Clients that keep sending. A pointer is the `X Y BUTTON` of a sample, or "" for a watcher.
 pub data Room {
   clients: Map<Text, Client> = Map(),
   pointers: Map<Text, Text> = Map(),
-  tremors: Map<Text, List<Rhythm>> = Map(),
+  tremors: Map<Text, List<Rhythm>> = Map(),  // along x, for each hand that isn't steady
 }
 
 pub const bare_table = "9000 9000 up"
@@ -25,6 +24,9 @@ pub fn Room.enter(edit self, name: Str, pointer: Str) {
   @clients[name] = sit_down(name)
   @point(name, pointer)
 }
+
+// They send nothing more until they point again.
+pub fn Room.go_silent(edit self, name: Str) { _ = @pointers.swap_remove(name) }
 
 // Returns the lines that each one got in the last tick.
 pub fn Room.play(self, time: Duration, seen: Int = 999999) -> Map<Text, List<Text>> {
@@ -49,8 +51,7 @@ fn Room.samples(self, name: Str, now: Int) -> Text {
   rhythms = @tremors.get(name) else return "{now} {x} {y} {button}"
   latest = now * 60 / 1000
   samples = [latest - 1, latest].map(i => {
-    var stray = 0.0
-    for (size, hertz) in rhythms { stray += F64(size) * (tau * hertz * F64(i) / 60.0).sin() }
+    stray = rhythms.sum(rhythm => rhythm.at(F64(i) / 60.0))
     "{i * 1000 / 60} {number(x) + stray.round().to_int_clamped(-9000, 9000)} {y} {button}"
   })
 
@@ -64,26 +65,45 @@ pub fn Room.point(edit self, name: Str, pointer: Str) {
   _ = @play(40ms)
 }
 
-// Picks up a loose piece, and holds it at a place until the smoothing has caught up.
-pub fn Room.carry(edit self, name: Str, piece: Int, place: Str) {
-  from = @clients[name].sees("at {piece}")
-  for pointer in ["{from} up", "{from} down", "{place} down"] {
-    @point(name, pointer)
-    _ = @play(if @tremors.has(name) { 4s } else { 200ms })
-  }
+// Points, and waits for the smoothed pointer to catch up. That's long enough to measure a tremor.
+fn Room.settle(edit self, name: Str, pointer: Str) {
+  @point(name, pointer)
+  _ = @play(if @tremors.has(name) { 4s } else { 200ms })
 }
 
+pub fn Room.pick_up(edit self, name: Str, piece: Int) {
+  (x, y) = @places()[piece]
+  @settle(name, "{x} {y} up")
+  @point(name, "{x} {y} down")
+  expect @hand(name).activity == "carrying {piece}"
+}
+
+// Picks up a piece, and holds it at a place.
+pub fn Room.carry(edit self, name: Str, piece: Int, place: Str) {
+  @pick_up(name, piece)
+  @settle(name, "{place} down")
+}
+
+// Lets go, and plays on for this long.
 pub fn Room.let_go(edit self, name: Str, time: Duration) {
   @pointers[name] = @pointers[name].replace("down", "up")
   _ = @play(time)
 }
 
-pub fn Room.gran_puts(edit self, piece: Int, place: Str) {
-  (x, y) = @places()[piece]
-  for pointer in ["{x} {y} down", "{place} down", "{place} up"] {
-    @point("gran", pointer)
-    _ = @play(600ms)
+// Carries a piece to a place, sets it down, and lets its grace period pass.
+pub fn Room.put(edit self, name: Str, piece: Int, place: Str) {
+  @carry(name, piece, place)
+  @let_go(name, 600ms + 50ms * @hand(name).shake)
+}
+
+// Clicks at a place in every other tick, for up to this long. Returns whether that got a piece.
+pub fn Room.snatches(edit self, name: Str, place: Str, time: Duration) -> Bool {
+  for tick in 0..time / 20ms {
+    @pointers[name] = "{place} {if tick % 2 == 0 { "up" } else { "down" }}"
+    if @hand(name).activity.starts_with("carrying") { return true }
   }
+
+  false
 }
 
 // ## Requests
