@@ -42,10 +42,6 @@ fn Client.drag(self, piece: Int, place: Str) {
   @point(place, "down")
 }
 
-fn Client.release(self, place: Str) {
-  for _ in 0..2 { @point(place, "up") }
-}
-
 test "a player who asks twice gets the same seat, and nobody else can have their name" {
   with_server(() => {
     seat = ask("gran", "join 奶奶 {key}")
@@ -167,27 +163,27 @@ test "nothing is streamed until the token comes back from the address that it wa
 
 test "everyone sees the same hand carry the same piece, even a latecomer" {
   with_server(() => {
-    gran = sit_down("gran")
-    gran.drag(0, "300 225")
-    players = [gran, sit_down("kid")]
-    for player in players {
-      players[0].point("300 225", "down")  // A second without a sample would be a slip.
-      expect player.sees("at 0") == "300 225"
-      expect player.sees("hand gran") == "300 225 0 carrying 0"
+    var room = Room(["gran"])
+    room.carry("gran", 0, "300 225")
+    room.enter("kid", "")
+    for _, client in room.clients {
+      _ = room.play(20ms)  // A second without a sample would be a slip.
+      expect client.sees("at 0") == "300 225"
+      expect client.sees("hand gran") == "300 225 0 carrying 0"
     }
   })
 }
 
 test "a dropped piece can be taken only after its grace period" {
   with_server(() => {
-    (gran, kid) = (sit_down("gran"), sit_down("kid"))
-    gran.drag(0, "300 225")
-    gran.point("300 225", "up")
-    kid.point("300 225", "down")
-    expect kid.sees("hand kid") == "300 225 0 aiming 0"
-    kid.release("300 225")
-    kid.point("300 225", "down")
-    expect gran.sees("hand kid") == "300 225 0 carrying 0"
+    var room = Room()
+    room.carry("gran", 0, "300 225")
+    room.let_go("gran", 200ms)
+    room.point("kid", "300 225 down")
+    _ = room.play(400ms)
+    expect room.clients["kid"].sees("hand kid") == "300 225 0 aiming 0"
+    for pointer in ["300 225 up", "300 225 down"] { room.point("kid", pointer) }
+    expect room.clients["gran"].sees("hand kid") == "300 225 0 carrying 0"
   })
 }
 
@@ -195,20 +191,26 @@ test "of those who grab a piece at once, exactly one gets it" {
   with_server(() => {
     players = ["ann", "bo", "cy"].map(name => sit_down(name))
     place = players[0].sees("at 1")
-    _ = simulate(only: [], () => tasks.map(players, player => player.point(place, "down")))
+    _ = simulate(only: [], () => tasks.map(players, player => player.play("0 {place} down")))
     expect players.count(player => player.sees("hand {player.name}").ends_with("carrying 1")) == 1
   })
 }
 
 test "three players who join their pieces at once make one cluster" {
   with_server(() => {
-    players = ["ann", "bo", "cy"].map(name => sit_down(name))
+    names = ["ann", "bo", "cy"]
     places = ["270 225", "375 225", "480 225"]
-    for piece, player in players { player.drag(piece, places[piece]) }
-    _ = simulate(only: [], () => tasks.map_index(3, i => players[i].release(places[i])))
+    var room = Room(names)
+    for piece, name in names { room.carry(name, piece, places[piece]) }
+    _ = simulate(only: [], () => tasks.map_index(3, i => {
+      for _ in 0..2 {
+        _ = room.clients[names[i]].play("{checkpoint().at} {places[i]} up")
+      }
+    }))
+
     wait(1s)
 
-    tables = players.map(player => SeenTable(player.play()).rows)
+    tables = names.map(name => SeenTable(room.clients[name].play()).rows)
     expect tables.all(rows => rows == tables[0])
     expect tables[0].count(is_join) == 2
   })
@@ -217,26 +219,18 @@ test "three players who join their pieces at once make one cluster" {
 test "a client that restarts at the same address can start its clock again" {
   with_server(() => {
     var gran = sit_down("gran")
-    gran.point("300 225", "up")
+    _ = gran.play("{checkpoint().at} 300 225 up")
     straggler = "play {gran.token} 0\n9000000 300 225 up"
     gran.token = gran.join_again()
     expect gran.join_again() == gran.token
-    _ = gran.exchange("play {gran.token} 0\n0 400 225 up")
+    _ = gran.play("0 400 225 up")
     expect gran.sees("hand gran") == "400 225 0 idle"
 
     // A late sample from the old clock would make all of the new ones look stale.
     _ = gran.exchange(straggler)
-    _ = gran.exchange("play {gran.token} 0\n900 350 225 up")
+    _ = gran.play("900 350 225 up")
     expect gran.sees("hand gran") == "350 225 0 idle"
   })
-}
-
-// Swings 40 to either side of 300 225, five times a second.
-fn Client.tremble(self, button: Str, time: Duration) {
-  for _ in 0..time / 200ms {
-    now = checkpoint().at
-    _ = @exchange("play {@token} 0\n{now} 260 225 {button}\n{now + 100} 340 225 {button}")
-  }
 }
 
 // Clicks on a piece for 600 ms, and returns whether that picked it up.
@@ -249,71 +243,74 @@ fn Client.snatches(self, piece: Int) -> Bool {
 
 test "a repeated join costs Gran neither her shake, her piece nor her grace period" {
   heeds_second_reply = each(false, true)
-  with_server(() => {
-    var gran = sit_down("gran")
-    kid = sit_down("kid")
-    gran.drag(0, "300 225")
-    gran.tremble("down", 2s)
-
+  with_jigsaw(4, 3, () => {
+    var room = room_with_gran_carrying("500 375")
+    edit gran = room.clients["gran"]
     token = gran.join_again()
     if heeds_second_reply { gran.token = token }
-    gran.tremble("down", 200ms)
-    expect gran.sees("hand gran").ends_with(" 40 carrying 0")
+    _ = room.play(200ms)
+    hand = room.hand("gran")
+    expect hand.shake == 40 and hand.activity == "carrying 0"
 
-    gran.tremble("up", 200ms)
-    for _ in 0..4 { expect not kid.snatches(0) }  // The last try is 2.2 s after the slip.
-    expect kid.snatches(0)
+    room.let_go("gran", 20ms)
+    expect not room.snatches("kid", "500 375", 2400ms)
+    expect room.snatches("kid", "500 375", 200ms) and room.hand("kid").activity == "carrying 0"
   })
 }
 
 test "a repeated join doesn't let old samples be played again" {
   with_server(() => {
-    gran = sit_down("gran")
-    first_play = "play {gran.token} 0\n0 600 225 up"
-    _ = gran.exchange(first_play)
-    gran.drag(0, "300 225")
+    var room = Room([])
+    room.enter("gran", "")
+    first_sample = "0 600 225 up"
+    _ = room.clients["gran"].play(first_sample)
+    room.carry("gran", 0, "300 225")
+
+    gran = room.clients["gran"]
     _ = gran.join_again()
-    _ = gran.exchange(first_play)
+    _ = gran.play(first_sample)
     expect gran.sees("hand gran") == "300 225 0 carrying 0"
   })
 }
 
 test "a player who keeps playing keeps her seat and her piece" {
-  with_server(() => {
-    gran = sit_down("gran")
-    gran.drag(0, "300 225")
-    gran.tremble("down", 12s)
-    expect ask("kid", "join gran {key}") == "refused name_in_use\n"
-    expect gran.sees("hand gran").ends_with(" 40 carrying 0")
+  with_jigsaw(4, 3, () => {
+    room = room_with_gran_carrying("500 375")
+    _ = room.play(12s)
+    expect ask("elsewhere", "join gran {key}") == "refused name_in_use\n"
+    hand = room.hand("gran")
+    expect hand.shake == 40 and hand.activity == "carrying 0"
   })
 }
 
 test "a silent player's seat and piece are freed" {
   with_server(() => {
-    gran = sit_down("gran")
-    gran.drag(0, "300 225")
+    var room = Room(["gran"])
+    room.carry("gran", 0, "300 225")
+    room.go_silent("gran")
     wait(11s)
-    kid = sit_down("kid")
-    kid.drag(0, "400 225")
+    room.enter("kid", bare_table)
+    room.carry("kid", 0, "400 225")
+    kid = room.clients["kid"]
     expect kid.sees("at 0") == "400 225" and kid.sees("hand gran") == ""
     expect ask("tablet", "join gran {key}").starts_with("seat ")
   })
 }
 
-// Puts piece 0 down, and brings piece 1 up to it without letting go.
-fn Client.line_up_two_pieces(self) {
-  @drag(0, "270 225")
-  @release("270 225")
-  @drag(1, "375 225")
+// Gran has put piece 0 down, and has brought piece 1 up to it without letting go.
+fn room_with_two_lined_up() -> Room {
+  var room = Room(["gran"])
+  room.put("gran", 0, "270 225")
+  room.carry("gran", 1, "375 225")
+  room
 }
 
 test "a join that anyone has seen outlasts a crash, a bad disk or a power cut" {
   with_server(() => {
-    gran = sit_down("gran")
-    gran.line_up_two_pieces()
+    room = room_with_two_lined_up()
     now = checkpoint().at
-    release = "play {gran.token} 0\n{now} 375 225 up\n{now + 100} 375 225 up"
-    was_seen = simulate(() => gran.exchange(release)).any(is_join)
+    release = "{now} 375 225 up\n{now + 100} 375 225 up"
+    was_seen = simulate(() => room.clients["gran"].play(release)).any(is_join)
     power_loss()
     start([])
     rows = SeenTable(sit_down("kid").play()).rows
@@ -323,12 +320,11 @@ test "a join that anyone has seen outlasts a crash, a bad disk or a power cut" {
 
 test "a join that can't be saved isn't shown, and stops the server" {
   with_server(() => {
-    gran = sit_down("gran")
-    gran.line_up_two_pieces()
-    gran.point("375 225", "up")
+    var room = room_with_two_lined_up()
+    room.let_go("gran", 20ms)
     since = checkpoint()
     set_disk_fault(:error)
-    expect not gran.exchange("play {gran.token} 0\n{since.at} 375 225 up").any(is_join)
+    expect not room.play(300ms, seen: 0)["gran"].any(is_join)
     wait(5s)  // The store spends a few seconds on the bad disk before it closes.
     expect since.exit_codes() == [1]
   })
@@ -336,17 +332,18 @@ test "a join that can't be saved isn't shown, and stops the server" {
 
 test "a move is saved by a shutdown, or within five seconds" {
   with_server(() => {
-    sit_down("gran").drag(0, "300 225")
+    var room = Room(["gran"])
+    room.carry("gran", 0, "300 225")
     send_sigterm()
     start([])
-    gran = sit_down("gran")
-    expect gran.sees("at 0") == "300 225"
+    room = Room(["gran"])
+    expect room.places()[0] == (300, 225)
 
-    gran.drag(0, "400 225")
+    room.carry("gran", 0, "400 225")
     wait(5s)
     power_loss()
     start([])
-    expect sit_down("gran").sees("at 0") == "400 225"
+    expect Room(["gran"]).places()[0] == (400, 225)
   })
 }
 
@@ -829,7 +826,7 @@ test "a new folder's picture is the one that's asked for, and a restart keeps it
     expect sit_down("gran").sees("jigsaw") != ""
     start(["--listen=127.0.0.1:8090", "--picture=cats"])
     gran = sit_down("gran")
-    gran.point("0 0", "up")
+    _ = gran.play("0 0 0 up")
     expect gran.boxes() == ["harbor 4 3 12"]
   })
 }
@@ -866,7 +863,7 @@ test "only a seat's current token, already played with, is heeded from its addre
     gran = sit_down("gran")
     expect gran.exchange(request.replace("TOKEN", gran.token)) == ["refused no_seat"]
 
-    gran.point("0 0", "up")
+    _ = gran.play("0 0 0 up")
     elsewhere = Client("gran", gran.token)
     for token in [gran.token, gran.join_again(), elsewhere.ask_to_move()] {
       datagram = request.replace("TOKEN", token)
