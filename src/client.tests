@@ -27,6 +27,9 @@ pub fn sit_down(name: Str) -> Client {
   client
 }
 
+// The same name and token, at a new address.
+pub fn Client.elsewhere(self) -> Client { Client(@name, @token) }
+
 // ## Sending and receiving
 
 pub fn Client.send(self, datagram: Str) { expect Udp.write(@socket, datagram) is :sent }

@@ -1,5 +1,4 @@
 // These tests run the real main on a simulated network and clock.
-import math { tau }
 import random
 import tasks
 import server/scenarios { checkpoint, power_loss, send_sigterm, set_disk_fault, start, wait }
@@ -31,15 +30,6 @@ fn with_settings(family_key: Str, columns: Int, rows: Int, scene: fn()) {
     ],
     scene,
   )
-}
-
-fn Client.point(self, place: Str, button: Str) {
-  _ = @exchange("play {@token} 0\n{checkpoint().at} {place} {button}")
-}
-
-fn Client.drag(self, piece: Int, place: Str) {
-  @point(@sees("at {piece}"), "down")
-  @point(place, "down")
 }
 
 test "a player who asks twice gets the same seat, and nobody else can have their name" {
@@ -231,14 +221,6 @@ test "a client that restarts at the same address can start its clock again" {
     _ = gran.play("900 350 225 up")
     expect gran.sees("hand gran") == "350 225 0 idle"
   })
-}
-
-// Clicks on a piece for 600 ms, and returns whether that picked it up.
-fn Client.snatches(self, piece: Int) -> Bool {
-  place = @sees("at {piece}")
-  now = checkpoint().at
-  _ = @exchange("play {@token} 0\n{now} {place} up\n{now + 1} {place} down")
-  @sees("hand {@name}").ends_with("carrying {piece}")
 }
 
 test "a repeated join costs Gran neither her shake, her piece nor her grace period" {
@@ -518,32 +500,6 @@ test "whatever arrives late from before a restart, everyone sees the same table 
 
 // ## Moving to a new address
 
-// Swings smoothly 40 to either side of x, and returns the lines that arrive.
-fn Client.shake_about(self, x: Int, button: Str, time: Duration, hertz: Int = 5) -> List<Text> {
-  var lines = List<Text>()
-  for _ in 0..time / 20ms {
-    now = checkpoint().at
-    samples = [now - 10, now].map(at => {
-      swing = 40.0 * (tau * F64(hertz * at) / 1000.0).sin()
-      "{at} {x + swing.round().to_int_clamped(-40, 40)} 375 {button}"
-    })
-
-    @send("play {@token} 0\n{samples.join("\n")}")
-    wait(20ms)
-    lines.append(@unread())
-  }
-
-  lines
-}
-
-fn gran_carrying_piece_0() -> Client {
-  gran = sit_down("gran")
-  gran.drag(0, "500 375")
-  _ = gran.shake_about(500, "down", 3s)
-  expect gran_is("carrying 0", gran.shake_about(500, "down", 100ms))
-  gran
-}
-
 // Whether there are frames, and each shows Gran doing this with a shake of 40, give or take 2.
 fn gran_is(activity: Str, lines: [Text]) -> Bool {
   frames = lines.count(line => line.starts_with("frame "))
@@ -554,31 +510,32 @@ fn gran_is(activity: Str, lines: [Text]) -> Bool {
 
 test "Gran's seat, piece and shake follow her to a new address" {
   with_jigsaw(4, 3, () => {
-    a = gran_carrying_piece_0()
-    var b = Client("gran", a.token)
+    var room = room_with_gran_carrying("500 375"), b = room.clients["gran"].elsewhere()
     offered = b.ask_to_move()
     expect b.ask_to_move() == offered
-    expect gran_is("carrying 0", a.unread())
+    expect gran_is("carrying 0", room.clients["gran"].unread())
 
     b.token = offered
-    lines = b.shake_about(600, "down", 2s)
+    a = room.switch_to(b)
+    room.pointers["gran"] = "600 375 down"
+    lines = room.play(2s)["gran"]
     expect gran_is("carrying 0", lines) and tags(lines) == [tag_of(offered)]
     expect a.unread() == []
 
-    (x, y) = b.sees("at 0").cut(' ')
-    expect 597 <= number(x) <= 603 and y == "375"
+    (x, y) = room.places()[0]
+    expect 597 <= x <= 603 and y == 375
   })
 }
 
 test "an offer that's never used picks nothing up, and doesn't keep the seat" {
   with_jigsaw(4, 3, () => {
     a = sit_down("gran")
-    b = Client("gran", a.token)
+    b = a.elsewhere()
     offered = b.ask_to_move("0 {a.sees("at 0")} down")
     expect a.sees("hand gran") == ""
 
     last_played = checkpoint().at
-    a.point("9000 9000", "up")
+    _ = a.play("{last_played} {bare_table}")
     while checkpoint().at - last_played < 10_000 { expect b.ask_to_move() == offered }
     wait(40ms)
     for token in [a.token, offered] { expect b.is_refused(token) }
@@ -587,14 +544,17 @@ test "an offer that's never used picks nothing up, and doesn't keep the seat" {
 
 test "a move after two seconds of silence carries on from the slip, whatever a child does" {
   with_jigsaw(4, 3, () => {
-    kid = sit_down("kid")
-    a = gran_carrying_piece_0()
-    var b = Client("gran", a.token), lines = List<Text>()
-    for step in 0..250 {
-      if step == 100 { b.token = b.ask_to_move() }
-      kid.send("play {kid.token} 0\n{2 * step} 500 375 up\n{2 * step + 1} 500 375 down")
-      if step < 100 { wait(20ms) } else { _ = b.shake_about(500, "down", 20ms) }
-      lines.append(kid.unread())
+    var room = room_with_gran_carrying("500 375"), lines = List<Text>()
+    room.go_silent("gran")
+    for tick in 0..250 {
+      if tick == 100 {
+        room.move("gran")
+        room.pointers["gran"] = "500 375 down"
+        lines.append(room.clients["kid"].unread())
+      }
+
+      room.pointers["kid"] = "500 375 {if tick % 2 == 0 { "up" } else { "down" }}"
+      lines.extend(room.play(20ms)["kid"])
     }
 
     var activities = hands_of("gran", lines).map(hand => hand.activity)
@@ -606,8 +566,9 @@ test "a move after two seconds of silence carries on from the slip, whatever a c
 
 test "an offer to a third address replaces the first, and a move retires the old token" {
   with_jigsaw(4, 3, () => {
-    a = gran_carrying_piece_0()
-    (b, c) = (Client("gran", a.token), Client("gran", a.token))
+    room = room_with_gran_carrying("500 375")
+    a = room.clients["gran"]
+    (b, c) = (a.elsewhere(), a.elsewhere())
     (replaced, offered) = (b.ask_to_move(), c.ask_to_move())
     expect b.is_refused(replaced) and b.is_refused(offered) and a.is_refused(offered)
     expect not c.is_refused(offered)
@@ -620,8 +581,9 @@ test "an offer to a third address replaces the first, and a move retires the old
 
 test "a token for a restart can't move a seat, and a move retires it" {
   with_jigsaw(4, 3, () => {
-    a = gran_carrying_piece_0()
-    b = Client("gran", a.token)
+    room = room_with_gran_carrying("500 375")
+    a = room.clients["gran"]
+    b = a.elsewhere()
     for_restart = a.join_again()
     expect b.is_refused(for_restart)
     expect not b.is_refused(b.ask_to_move())
@@ -631,14 +593,11 @@ test "a token for a restart can't move a seat, and a move retires it" {
 
 test "a move doesn't shorten a grace period" {
   with_jigsaw(4, 3, () => {
-    kid = sit_down("kid")
-    a = gran_carrying_piece_0()
-    _ = a.shake_about(500, "up", 200ms)
-    var b = Client("gran", a.token)
-    b.token = b.ask_to_move()
-    _ = b.shake_about(500, "up", 1800ms)
-    expect not kid.snatches(0)  // He presses 2.4 s after the release, and then 3 s after it.
-    expect kid.snatches(0)
+    var room = room_with_gran_carrying("500 375")
+    room.let_go("gran", 200ms)
+    room.move("gran")
+    expect not room.snatches("kid", "500 375", 2040ms)  // He last presses 2.42 s after the release.
+    expect room.snatches("kid", "500 375", 200ms) and room.hand("kid").activity == "carrying 0"
   })
 }
 
@@ -646,7 +605,7 @@ test "players who take each other's addresses at once keep their own pieces" {
   with_server(() => {
     players = ["ann", "bo", "cy"].map(name => sit_down(name))
     places = [0, 1, 2].map(piece => players[0].sees("at {piece}"))
-    _ = tasks.map_index(3, i => players[i].point(places[i], "down"))
+    _ = tasks.map_index(3, i => players[i].play("{checkpoint().at} {places[i]} down"))
     _ = simulate(only: [], () => tasks.map_index(3, i => {
       other = players[(i + 1) % 3]
       reply = other.exchange("play {players[i].token} 0").filter(is_reply).join("\n")
@@ -664,15 +623,15 @@ test "players who take each other's addresses at once keep their own pieces" {
 
 test "the samples that a quick move loses don't lower Gran's shake" {
   with_jigsaw(4, 3, () => {
-    a = gran_carrying_piece_0()
-    var b = Client("gran", a.token)
+    var room = room_with_gran_carrying("500 375"), b = room.clients["gran"].elsewhere()
     b.token = b.ask_to_move()
-    _ = a.shake_about(500, "down", 2s)
+    _ = room.play(2s)
 
     // The gap begins just after a peak, and hides the opposite one.
-    while not (100 <= checkpoint().at % 200 < 120) { _ = a.shake_about(500, "down", 20ms) }
+    while not (100 <= checkpoint().at % 200 < 120) { _ = room.play(20ms) }
     wait(100ms)
-    expect least_shake("gran", b.shake_about(500, "down", 1s)) >= 38
+    _ = room.switch_to(b)
+    expect least_shake("gran", room.play(1s)["gran"]) >= 38
   })
 }
 
@@ -680,21 +639,20 @@ test "wherever in a tremor it comes, a move or a restart keeps the shake and the
   seed: u32,
 ) {
   with_jigsaw(4, 3, () => {
-    var rng = random.new(seed), gran = gran_carrying_piece_0()
-    hertz = 3 + rng.below(10)
-    _ = gran.shake_about(500, "down", 2s, hertz)
+    var rng = random.new(seed), room = room_with_gran_carrying("500 375")
+    room.tremors["gran"] = [Rhythm(40, F64(3 + rng.below(10)))]
+    _ = room.play(2s)
     for _ in 0..8 {
       is_restart = rng.chance(0.3)
-      elsewhere = Client("gran", gran.token)
-      token = if is_restart { gran.join_again() } else { elsewhere.ask_to_move() }
-      _ = gran.shake_about(500, "down", 1s + 20ms * rng.below(16), hertz)
-      shake = least_shake("gran", gran.shake_about(500, "down", 300ms, hertz))
+      elsewhere = room.clients["gran"].elsewhere()
+      token = if is_restart { room.clients["gran"].join_again() } else { elsewhere.ask_to_move() }
+      _ = room.play(1s + 20ms * rng.below(16))
+      shake = least_shake("gran", room.play(300ms)["gran"])
 
       wait(10ms * rng.below(if rng.chance(0.8) { 25 } else { 95 }))
-      if not is_restart { gran = elsewhere }
-      gran.token = token
-      _ = gran.unread()
-      lines = gran.shake_about(500, "down", 1s, hertz)
+      if not is_restart { _ = room.switch_to(elsewhere) }
+      room.clients["gran"].token = token
+      lines = room.play(1s)["gran"]
       expect least_shake("gran", lines) >= shake - 1  // It's rounded.
       expect hands_of("gran", lines).all(hand => hand.activity == "carrying 0")
     }
@@ -864,7 +822,7 @@ test "only a seat's current token, already played with, is heeded from its addre
     expect gran.exchange(request.replace("TOKEN", gran.token)) == ["refused no_seat"]
 
     _ = gran.play("0 0 0 up")
-    elsewhere = Client("gran", gran.token)
+    elsewhere = gran.elsewhere()
     for token in [gran.token, gran.join_again(), elsewhere.ask_to_move()] {
       datagram = request.replace("TOKEN", token)
       expect elsewhere.exchange(datagram) == ["refused no_seat"]
@@ -960,31 +918,24 @@ test "the players change to another jigsaw, and come back to Gran's as she left 
 
 test "a change waits for Gran's hold and grace period, and keeps her join and her shake" {
   with_jigsaw(4, 3, () => {
-    var room = Room()
-    room.put("gran", 1, "620 375")
+    var room = room_with_gran_carrying("500 375", [(1, 620, 375)])
     room.point("kid", "9000 9000 down")
-    room.go_silent("gran")
-    gran = room.clients.swap_remove("gran") else panic("Gran isn't there")
-    gran.drag(0, "500 375")
-    _ = gran.shake_about(500, "down", 3s)
-
-    expect room.ask("kid", "propose 1 cats 2 2") == ""
-    gran.send("agree {gran.token} 1")
-    for (button, time) in [("down", 5s), ("up", 2500ms)] {
-      expect room.status() == "1 first 12 1, proposal kid cats 2 2"
-      expect not gran.shake_about(500, button, time).has("jigsaw 2 2 600 600 2")
+    room.change_to("cats 2 2", 1)
+    for time in [20ms, 5s] {
+      expect room.status(after: time) == "1 first 12 1, proposal kid cats 2 2"
     }
 
-    // The very next frame shows the change, once that has been saved.
-    lines = gran.shake_about(500, "up", 60ms)
-    expect lines.first_where(line => line.starts_with("jigsaw ")) == "jigsaw 2 2 600 600 2"
+    // Her grace period lasts 125 frames, and the very next shows the change. A save delays them.
+    room.pointers["gran"] = "500 375 up"
+    lines = room.play(2600ms)["gran"]
+    expect lines.filter(line => line.starts_with("jigsaw ")).find("jigsaw 2 2 600 600 2") == 125
     expect least_shake("gran", lines) == 40
-    expect gran.boxes() == ["first 4 3 11", "cats 2 2 4"]
+    expect room.clients["gran"].boxes() == ["first 4 3 11", "cats 2 2 4"]
 
-    place = gran.sees("at 0")
+    (x, y) = room.places()[0]
     for (button, activity) in [("down", "aiming 0"), ("up", "aiming 0"), ("down", "carrying 0")] {
-      room.point("kid", "{place} {button}")
-      expect gran.sees("hand kid").ends_with(activity)
+      room.point("kid", "{x} {y} {button}")
+      expect room.hand("kid").activity == activity
     }
   })
 }
@@ -1007,7 +958,7 @@ test "agreement survives a move or a restart, and a newcomer is waited for until
     var room = Room()
     expect room.ask("kid", "propose 1 cats 2 2") == ""
     edit kid = room.clients["kid"]
-    if moves { kid = Client("kid", kid.token) }
+    if moves { kid = kid.elsewhere() }
     kid.token = if moves { kid.ask_to_move() } else { kid.join_again() }
 
     room.enter("tom", bare_table)

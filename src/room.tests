@@ -28,7 +28,20 @@ pub fn Room.enter(edit self, name: Str, pointer: Str) {
 // They send nothing more until they point again.
 pub fn Room.go_silent(edit self, name: Str) { _ = @pointers.swap_remove(name) }
 
-// Returns the lines that each one got in the last tick.
+// They send from this client from now on. Returns their old one, which is still listening.
+pub fn Room.switch_to(edit self, take client: Client) -> Client {
+  name = copy client.name
+  replace(edit @clients[name], client)
+}
+
+// Their seat moves to a new address with their next `play`.
+pub fn Room.move(edit self, name: Str) {
+  var client = @clients[name].elsewhere()
+  client.token = client.ask_to_move()
+  _ = @switch_to(client)
+}
+
+// Everyone who isn't silent sends a `play` in each tick. Returns the lines that they get meanwhile.
 pub fn Room.play(self, time: Duration, seen: Int = 999999) -> Map<Text, List<Text>> {
   var received = Map<Text, List<Text>>()
   for _, client in @clients { _ = client.unread() }
@@ -39,7 +52,9 @@ pub fn Room.play(self, time: Duration, seen: Int = 999999) -> Map<Text, List<Tex
     }
 
     wait(20ms)
-    for name, _ in @pointers { received[name] = @clients[name].unread() }
+    for name, _ in @pointers {
+      received.get_or_insert(name, []).append(@clients[name].unread())
+    }
   }
 
   received
