@@ -190,15 +190,19 @@ test "three players who join their pieces at once make one cluster" {
   with_server(() => {
     names = ["ann", "bo", "cy"]
     places = ["270 225", "375 225", "480 225"]
-    var room = Room(names)
-    for piece, name in names { room.carry(name, piece, places[piece]) }
+    var room = Room([])
+    for piece, name in names {
+      room.enter(name, bare_table)
+      room.carry(name, piece, places[piece])
+    }
+
     _ = simulate(only: [], () => tasks.map_index(3, i => {
       for _ in 0..2 {
         _ = room.clients[names[i]].play("{checkpoint().at} {places[i]} up")
       }
     }))
 
-    wait(1s)
+    wait(500ms)  // Each join waits for a neighbor's grace period.
 
     tables = names.map(name => SeenTable(room.clients[name].play()).rows)
     expect tables.all(rows => rows == tables[0])
@@ -925,10 +929,13 @@ test "a change waits for Gran's hold and grace period, and keeps her join and he
       expect room.status(after: time) == "1 first 12 1, proposal kid cats 2 2"
     }
 
-    // Her grace period lasts 125 frames, and the very next shows the change. A save delays them.
+    // Her grace period lasts 125 frames, and the very next shows the change. They're counted, since
+    // a save delays them, and one from before the release may still be on its way.
     room.pointers["gran"] = "500 375 up"
     lines = room.play(2600ms)["gran"]
-    expect lines.filter(line => line.starts_with("jigsaw ")).find("jigsaw 2 2 600 600 2") == 125
+    earlier = hands_of("gran", lines).count(hand => hand.activity == "carrying 0")
+    jigsaws = lines.filter(line => line.starts_with("jigsaw "))
+    expect earlier <= 1 and jigsaws.find("jigsaw 2 2 600 600 2") == earlier + 125
     expect least_shake("gran", lines) == 40
     expect room.clients["gran"].boxes() == ["first 4 3 11", "cats 2 2 4"]
 

@@ -80,23 +80,20 @@ pub fn Room.point(edit self, name: Str, pointer: Str) {
   _ = @play(40ms)
 }
 
-// Points, and waits for the smoothed pointer to catch up. That's long enough to measure a tremor.
-fn Room.settle(edit self, name: Str, pointer: Str) {
-  @point(name, pointer)
-  _ = @play(if @tremors.has(name) { 4s } else { 200ms })
-}
-
+// A hand with a tremor first hovers there until that's measured, and the smoothing has caught up.
 pub fn Room.pick_up(edit self, name: Str, piece: Int) {
-  (x, y) = @places()[piece]
-  @settle(name, "{x} {y} up")
+  (x, y) = @places(after: 40ms)[piece]
+  @point(name, "{x} {y} up")
+  if @tremors.has(name) { _ = @play(4s) }
   @point(name, "{x} {y} down")
   expect @hand(name).activity == "carrying {piece}"
 }
 
-// Picks up a piece, and holds it at a place.
+// Picks up a piece, and holds it at a place until it has glided there.
 pub fn Room.carry(edit self, name: Str, piece: Int, place: Str) {
   @pick_up(name, piece)
-  @settle(name, "{place} down")
+  @point(name, "{place} down")
+  _ = @play(if @tremors.has(name) { 4s } else { 200ms })
 }
 
 // Lets go, and plays on for this long.
@@ -169,9 +166,9 @@ pub fn Room.status(self, after: Duration = 20ms) -> Text {
   statuses[0]
 }
 
-// Plays for 200 ms, and returns where each piece is then drawn.
-pub fn Room.places(self) -> List<(Int, Int)> {
-  seen = SeenTable(@play(200ms, seen: 0)[@pointers.keys()[0]])
+// Plays on, and returns where each piece is then drawn.
+pub fn Room.places(self, after: Duration = 200ms) -> List<(Int, Int)> {
+  seen = SeenTable(@play(after, seen: 0)[@pointers.keys()[0]])
   List.filled_by(seen.rows.size, piece => seen.place(piece))
 }
 
