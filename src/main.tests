@@ -6,6 +6,7 @@ import ./client {
   Client, SeenTable, ask, hands_of, is_join, is_reply, key, least_shake, number, sit_down, tag_of,
   tags,
 }
+import ./far_client { FarClient }
 import ./rhythm { Rhythm }
 import ./room { Placed, Room, bare_table, gran_tremor }
 import ./seats
@@ -333,93 +334,24 @@ test "a move is saved by a shutdown, or within five seconds" {
   })
 }
 
-// A client that follows README.md, on a network that loses, repeats and reorders datagrams.
-data FarPlayer {
-  player: Client,
-  sent: List<Text>,
-  received: List<Text> = [],
-  round: Int = 0,
-  seen: Int = 0,
-  rows: Map<Text, Text> = Map(),  // each piece's line
-  frame_time: Int = -1,
-  hands: List<Text> = [],
-}
-
-fn FarPlayer.new(name: Str) -> FarPlayer {
-  FarPlayer { player: sit_down(name), sent: ["join {name} {key}"] }
-}
-
-// Returns what arrives when a datagram is sent, which with some chance is any earlier one instead.
-fn deliver(datagram: Str, edit earlier: List<Text>, loss: F64, edit rng: random.Rng) -> Text {
-  earlier.push(datagram)
-  if rng.chance(loss) { earlier[rng.below(earlier.size)] } else { datagram }
-}
-
-fn FarPlayer.play(edit self, samples: Str, loss: F64, edit rng: random.Rng) {
-  request = if @player.token.is_empty() {
-    "join {@player.name} {key}"
-  } else {
-    "play {@player.token} {@seen}\n{samples}"
-  }
-
-  expect Udp.write(@player.socket, deliver(request, edit @sent, loss, edit rng)) is :sent
-
-  var datagram = List<u8>()
-  while Udp.receive_now(@player.socket, edit datagram, 1200) is :ok(_, _) {
-    text = deliver(datagram.utf8_lossy(), edit @received, loss, edit rng)
-    @read(text)
-    datagram.clear()
-  }
-}
-
-fn FarPlayer.read(edit self, datagram: Str) {
-  body = datagram.strip_suffix("for {@player.token.first_bytes(8)}\n")
-  is_mine = body is not none
-  lines = (body else datagram).lines()
-  match lines[0].words().list() {
-    ["refused", "no_seat"] => @player.token = ""
-    ["seat", token] if @player.token.is_empty() => {
-      @player.token = token
-      (@round, @seen, @rows, @frame_time) = (0, 0, Map(), -1)
-    }
-    ["frame", time, _] if is_mine and number(time) > @frame_time => {
-      @frame_time = number(time)
-      @hands = lines[2..].map(line => copy line)
-      round = number(lines[1].words().list()[5])
-      if round != @round { (@round, @seen, @rows) = (round, 0, Map()) }
-    }
-    ["pieces", from, to, round] if is_mine and number(from) <= @seen < number(to) => {
-      if number(round) != @round { return }
-      @seen = number(to)
-      for line in lines[1..] { @rows[line.words().list()[1]] = line }
-    }
-    else => {}
-  }
-}
-
 test "players on a bad network make their joins, and end up with the same table" (seed: u32) {
   with_jigsaw(16, 14, () => {
-    var rng = random.new(seed), players = ["ann", "bo", "cy"].map(name => FarPlayer(name))
-    var near = FarPlayer("dee")  // Nothing of hers is lost.
+    var rng = random.new(seed), players = ["ann", "bo", "cy"].map(name => FarClient(name))
+    var near = FarClient("dee")  // Nothing of hers is lost.
     while near.rows.size < 16 * 14 {
-      near.play("", 0.0, edit rng)
+      near.play([], 0.0, edit rng)
       wait(20ms)
     }
 
     // Each drags a piece of the top row to the middle, and repeats the whole drag so far.
-    drags = List.filled_by(3, piece => {
-      from = near.rows["{piece}"].trim_prefix("at {piece} ")
-      to = "{1500 + 100 * piece} 1500"
-      ["0 {from} down", "300 {to} down", "600 {to} up", "900 {to} up"]
-    })
-
+    drags = List.filled_by(3, piece => near.samples_to_put(piece, "{1500 + 100 * piece} 1500"))
     for step in 0..100 {
       for i, edit player in players {
-        samples = drags[i].first_items(1 + step / 5).join("\n")
+        samples = drags[i].first_items(1 + step / 5)
         player.play(samples, if step < 90 { 0.4 } else { 0.0 }, edit rng)
       }
 
-      near.play("", 0.0, edit rng)
+      near.play([], 0.0, edit rng)
       wait(20ms)
     }
 
@@ -432,36 +364,21 @@ test "players on a bad network make their joins, and end up with the same table"
   })
 }
 
-// Plays on a perfect network.
-fn FarPlayer.settle(edit self, samples: Str = "") {
-  var rng = random.new(0)
-  for _ in 0..20 {
-    @play(samples, 0.0, edit rng)
-    wait(20ms)
-  }
-}
-
-// The samples of a whole drag, which begins at `time`.
-fn FarPlayer.drag_samples(self, piece: Int, to: Str, time: Int = 0) -> Text {
-  from = @rows["{piece}"].trim_prefix("at {piece} ")
-  "{time} {from} down\n{time + 300} {to} down\n{time + 600} {to} up\n{time + 900} {to} up"
-}
-
 test "a page from before the server restarted doesn't hide a later move" {
   with_server(() => {
-    var gran = FarPlayer("gran")
+    var gran = FarClient("gran")
     gran.settle()
-    gran.settle(gran.drag_samples(0, "300 225"))
+    gran.settle(gran.samples_to_put(0, "300 225"))
     gran.seen = 0
     gran.settle()
     delayed = gran.received.last_where(text => text.starts_with("pieces 0 ")) else panic("no page")
 
     send_sigterm()
     start([])
-    gran = FarPlayer { ..FarPlayer("gran"), round: 1 }  // so that only its tag can keep it out
+    gran = FarClient { ..FarClient("gran"), round: 1 }  // so that only its tag can keep it out
     gran.read(delayed)
     gran.settle()
-    gran.settle(gran.drag_samples(0, "400 225"))
+    gran.settle(gran.samples_to_put(0, "400 225"))
     expect gran.rows["0"] == "at 0 400 225"
   })
 }
@@ -472,19 +389,19 @@ test "whatever arrives late from before a restart, everyone sees the same table 
   kind = each("pieces ", "frame ", "seat ", "refused ")
   has_rejoined = each(true, false)
   with_jigsaw(1, 1, () => {
-    var rng = random.new(seed), far = FarPlayer("gran"), near = FarPlayer("kid")
-    _ = Udp.write(far.player.socket, "join gran {key}")
+    var rng = random.new(seed), far = FarClient("gran"), near = FarClient("kid")
+    _ = Udp.write(far.client.socket, "join gran {key}")
     far.settle()
     near.settle()
     for turn in 0..4 {
-      near.settle(near.drag_samples(0, "{100 + rng.below(300)} 100", 1000 * turn))
+      near.settle(near.samples_to_put(0, "{100 + rng.below(300)} 100", 1000 * turn))
       far.settle()
     }
 
     power_loss()
     start([])
-    while not far.player.token.is_empty() {
-      far.play("", 0.0, edit rng)
+    while not far.client.token.is_empty() {
+      far.play([], 0.0, edit rng)
       wait(20ms)
     }
 
@@ -492,11 +409,11 @@ test "whatever arrives late from before a restart, everyone sees the same table 
     if has_rejoined { far.settle() }
     far.read(of_kind[rng.below(of_kind.size)])
     near.settle()
-    near.settle(near.drag_samples(0, "225 300"))
+    near.settle(near.samples_to_put(0, "225 300"))
     far.settle()
 
-    far.play("", 0.0, edit rng)
-    near.play("", 0.0, edit rng)
+    far.play([], 0.0, edit rng)
+    near.play([], 0.0, edit rng)
     expect far.rows["0"] == "at 0 225 300" and far.hands == ["hand kid 225 300 0 aiming 0"]
     expect far.seen == near.seen and far.frame_time == near.frame_time
   })
@@ -1073,7 +990,7 @@ test "a jigsaw that a silent hand finishes can make way for the next at once" {
 test "a client that misses the first frames of a round never mixes two jigsaws" {
   with_jigsaw(4, 3, () => {
     room = Room()
-    var far = FarPlayer("watcher")
+    var far = FarClient("watcher")
     far.settle()
     (old_rows, old_datagrams) = (far.rows, far.received)
     expect old_rows.size == 12
@@ -1081,7 +998,7 @@ test "a client that misses the first frames of a round never mixes two jigsaws" 
     room.change_to("cats 2 2", 1)
     wait(100ms)
     var arrived = List<Text>(), bytes = List<u8>()
-    while Udp.receive_now(far.player.socket, edit bytes, 1200) is :ok(_, _) {
+    while Udp.receive_now(far.client.socket, edit bytes, 1200) is :ok(_, _) {
       arrived.push(bytes.utf8_lossy())
       bytes.clear()
     }
