@@ -9,6 +9,8 @@ import ./client {
 import ./far_client { FarClient }
 import ./rhythm { Rhythm }
 import ./room { Placed, Room, bare_table, gran_tremor }
+import ./room_model { ModelRoom, clusters_in }
+import ./seat_model { ModelPlay, ModelSeat }
 import ./seats
 
 with scenarios
@@ -580,71 +582,6 @@ test "wherever in a tremor it comes, a move or a restart keeps the shake and the
   })
 }
 
-// A plain account of one seat, from README.md. An address is a position in a list of sockets.
-data ModelSeat {
-  address: Int = -1,
-  token: Text = "",
-  restart_token: Text = "",
-  offered_to: Int = -1,
-  offered_token: Text = "",
-  silence: Duration = 0s,
-  clock: Int = -1,
-  pointer: Int? = none,  // It's none until she plays.
-}
-
-// Expects a reply with this token, or with one that has never been issued if this one is empty.
-fn expect_token(reply: Str, word: Str, edit token: Text, edit issued: List<Text>) {
-  if token.is_empty() {
-    token = reply.last_bytes(32)
-    expect not issued.has(token)
-    issued.push(token)
-  }
-
-  expect reply == "{word} {token}"
-}
-
-fn ModelSeat.join(edit self, from: Int, reply: Str, edit issued: List<Text>) {
-  if not @token.is_empty() and from != @address {
-    expect reply == "refused name_in_use"
-    return
-  }
-
-  (@address, @silence) = (from, 0s)
-  edit token = if @pointer is none { @token } else { @restart_token }
-  expect_token(reply, "seat", edit token, edit issued)
-}
-
-data ModelPlay { from: Int, token: Text, time: Int, x: Int }
-
-fn ModelSeat.play(edit self, play: ModelPlay, reply: Str, edit issued: List<Text>) {
-  if play.token == @token and play.from != @address {
-    if play.from != @offered_to { (@offered_to, @offered_token) = (play.from, "") }
-    return expect_token(reply, "moved", edit @offered_token, edit issued)
-  }
-
-  if play.token == @offered_token and play.from == @offered_to {
-    self = ModelSeat { address: play.from, token: play.token, clock: @clock, pointer: @pointer }
-  } else if play.token == @restart_token and play.from == @address {
-    self = ModelSeat { address: play.from, token: play.token }
-  } else if play.token != @token {
-    expect reply == "refused no_seat"
-    return
-  }
-
-  expect reply == ""
-  @silence = 0s
-  if play.time > @clock { (@clock, @pointer) = (play.time, play.x) }
-}
-
-fn ModelSeat.expect_stream(self, to: Int, lines: [Text]) {
-  if to == @address and @pointer is some(x) {
-    expect tags(lines) == [tag_of(@token)]
-    expect lines.has("hand gran {x} 9000 0 idle")
-  } else {
-    expect lines == []
-  }
-}
-
 test "whichever tokens come from whichever addresses, a seat does as README.md says" (seed: u32) {
   with_jigsaw(1, 1, () => {
     var rng = random.new(seed), seat = ModelSeat {}, issued: List<Text> = ["0".repeat(32)]
@@ -1111,74 +1048,6 @@ test "with 16 players and the longest names, the shelf and a proposal each fit i
     // Both of these look for the tag, which a datagram of over 1,200 bytes would lose.
     expect room.status().count("waiting") == 15 and room.clients[names[0]].boxes().size == 20
   })
-}
-
-// A plain account of choosing, from the ticket's words, where nobody touches a piece. So a jigsaw
-// of 1 by 1 is finished, and one of 2 by 1 isn't.
-data ModelRoom {
-  seated: List<Text> = [],
-  players: List<Text> = [],
-  seconds_silent: Map<Text, Int> = Map(),
-  shelf: List<Text> = ["first 2 1"],
-  on_table: Text = "first 2 1",
-  round: Int = 1,
-  n: Int = 1,
-  proposal: ModelProposal? = none,
-}
-
-data ModelProposal { proposer: Text, jigsaw: Text, agreed: List<Text>, seconds: Int = 0 }
-
-fn clusters_in(jigsaw: Str) -> Int { number(jigsaw.words().list()[1]) }
-
-fn ModelRoom.waiting(self) -> List<Text> {
-  proposal = @proposal else return []
-  if clusters_in(@on_table) == 1 and proposal.seconds >= 20 { return [] }
-  @seated.filter(name => @players.has(name) and not proposal.agreed.has(name))
-}
-
-fn ModelRoom.close(edit self) { (@proposal, @n) = (none, @n + 1) }
-
-fn ModelRoom.settle(edit self) {
-  proposal = @proposal else return
-  if proposal.seconds >= 60 or not @seated.has(proposal.proposer) { return @close() }
-  if not @waiting().is_empty() { return }
-  (@on_table, @round) = (proposal.jigsaw, @round + 1)
-  @shelf.push_unique(@on_table)
-  @close()
-}
-
-fn ModelRoom.reply(edit self, name: Str, verb: Str, n: Int, jigsaw: Str) -> Text {
-  if not @seated.has(name) { return "refused no_seat" }
-  if n != @n or (verb != "propose" and @proposal is none) { return "refused stale" }
-  if edit @proposal is some(proposal) {
-    if verb == "propose" { return "refused busy" }
-    if verb == "agree" { proposal.agreed.push(name) } else { @close() }
-  } else {
-    if jigsaw == @on_table { return "refused on_table" }
-    @proposal = ModelProposal { proposer: name, jigsaw, agreed: [name] }
-  }
-
-  @settle()
-  ""
-}
-
-fn ModelRoom.pass_a_second(edit self) {
-  for _, edit seconds in @seconds_silent { seconds += 1 }
-  @seated = @seated.filter(name => @seconds_silent.get(name) != 10)
-  @players = @players.filter(name => @seated.has(name))
-  if edit @proposal is some(proposal) {
-    proposal.seconds += 1
-    proposal.agreed = proposal.agreed.filter(name => @seated.has(name))
-  }
-
-  @settle()
-}
-
-fn ModelRoom.status(self) -> Text {
-  var text = "{@round} {@on_table.cut(' ').0} {clusters_in(@on_table)} {@n}"
-  if @proposal is some(proposal) { text.add(", proposal {proposal.proposer} {proposal.jigsaw}") }
-  for name in @waiting() { text.add(", waiting {name}") }
-  text
 }
 
 // Someone sits down, starts to play, goes silent for good or sends a choice.
