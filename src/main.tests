@@ -1,4 +1,9 @@
-// These tests run the real main on a simulated network and clock.
+// These scenes run the real main on a simulated network and clock. There are three ways to take
+// part:
+// - A Room has people who keep sending. Use it for anything that a hand does: `tremors` makes one
+//   shake, `carry` and `put` drag a piece, and `hand`, `places` and `status` say what's then seen.
+// - A Client is one socket. Use it where the exact datagrams, tokens or addresses matter.
+// - A FarClient keeps its own table. Use it where datagrams are lost, repeated or late.
 import random
 import tasks
 import server/scenarios { checkpoint, power_loss, send_sigterm, set_disk_fault, start, wait }
@@ -8,12 +13,17 @@ import ./client {
 }
 import ./far_client { FarClient }
 import ./rhythm { Rhythm }
-import ./room { Placed, Room, bare_table, gran_tremor }
+import ./room {
+  Placed, Room, bare_table, gran_is, gran_tremor, room_with, room_with_full_shelf,
+  room_with_gran_carrying,
+}
 import ./room_model { ModelRoom, clusters_in }
 import ./seat_model { ModelPlay, ModelSeat }
 import ./seats
 
 with scenarios
+
+// ## Starting the server
 
 fn with_server(scene: fn()) { with_jigsaw(3, 1, scene) }
 
@@ -34,6 +44,27 @@ fn with_settings(family_key: Str, columns: Int, rows: Int, scene: fn()) {
     scene,
   )
 }
+
+const harbor_settings: List<Text> = [
+  "FAMILY_KEY={key}",
+  "--listen=127.0.0.1:8090",
+  "--picture=harbor",
+  "--columns=4",
+  "--rows=3",
+]
+
+// The last build without a shelf wrote this, with pieces 0 and 1 joined in a jigsaw of 4 by 3.
+const folder_before_shelf = embed "golden/before_shelf/"
+
+fn with_old_folder(scene: fn()) {
+  scenarios.run(main, autostart: false, settings: harbor_settings, () => {
+    for (name, bytes) in folder_before_shelf { scenarios.write_file("data/{name}", bytes) }
+    start([])
+    scene()
+  })
+}
+
+// ## Sitting down
 
 test "a player who asks twice gets the same seat, and nobody else can have their name" {
   with_server(() => {
@@ -154,6 +185,8 @@ test "nothing is streamed until the token comes back from the address that it wa
   })
 }
 
+// ## Sharing a table
+
 test "everyone sees the same hand carry the same piece, even a latecomer" {
   with_server(() => {
     var room = Room(["gran"])
@@ -185,7 +218,8 @@ test "of those who grab a piece at once, exactly one gets it" {
     players = ["ann", "bo", "cy"].map(name => sit_down(name))
     place = players[0].sees("at 1")
     _ = simulate(only: [], () => tasks.map(players, player => player.play("0 {place} down")))
-    expect players.count(player => player.sees("hand {player.name}").ends_with("carrying 1")) == 1
+    hands = players.map(player => hands_of(player.name, player.play()))
+    expect hands.count(frames => frames.last()?.activity == "carrying 1") == 1
   })
 }
 
@@ -212,6 +246,8 @@ test "three players who join their pieces at once make one cluster" {
     expect tables[0].count(is_join) == 2
   })
 }
+
+// ## Joining again, and going silent
 
 test "a client that restarts at the same address can start its clock again" {
   with_server(() => {
@@ -286,17 +322,13 @@ test "a silent player's seat and piece are freed" {
   })
 }
 
-// Gran has put piece 0 down, and has brought piece 1 up to it without letting go.
-fn room_with_two_lined_up() -> Room {
-  var room = Room(["gran"])
-  room.put("gran", 0, "270 225")
-  room.carry("gran", 1, "375 225")
-  room
-}
+// ## Saving
 
 test "a join that anyone has seen outlasts a crash, a bad disk or a power cut" {
   with_server(() => {
-    room = room_with_two_lined_up()
+    var room = Room(["gran"])
+    room.put("gran", 0, "270 225")
+    room.carry("gran", 1, "375 225")
     now = checkpoint().at
     release = "{now} 375 225 up\n{now + 100} 375 225 up"
     was_seen = simulate(() => room.clients["gran"].play(release)).any(is_join)
@@ -309,7 +341,9 @@ test "a join that anyone has seen outlasts a crash, a bad disk or a power cut" {
 
 test "a join that can't be saved isn't shown, and stops the server" {
   with_server(() => {
-    var room = room_with_two_lined_up()
+    var room = Room(["gran"])
+    room.put("gran", 0, "270 225")
+    room.carry("gran", 1, "375 225")
     room.let_go("gran", 20ms)
     since = checkpoint()
     set_disk_fault(:error)
@@ -335,6 +369,8 @@ test "a move is saved by a shutdown, or within five seconds" {
     expect Room(["gran"]).places()[0] == (400, 225)
   })
 }
+
+// ## A bad network
 
 test "players on a bad network make their joins, and end up with the same table" (seed: u32) {
   with_jigsaw(16, 14, () => {
@@ -422,14 +458,6 @@ test "whatever arrives late from before a restart, everyone sees the same table 
 }
 
 // ## Moving to a new address
-
-// Whether there are frames, and each shows Gran doing this with a shake of 40, give or take 2.
-fn gran_is(activity: Str, lines: [Text]) -> Bool {
-  frames = lines.count(line => line.starts_with("frame "))
-  matching =
-    hands_of("gran", lines).count(hand => hand.activity == activity and 38 <= hand.shake <= 42)
-  frames > 0 and matching == frames
-}
 
 test "Gran's seat, piece and shake follow her to a new address" {
   with_jigsaw(4, 3, () => {
@@ -629,14 +657,6 @@ test "whichever tokens come from whichever addresses, a seat does as README.md s
 
 // ## The shelf
 
-const harbor_settings: List<Text> = [
-  "FAMILY_KEY={key}",
-  "--listen=127.0.0.1:8090",
-  "--picture=harbor",
-  "--columns=4",
-  "--rows=3",
-]
-
 test "a new folder's picture is the one that's asked for, and a restart keeps it" {
   scenarios.run(main, settings: harbor_settings, () => {
     expect sit_down("gran").sees("jigsaw") != ""
@@ -644,17 +664,6 @@ test "a new folder's picture is the one that's asked for, and a restart keeps it
     gran = sit_down("gran")
     _ = gran.play("0 0 0 up")
     expect gran.boxes() == ["harbor 4 3 12"]
-  })
-}
-
-// The last build without a shelf wrote this, with pieces 0 and 1 joined in a jigsaw of 4 by 3.
-const folder_before_shelf = embed "golden/before_shelf/"
-
-fn with_old_folder(scene: fn()) {
-  scenarios.run(main, autostart: false, settings: harbor_settings, () => {
-    for (name, bytes) in folder_before_shelf { scenarios.write_file("data/{name}", bytes) }
-    start([])
-    scene()
   })
 }
 
@@ -747,12 +756,6 @@ test "a proposal closes with its proposer's seat, which none of the four request
 }
 
 // ## Changing
-
-// Joins piece 0 to piece 1, and lets the grace period pass.
-fn Room.gran_joins_two(edit self) {
-  @put("gran", 1, "350 225")
-  @put("gran", 0, "250 225")
-}
 
 test "the players change to another jigsaw, and come back to Gran's as she left it" {
   scenarios.run(main, settings: harbor_settings, () => {
@@ -869,16 +872,6 @@ test "a full shelf takes a new jigsaw only in place of the earliest finished one
     room = Room(["gran"])
     expect room.status() == "1 p20 2 1" and room.clients["gran"].boxes() == expected
   })
-}
-
-// The shelf has `first`, which is on the table, then the finished `done`, and then p0 to p17.
-fn room_with_full_shelf(first: Str) -> Room {
-  var room = Room([])
-  room.enter("watcher", "")
-  jigsaws = ["done 1 1"] + List.filled_by(18, i => "p{i} 2 2") + ["first {first}"]
-  for i, jigsaw in jigsaws { expect room.ask("watcher", "propose {i + 1} {jigsaw}") == "" }
-  for name in ["gran", "kid"] { room.enter(name, "") }
-  room
 }
 
 fn Room.expect_cats_to_displace_first(self) {
@@ -1103,16 +1096,6 @@ const pile: List<Placed> = [(0, 525, 375), (5, 525, 375), (10, 525, 375)]
 const pile_moves: List<Placed> = [(0, 525, 225), (5, 375, 375)]
 const joined_pair: List<Placed> = [(0, 475, 375), (1, 575, 375)]
 
-// Gran and the kid, ten seconds after she set these pieces down.
-fn room_with(pieces: [Placed]) -> Room {
-  var room = Room()
-  for (piece, x, y) in pieces { room.put("gran", piece, "{x} {y}") }
-  _ = room.play(10s)
-  places = room.places()
-  for (piece, x, y) in pieces { expect places[piece] == (x, y) }
-  room
-}
-
 test "a pile is spread to the nearest spots, and a repeat changes nothing" {
   with_jigsaw(4, 3, () => {
     room = room_with(pile)
@@ -1240,14 +1223,6 @@ test "when everyone spreads at once, the piece that Gran holds or has just let g
     expect replies == ["", "", ""] and before[0] == (525, 375)
     expect room.moves_since(before) == [(5, 525, 225), (10, 375, 375)]
   })
-}
-
-// The same, but Gran then has her tremor, and holds piece 0 at about this place.
-fn room_with_gran_carrying(place: Str, pieces: [Placed] = []) -> Room {
-  var room = room_with(pieces)
-  room.tremors["gran"] = gran_tremor
-  room.carry("gran", 0, place)
-  room
 }
 
 // Returns the moves that the kid's `spread` makes, apart from the sway of the piece in Gran's hand.

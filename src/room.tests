@@ -108,6 +108,12 @@ pub fn Room.put(edit self, name: Str, piece: Int, place: Str) {
   @let_go(name, 600ms + 50ms * @hand(name).shake)
 }
 
+// Joins piece 0 to piece 1, and lets the grace period pass.
+pub fn Room.gran_joins_two(edit self) {
+  @put("gran", 1, "350 225")
+  @put("gran", 0, "250 225")
+}
+
 // Clicks at a place in every other tick, for up to this long. Returns whether that got a piece.
 pub fn Room.snatches(edit self, name: Str, place: Str, time: Duration) -> Bool {
   for tick in 0..time / 20ms {
@@ -152,6 +158,14 @@ pub fn Room.hand(self, name: Str) -> SeenHand {
   hands_of(name, @play(20ms)[name]).last() else panic("{name} has no hand")
 }
 
+// Whether there are frames, and each shows Gran doing this with a shake of 40, give or take 2.
+pub fn gran_is(activity: Str, lines: [Text]) -> Bool {
+  frames = lines.count(line => line.starts_with("frame "))
+  matching =
+    hands_of("gran", lines).count(hand => hand.activity == activity and 38 <= hand.shake <= 42)
+  frames > 0 and matching == frames
+}
+
 // Plays on, and returns the `table` datagram that everyone then gets, from ROUND up to the tag.
 pub fn Room.status(self, after: Duration = 20ms) -> Text {
   statuses = @play(after).map((name, lines) => {
@@ -182,4 +196,35 @@ pub fn Room.moves_since(self, before: [(Int, Int)]) -> List<Placed> {
   }
 
   moves
+}
+
+// ## Rooms to start from
+
+// Gran and the kid, ten seconds after she set these pieces down.
+pub fn room_with(pieces: [Placed]) -> Room {
+  var room = Room()
+  for (piece, x, y) in pieces { room.put("gran", piece, "{x} {y}") }
+  _ = room.play(10s)
+  places = room.places()
+  for (piece, x, y) in pieces { expect places[piece] == (x, y) }
+  room
+}
+
+// The same, but Gran then has her tremor, and holds piece 0 at about this place.
+pub fn room_with_gran_carrying(place: Str, pieces: [Placed] = []) -> Room {
+  var room = room_with(pieces)
+  room.tremors["gran"] = gran_tremor
+  room.carry("gran", 0, place)
+  expect gran_is("carrying 0", room.play(100ms)["gran"])
+  room
+}
+
+// The shelf has `first`, which is on the table, then the finished `done`, and then p0 to p17.
+pub fn room_with_full_shelf(first: Str) -> Room {
+  var room = Room([])
+  room.enter("watcher", "")
+  jigsaws = ["done 1 1"] + List.filled_by(18, i => "p{i} 2 2") + ["first {first}"]
+  for i, jigsaw in jigsaws { expect room.ask("watcher", "propose {i + 1} {jigsaw}") == "" }
+  for name in ["gran", "kid"] { room.enter(name, "") }
+  room
 }
