@@ -4,6 +4,7 @@
 //   shake, `carry` and `put` drag a piece, and `hand`, `places` and `status` say what's then seen.
 // - A Client is one socket. Use it where the exact datagrams, tokens or addresses matter.
 // - A FarClient keeps its own table. Use it where datagrams are lost, repeated or late.
+import io
 import random
 import tasks
 import server/scenarios { checkpoint, power_loss, send_sigterm, set_disk_fault, start, wait }
@@ -168,9 +169,16 @@ test "a shutdown doesn't wait for the players" {
   })
 }
 
-test "the server doesn't start with a short key" {
-  scenarios.run(main, autostart: false, settings: ["FAMILY_KEY=biscuit"], () => {
-    expect scenarios.run_command("--listen 127.0.0.1:8090").exit_code == 2
+test "the server doesn't start, or make a folder, with a short key or none" {
+  (setting, message) = each(
+    ("FAMILY_NAME=gran", "FAMILY_KEY isn't set"),
+    ("FAMILY_KEY=biscuit", "FAMILY_KEY needs at least 32 bytes"),
+    ("FAMILY_KEY={"k".repeat(31)}", "FAMILY_KEY needs at least 32 bytes"),
+  )
+  scenarios.run(main, autostart: false, settings: [setting], () => {
+    ended = scenarios.run_command("--listen 127.0.0.1:8090 --data jigsaws")
+    expect ended.exit_code == 2 and ended.stderr.contains(message)
+    expect not io.exists("jigsaws")
   })
 }
 
@@ -244,6 +252,32 @@ test "three players who join their pieces at once make one cluster" {
     tables = names.map(name => SeenTable(room.clients[name].play()).rows)
     expect tables.all(rows => rows == tables[0])
     expect tables[0].count(is_join) == 2
+  })
+}
+
+test "a join draws in any other neighbor that's within its placer's tolerance" {
+  (placer, clusters, x) = each(("gran", 9, 575), ("kid", 10, 610))
+  with_jigsaw(4, 3, () => {
+    var room = room_with([(0, 375, 275), (1, 475, 275), (2, 610, 275)])
+    room.tremors["gran"] = gran_tremor
+    room.put(placer, 4, "375 375")
+    places = room.places()
+    expect room.status() == "1 first {clusters} 1"
+    expect places[4] == (375, 375) and places[2] == (x, 275)
+  })
+}
+
+test "a gap that hides a release carries the drag on to the next press" {
+  with_jigsaw(4, 3, () => {
+    var room = room_with_gran_carrying("375 375", [(7, 700, 375)])
+    room.go_silent("gran")
+    _ = room.play(2s)
+    room.point("gran", "700 375 down")
+
+    places = room.places(after: 3s)
+    (x, y) = places[0]
+    expect room.hand("gran").activity == "carrying 0"
+    expect (x - 700).abs() <= 10 and y == 375 and places[7] == (700, 375)
   })
 }
 
@@ -738,6 +772,21 @@ test "a proposal that Gran never answers closes at 60 seconds" {
   })
 }
 
+test "a player who goes back to watching is still waited for, and a watcher may decline" {
+  with_jigsaw(4, 3, () => {
+    var room = Room()
+    room.enter("watcher", "")
+    room.tremors["gran"] = gran_tremor
+    _ = room.play(4s)
+    room.point("gran", "")
+    _ = room.play(15s)
+
+    expect room.ask("kid", "propose 1 cats 2 2") == ""
+    expect room.status(after: 25s) == "1 first 12 1, proposal kid cats 2 2, waiting gran"
+    expect room.ask("watcher", "decline 1") == "" and room.status() == "1 first 12 2"
+  })
+}
+
 test "a proposal closes with its proposer's seat, which none of the four requests keeps" {
   with_jigsaw(4, 3, () => {
     var room = Room()
@@ -816,6 +865,22 @@ test "silence agrees to put a finished jigsaw away after 20 seconds, and a decli
   })
 }
 
+test "a proposal that's already 20 seconds old passes once the jigsaw is finished and at rest" {
+  with_jigsaw(2, 1, () => {
+    var room = Room()
+    room.tremors["gran"] = gran_tremor
+    expect room.ask("kid", "propose 1 cats 2 2") == ""
+    expect room.status(after: 25s) == "1 first 2 1, proposal kid cats 2 2, waiting gran"
+
+    room.put("gran", 1, "350 225")
+    room.carry("gran", 0, "250 225")
+    room.let_go("gran", 2400ms)
+    expect room.status() == "1 first 1 1, proposal kid cats 2 2"
+    expect room.status(after: 200ms) == "2 cats 4 2"
+    expect room.clients["kid"].boxes() == ["first 2 1 1", "cats 2 2 4"]
+  })
+}
+
 test "agreement survives a move or a restart, and a newcomer is waited for until he leaves" {
   moves = each(true, false)
   with_jigsaw(4, 3, () => {
@@ -871,6 +936,22 @@ test "a full shelf takes a new jigsaw only in place of the earliest finished one
     start([])
     room = Room(["gran"])
     expect room.status() == "1 p20 2 1" and room.clients["gran"].boxes() == expected
+  })
+}
+
+test "a jigsaw that has been displaced is cut afresh" {
+  with_jigsaw(2, 1, () => {
+    var room = Room(["kid"])
+    room.put("kid", 1, "350 225")
+    room.put("kid", 0, "250 225")
+    expect room.status() == "1 first 1 1"
+
+    pictures = List.filled_by(18, i => "p{i}") + ["cats"]
+    jigsaws = ["done 1 1"] + pictures.map(picture => "{picture} 2 2") + ["first 2 1"]
+    for i, jigsaw in jigsaws { expect room.ask("kid", "propose {i + 1} {jigsaw}") == "" }
+    expect room.status() == "22 first 2 22"
+    expect room.clients["kid"].boxes()
+      == pictures.map(picture => "{picture} 2 2 4") + ["first 2 1 2"]
   })
 }
 
@@ -1143,6 +1224,19 @@ test "a piece that's spread to beside its neighbor only joins it when it's set d
   })
 }
 
+test "a piece that's spread to beside one in a hand joins it when that's set down" {
+  with_jigsaw(4, 3, () => {
+    var room = room_with([(1, 700, 380), (11, 775, 380)])
+    room.carry("kid", 0, "575 375")
+    expect room.spread() == [(1, 675, 375)] and room.status() == "1 first 12 1"
+
+    before = room.places()
+    room.let_go("kid", 600ms)
+    expect room.status() == "1 first 11 1" and room.moves_since(before) == []
+    expect SeenTable(room.clients["kid"].play()).rows[0] == "joined 0 1"
+  })
+}
+
 test "a spread that's refused or malformed moves nothing, and a watcher may spread" {
   with_jigsaw(4, 3, () => {
     var room = room_with(pile)
@@ -1278,6 +1372,28 @@ test "two calmer seconds don't let the kid take Gran's piece early" {
     expect least <= room.hand("gran").shake <= usual
     room.let_go("gran", 20ms)
     expect not room.snatches("kid", "450 375", 1200ms)
+  })
+}
+
+test "a tremor that shrinks to rest keeps its shake, but a new seat is measured afresh" {
+  with_jigsaw(4, 3, () => {
+    var room = Room()
+    room.tremors["gran"] = gran_tremor
+    _ = room.play(4s)
+    room.tremors["gran"] = [Rhythm(5, 5.0)]
+    _ = room.play(1m)
+    expect room.hand("gran").shake == 40
+
+    room.go_silent("gran")
+    _ = room.play(11s)
+    gran = room.clients["gran"]
+    _ = gran.unread()
+    expect gran.is_refused(gran.token)
+
+    _ = room.tremors.swap_remove("gran")
+    room.enter("gran", bare_table)
+    _ = room.play(2s)
+    expect room.hand("gran").shake == 0
   })
 }
 
