@@ -2,6 +2,7 @@
 import ./board { Board }
 import ./game { Game }
 import ./player { Name }
+import ./refusals { Refusal }
 import ./shelf { JigsawId, Shelf }
 
 const lifetime = 60s
@@ -10,7 +11,6 @@ const lifetime = 60s
 const time_to_object = 20s
 
 pub type Choice = propose(JigsawId) | agree | decline
-pub type ChoiceRefusal = stale | busy | on_table | shelf_full
 
 pub data Proposal { proposer: Name, jigsaw: JigsawId, opened_at: Duration, agreed: Set<Name> }
 
@@ -57,7 +57,7 @@ pub fn Proposals.choose(
   choice: Choice,
   shelf: Shelf,
   now: Duration,
-) fails ChoiceRefusal {
+) fails Refusal {
   claim if fails or number != old @number { identical(self, old self) }
 
   // I only agree by saying so of this very proposal, or by making it.

@@ -6,8 +6,9 @@ import ./game { Game }
 import ./geometry { Coordinate, Point }
 import ./hand { Activity, Sample }
 import ./player { Name }
-import ./proposals { Choice, ChoiceRefusal, Proposals }
-import ./seats { Refusal, Seats, Token }
+import ./proposals { Choice, Proposals }
+import ./refusals { Refusal }
+import ./seats { Seats, Token }
 import ./shelf { JigsawId, Picture, Shelf }
 
 // Small enough to cross the internet without being split into fragments.
@@ -87,7 +88,6 @@ fn parse_coordinate(word: Str) -> Coordinate? {
 pub fn seat(token: Token) -> Text { "seat {token}\n" }
 pub fn moved(token: Token) -> Text { "moved {token}\n" }
 pub fn refusal(reason: Refusal) -> Text { "refused {reason.name}\n" }
-pub fn choice_refusal(reason: ChoiceRefusal) -> Text { "refused {reason.name}\n" }
 
 // Ends a datagram by saying which seat it's for. Times and revisions start again when the
 // server does, but so do seats, so a client can tell a late one from an earlier run. Most of the

@@ -4,6 +4,7 @@ import sha256
 import ./hand
 import ./help
 import ./player { Name }
+import ./refusals { Refusal }
 import ./tremor { Shake }
 
 pub const max_players = 16
@@ -15,7 +16,6 @@ const seat_timeout = 10s
 claim every shake: Shake { hand.max_silence + help.grace(shake) < seat_timeout }
 
 pub type Token = Text where it.size == 32
-pub type Refusal = wrong_key | name_in_use | full | no_seat | stale
 
 // A token that moves a seat to `peer`, if it comes back from there.
 pub data Offer { peer: net.Peer, token: Token }

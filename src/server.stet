@@ -13,8 +13,9 @@ import ./layouts { Layout }
 import ./player { Name }
 import ./proposals { Choice, Proposals }
 import ./protocol
+import ./refusals { Refusal }
 import ./saving
-import ./seats { Refusal, Seat, Seats, Token }
+import ./seats { Seat, Seats, Token }
 import ./shelf { Shelf }
 
 // With a key this long, no reply to a `join` is larger than the request. So a forged sender's
@@ -332,7 +333,7 @@ fn Server.choose(edit self, token: Token, number: Int, choice: Choice, sender: n
 
   name = @seats.find_active(sender, token)?.name else return @refuse(sender, :no_seat)
   @proposals.choose(name, number, choice, @saved, @game.board.now) catch refusal {
-    return @send(sender, protocol.choice_refusal(refusal))
+    return @refuse(sender, refusal)
   }
 
   @change_jigsaw_if_agreed()
