@@ -58,7 +58,7 @@ pub fn run(socket: net.Socket, family_key: keys.Key, saved: Shelf) {
   claim never uses Game.with_board except [Server.change_jigsaw_if_agreed]
 
   // Every save has to be one that the store will accept.
-  claim never uses saving.save except [Server.write]
+  claim never uses saving.save except [replace_saved]
 
   board = saved.on_table().layout.to_board()
   var server = Server { socket, family_key, feed: Feed(board), game: Game(board), saved }
@@ -106,42 +106,40 @@ fn Server.tick(edit self) {
   @game.tick()
   @proposals.expire(@game.board.now)
 
-  // A jigsaw that this tick has finished can't be displaced until it's finished on disk.
+  // Nobody sees a join until it's on disk, and until then it can't finish a jigsaw that's
+  // displaced.
   if @has_unsaved_joins() { @save() }
   @change_jigsaw_if_agreed()
-
-  // Nobody sees a join until it's on disk.
-  if @has_unsaved_joins() or @game.board.now - @saved_at >= save_interval { @save() }
-
+  if @game.board.now - @saved_at >= save_interval { @save() }
   @broadcast()
 }
 
-// A jigsaw that's just back from the shelf may count too, since its clusters can have new leaders.
+// The two lists can differ with no new join, since a jigsaw comes off the shelf with new leaders.
 fn Server.has_unsaved_joins(self) -> Bool {
-  @game.board.leaders != @saved.on_table().layout.leaders
+  claim result == not @has_saved_every_join()
+
+  on_disk = @saved.on_table().layout.leaders
+  any piece, leader in @game.board.leaders { on_disk[piece] != on_disk[leader] }
 }
 
 spec fn Server.has_saved_every_join(self) -> Bool {
   includes_joins(@game.board.leaders, @saved.on_table().layout.leaders)
 }
 
-// A failure stops the server, since play would otherwise go on with joins that could come apart.
-fn Server.write(self, shelf: Shelf) {
-  proved require saving.may_replace(@saved, shelf)
-
-  tasks.uncanceled(save_timeout, () => saving.save(shelf))
-}
-
 fn Server.save(edit self) {
   layout = Layout(@game.board)
-  if layout != @saved.on_table().layout {
-    var shelf = @saved
-    shelf.record(layout)
-    @write(shelf)
-    @saved = shelf
-  }
-
+  if layout != @saved.on_table().layout { replace_saved(edit @saved, @saved.with_layout(layout)) }
   @saved_at = @game.board.now
+}
+
+// A failure stops the server, since play would otherwise go on with joins that could come apart.
+fn replace_saved(edit saved: Shelf, take shelf: Shelf) {
+  proved require saving.may_replace(saved, shelf)
+  claim if succeeds { saved == old shelf } else { saved == old saved }
+  claim saved == old saved or any saving.save(written) returned _ { written == saved }
+
+  tasks.uncanceled(save_timeout, () => saving.save(shelf))
+  saved = shelf
 }
 
 fn Server.change_jigsaw_if_agreed(edit self) {
@@ -179,19 +177,17 @@ fn Server.change_jigsaw_if_agreed(edit self) {
   proposal = @proposals.open else return
   if not proposal.passes(@game) { return }
 
-  var shelf = @saved
-  shelf.record(Layout(@game.board))
+  var shelf = @saved.with_layout(Layout(@game.board))
   shelf.put_on_table(proposal.jigsaw, new_seed())
-  @write(shelf)
+  replace_saved(edit @saved, shelf)
 
-  @saved = shelf
   @game = @game.with_board(@saved.on_table().layout.to_board())
   @feed.start_round(@game.board)
   @proposals.close()
 }
 
 fn Server.broadcast(edit self) {
-  proved require @saved.on_table().layout.leaders == @game.board.leaders
+  proved require @has_saved_every_join()
   claim @feed.shows(@game.board)
   claim every protocol.pieces(page) returned _ { page.is_true_of(@feed) }
   claim before Udp.reply(_, to, _) { (old @seats).stream_to(to) }

@@ -27,8 +27,8 @@ pub type Shelf {
   claim @table_index < @jigsaws.size <= max_jigsaws
   claim every jigsaw in @jigsaws { jigsaw.layout.is_sound() }
 
-  // Only `record` changes how a jigsaw lies, and an unfinished one is never thrown away.
-  claim every pub method except [record] {
+  // No edit changes how a jigsaw lies, and an unfinished one is never thrown away.
+  claim every pub method {
     every was in old @jigsaws { @jigsaws.has(was) or is_one_cluster(was.layout.leaders) }
   }
 
@@ -48,15 +48,17 @@ pub fn Shelf.has_room_for(self, id: JigsawId) -> Bool {
     or @jigsaws.any(jigsaw => jigsaw.id() == id or jigsaw.layout.is_finished())
 }
 
-// Notes how the table's jigsaw now lies.
-pub fn Shelf.record(edit self, take layout: Layout) {
+// Returns a copy in which the table's jigsaw lies like this.
+pub fn Shelf.with_layout(self, take layout: Layout) -> Shelf {
   proved require layout.is_sound() and layout.cut == @on_table().layout.cut
-  claim @table_index == old @table_index and @jigsaws.size == old @jigsaws.size
-  claim every index, was in old @jigsaws {
-    @jigsaws[index] == if index == @table_index { Jigsaw { ..was, layout } } else { was }
+  claim result.table_index == @table_index and result.jigsaws.size == @jigsaws.size
+  claim every index, was in @jigsaws {
+    result.jigsaws[index] == if index == @table_index { Jigsaw { ..was, layout } } else { was }
   }
 
-  @jigsaws[@table_index].layout = layout
+  var jigsaws = @jigsaws
+  jigsaws[@table_index].layout = layout
+  Shelf { jigsaws, table_index: @table_index }
 }
 
 // `seed` scatters the pieces, if the jigsaw has to be cut.

@@ -10,7 +10,7 @@ fn Shelf.finish(edit self, id: JigsawId) {
   @put_on_table(id, seed: 0)
   var board = @on_table().layout.to_board()
   expect board.join("gran", 0, 1, 10_000)
-  @record(Layout(board))
+  self = @with_layout(Layout(board))
 }
 
 test "a jigsaw is known by its picture, columns and rows together" {
