@@ -1,110 +1,160 @@
 import random
+import ./rhythm { Rhythm }
 
-const middle = Point { x: 1000, y: 1000 }
+const middle = Point { x: 4125, y: 4125 }
+const usual = Rhythm(40, 5.0)
 
-// Follows a path, which gives x's distance from the middle at each time in seconds, and returns the
-// smoothed distances.
-fn Steadier.follow(
-  edit self,
-  time: Duration,
-  path: fn(F64) -> F64,
-  step: Duration = 16ms,
-) -> List<Int> {
-  var smoothed = List<Int>()
-  for i in 1..=time / step {
-    distance = path((step * i).float_seconds()).round().to_int() else panic("the path is finite")
-    @add(Point { x: middle.x + distance, y: middle.y }, step)
-    smoothed.push(@position().x - middle.x)
+// How often a hand is sampled.
+data Pace { samples: Int, per: Duration }
+
+fn one_every(step: Duration) -> Pace { Pace { samples: 1, per: step } }
+
+// A hand that moves along a line through the middle, at this angle to x.
+data Trial {
+  pace: Pace = Pace { samples: 60, per: 1s },
+  angle: F64 = 0.0,
+  steadier: Steadier = Steadier(middle),
+  samples: Int = 0,
+}
+
+// What everyone would see after each sample. Each x is counted from the middle.
+data Seen { xs: List<Int> = [], shakes: List<Int> = [] }
+
+// How much x varies.
+fn Seen.range(self) -> Int {
+  xs = @xs.sorted()
+  xs[xs.size - 1] - xs[0]
+}
+
+fn Trial.seconds(self) -> F64 { F64(@samples * @pace.per.ms()) / F64(@pace.samples * 1000) }
+fn Trial.shake(self) -> Int { @steadier.shake() }
+fn Trial.x(self) -> Int { @steadier.position().x - middle.x }
+
+// The time in the latest sample, which is in whole milliseconds.
+fn Trial.clock(self) -> Duration { 1ms * (@samples * @pace.per.ms() / @pace.samples) }
+
+// Takes one sample at this distance from the middle, whatever the pace.
+fn Trial.add(edit self, distance: F64, gap: Duration) {
+  x = middle.x + (distance * @angle.cos()).round().to_int_clamped(-4000, 4000)
+  y = middle.y + (distance * @angle.sin()).round().to_int_clamped(-4000, 4000)
+  @steadier.add(Point { x, y }, gap)
+}
+
+// A path gives the distance from the middle at each time, in seconds since the trial began.
+fn Trial.follow(edit self, time: Duration, path: fn(F64) -> F64) -> Seen {
+  var seen = Seen {}
+  for _ in 0..time * @pace.samples / @pace.per {
+    previous = @clock()
+    @samples += 1
+    @add(path(@seconds()), @clock() - previous)
+    seen.xs.push(@x())
+    seen.shakes.push(@shake())
   }
 
-  smoothed
+  seen
 }
 
-fn wave(amplitude: Int, hertz: Int, time: F64) -> F64 {
-  F64(amplitude) * (2.0 * pi * F64(hertz) * time).sin()
+fn Trial.tremble(edit self, time: Duration, tremor: Rhythm) {
+  _ = @follow(time, now => tremor.at(now))
 }
 
-test "any tremor is measured and calmed within two seconds, or nine cycles if it's slow" {
-  amplitude = each(5, 15, 40, 100)
-  hertz = each(3, 5, 8, 12)
-  step = each(4ms, 16ms, 20ms)
-  var steadier = Steadier(middle)
-  _ = steadier.follow(2s, time => wave(amplitude, hertz, time), step)
-  expect (steadier.shake() - amplitude).abs() <= 1 + amplitude / 5
+fn Trial.rest(edit self, time: Duration) { _ = @follow(time, _ => 0.0) }
 
-  // The strongest smoothing takes this long to drift back from the swings that it first let by.
-  _ = steadier.follow(max(9s / hertz - 2s, 0s), time => wave(amplitude, hertz, time), step)
-  expect steadier.follow(2s, time => wave(amplitude, hertz, time), step).all(x => x.abs() <= 3)
+// Moves steadily along x, in strokes of 600 that each take this many seconds.
+fn Trial.stroke(edit self, time: Duration, seconds_each: F64 = 1.0) {
+  @angle = 0.0
+  @tremble(time, Rhythm(300, 0.5 / seconds_each))
 }
 
-test "a quick hand that overshoots and corrects has no shake and no lag" {
-  var steadier = Steadier(middle)
-  for _ in 0..10 {
-    expect steadier.follow(160ms, time => time * 3250.0).last() == 520
-    expect steadier.follow(80ms, time => 520.0 - time * 250.0).last() == 500
-    _ = steadier.follow(96ms, _ => 500.0)
-    expect steadier.follow(160ms, time => 500.0 - time * 3250.0).last() == -20
-    expect steadier.follow(80ms, time => time * 250.0 - 20.0).last() == 0
-    _ = steadier.follow(96ms, _ => 0.0)
-  }
-
-  expect steadier.shake() == 0
+// Follows a path for four seconds, and returns the least shake that it has in the next two.
+fn Trial.least_shake(edit self, path: fn(F64) -> F64) -> Int {
+  _ = @follow(4s, path)
+  @follow(2s, path).shakes.sorted()[0]
 }
 
-test "a shaky drag never goes backward, and ends where it was meant to" {
-  var steadier = Steadier(middle)
-  _ = steadier.follow(2s, time => wave(40, 5, time))
-  expect steadier.follow(2s, time => 200.0 * time + wave(40, 5, time)).is_sorted()
-  _ = steadier.follow(1s, time => 400.0 + wave(40, 5, time))
-  expect (steadier.position().x - 1400).abs() <= 3
-}
-
-test "shake is remembered through a rest, and fades with steady movement" {
-  var steadier = Steadier(middle)
-  _ = steadier.follow(3s, time => wave(30, 5, time))
-  _ = steadier.follow(60s, _ => 0.0)
-  expect steadier.shake() >= 28
-  _ = steadier.follow(60s, time => wave(500, 1, time / 4.0))
-  expect steadier.shake() <= 4
-}
-
-test "waving counts as a tremor, and fades over two or three minutes of steady movement" {
-  stroke_seconds = each(0.5, 1.0, 5.0)
-  var steadier = Steadier(middle)
-  _ = steadier.follow(1s, time => wave(200, 4, time))
-  expect steadier.shake() == 100
-  _ = steadier.follow(1m, time => wave(300, 1, time / stroke_seconds / 2.0))
-  expect 9 <= steadier.shake() <= 40
-  _ = steadier.follow(2m, time => wave(300, 1, time / stroke_seconds / 2.0))
-  expect steadier.shake() <= 1
-}
-
-test "taps on a touch screen, with no samples between them, aren't a tremor" {
-  var steadier = Steadier(middle)
-  for i in 0..20 { steadier.add(Point { x: 500 + i % 2 * 900, y: 1000 }, 1s) }
-  expect steadier.shake() == 0
-}
-
-test "a tremor that hits the edge of the table is still measured" {
-  var steadier = Steadier(middle)
-  _ = steadier.follow(4s, time => max(wave(60, 3, time), -20.0))
-  expect 38 <= steadier.shake() <= 40
+// Moves 400 in 0.2 seconds with this tremor, and counts the samples that show it over 12 short.
+fn Trial.samples_of_lag(edit self, tremor: Rhythm = Rhythm(0, 0.0)) -> Int {
+  began = @seconds()
+  @angle = 0.0
+  seen = @follow(8s, time => min(2000.0 * (time - began), 400.0) + tremor.at(time))
+  seen.xs.find_where(x => x >= 388) else seen.xs.size
 }
 
 type Amplitude = Int where 20 <= it <= 100
 type Hertz = Int where 3 <= it <= 12
 type StepMs = Int where 1 <= it <= 20
 type Percent = Int where 0 <= it <= 100
+type Noise = Int where 0 <= it <= 4
 
-// Follows a path for four seconds, and returns the least shake that it has in the next two.
-fn Steadier.least_shake(edit self, path: fn(F64) -> F64, step: Duration) -> Int {
-  var least = 100
-  for i in 0..6s / step {
-    _ = @follow(step, time => path((step * i).float_seconds() + time), step)
-    if step * i >= 4s { least = min(least, @shake()) }
+fn jitter(noise: Noise, edit rng: random.Rng) -> F64 { F64(rng.below(2 * noise + 1) - noise) }
+
+// ## A tremor of one size
+
+test "any tremor is measured and calmed within two seconds, or nine cycles if it's slow" {
+  amplitude = each(5, 15, 40, 100)
+  hertz = each(3, 5, 8, 12)
+  tremor = Rhythm(amplitude, F64(hertz))
+  var trial = Trial { pace: one_every(each(4ms, 16ms, 20ms)) }
+  trial.tremble(2s, tremor)
+  expect (trial.shake() - amplitude).abs() <= 1 + amplitude / 5
+
+  // The strongest smoothing takes this long to drift back from the swings that it first let by.
+  trial.tremble(max(9s / hertz - 2s, 0s), tremor)
+  expect trial.follow(2s, time => tremor.at(time)).xs.all(x => x.abs() <= 3)
+}
+
+test "a quick hand that overshoots and corrects has no shake and no lag" {
+  var trial = Trial { pace: one_every(16ms) }
+  moves = [(160ms, 520), (80ms, 500), (96ms, 500), (160ms, -20), (80ms, 0), (96ms, 0)]
+  for _ in 0..10 {
+    for (length, to) in moves {
+      (from, began) = (F64(trial.x()), trial.seconds())
+      speed = (F64(to) - from) / length.float_seconds()
+      expect trial.follow(length, time => from + speed * (time - began)).xs.last() == to
+    }
   }
 
-  least
+  expect trial.shake() == 0
+}
+
+test "a shaky drag never goes backward, and ends where it was meant to" {
+  var trial = Trial { pace: one_every(16ms) }
+  trial.tremble(2s, usual)
+  expect trial.follow(2s, time => 200.0 * (time - 2.0) + usual.at(time)).xs.is_sorted()
+  _ = trial.follow(1s, time => 400.0 + usual.at(time))
+  expect (trial.x() - 400).abs() <= 3
+}
+
+test "shake is remembered through a rest, and fades with steady movement" {
+  var trial = Trial { pace: one_every(16ms) }
+  trial.tremble(3s, Rhythm(30, 5.0))
+  trial.rest(60s)
+  expect trial.shake() >= 28
+  trial.tremble(60s, Rhythm(500, 0.25))
+  expect trial.shake() <= 4
+}
+
+test "waving counts as a tremor, and fades over two or three minutes of steady movement" {
+  stroke_seconds = each(0.5, 1.0, 5.0)
+  var trial = Trial { pace: one_every(16ms) }
+  trial.tremble(1s, Rhythm(200, 4.0))
+  expect trial.shake() == 100
+  trial.stroke(1m, stroke_seconds)
+  expect 9 <= trial.shake() <= 40
+  trial.stroke(2m, stroke_seconds)
+  expect trial.shake() <= 1
+}
+
+test "taps on a touch screen, with no samples between them, aren't a tremor" {
+  var trial = Trial {}
+  for i in 0..20 { trial.add(F64(i % 2 * 900 - 500), 1s) }
+  expect trial.shake() == 0
+}
+
+test "a tremor that hits the edge of the table is still measured" {
+  var trial = Trial { pace: one_every(16ms) }
+  _ = trial.follow(4s, time => max(Rhythm(60, 3.0).at(time), -20.0))
+  expect 38 <= trial.shake() <= 40
 }
 
 test "what an edge leaves of any tremor is measured" (
@@ -115,26 +165,24 @@ test "what an edge leaves of any tremor is measured" (
 ) {
   edge = amplitude * room / 100
   side = each(1.0, -1.0)
-  var steadier = Steadier(middle)
-  shake =
-    steadier.least_shake(time => side * min(wave(amplitude, hertz, time), F64(edge)), step * 1ms)
+  tremor = Rhythm(amplitude, F64(hertz))
+  var trial = Trial { pace: one_every(step * 1ms) }
+  shake = trial.least_shake(time => side * min(tremor.at(time), F64(edge)))
   half_range = (amplitude + edge) / 2
   expect (shake - half_range).abs() <= 1 + half_range / 5
 }
 
 test "a resting pointer that flickers by a pixel keeps its shake" {
-  var steadier = Steadier(middle)
-  _ = steadier.follow(3s, time => wave(40, 5, time))
-  _ = steadier.follow(1s, time => if wave(1, 7, time) > 0.0 { 4.0 } else { 0.0 })
-  expect steadier.shake() >= 38
+  var trial = Trial { pace: one_every(16ms) }
+  trial.tremble(3s, usual)
+  _ = trial.follow(1s, time => if Rhythm(1, 7.0).at(time) > 0.0 { 4.0 } else { 0.0 })
+  expect trial.shake() >= 38
 }
 
 test "a small quick ripple doesn't hide a large slow tremor" {
-  var steadier = Steadier(middle)
-  expect steadier.least_shake(time => wave(40, 4, time) + wave(12, 11, time), 16ms) >= 38
+  var trial = Trial { pace: one_every(16ms) }
+  expect trial.least_shake(time => Rhythm(40, 4.0).at(time) + Rhythm(12, 11.0).at(time)) >= 38
 }
-
-type Noise = Int where 0 <= it <= 4
 
 test "neither noise nor a ripple hides a tremor, and noise at rest doesn't erase one" (
   amplitude: Amplitude,
@@ -143,78 +191,39 @@ test "neither noise nor a ripple hides a tremor, and noise at rest doesn't erase
   noise: Noise,
   seed: u32,
 ) {
-  var rng = random.new(seed), steadier = Steadier(middle)
+  var rng = random.new(seed), trial = Trial { pace: one_every(step * 1ms) }
+  tremor = Rhythm(amplitude, F64(hertz))
 
   // Any closer in rhythm, and the two would be one tremor that waxes and wanes.
-  ripple = if hertz <= 6 { rng.below(amplitude / 3 + 1) } else { 0 }
-  ripple_hertz = 8 + rng.below(5)
-  shaking = steadier.least_shake(
-    time => wave(amplitude, hertz, time)
-      + wave(ripple, ripple_hertz, time)
-      + jitter(noise, edit rng),
-    step * 1ms,
-  )
+  ripple = Rhythm(if hertz <= 6 { rng.below(amplitude / 3 + 1) } else { 0 }, F64(8 + rng.below(5)))
+  shaking = trial.least_shake(time => tremor.at(time) + ripple.at(time) + jitter(noise, edit rng))
 
   // Samples may miss a peak, and noise may move one either way.
-  expect amplitude * 4 / 5 - noise <= shaking <= amplitude + ripple + noise
+  expect amplitude * 4 / 5 - noise <= shaking <= amplitude + ripple.amplitude + noise
 
-  resting = steadier.least_shake(_ => jitter(noise, edit rng), step * 1ms)
+  resting = trial.least_shake(_ => jitter(noise, edit rng))
   expect resting >= shaking * 4 / 5
 }
 
-fn jitter(noise: Noise, edit rng: random.Rng) -> F64 { F64(rng.below(2 * noise + 1) - noise) }
-
 test "a sensor's quickest noise is told apart from a hand's quickest tremor" {
-  (hertz, step, noise) = each((3, 1ms, 3), (12, 14ms, 0))
-  var rng = random.new(12), steadier = Steadier(middle)
-  expect steadier.least_shake(time => wave(20, hertz, time) + jitter(noise, edit rng), step) >= 16
+  (hertz, step, noise) = each((3.0, 1ms, 3), (12.0, 14ms, 0))
+  var rng = random.new(12), trial = Trial { pace: one_every(step) }
+  expect trial.least_shake(time => Rhythm(20, hertz).at(time) + jitter(noise, edit rng)) >= 16
 }
 
 // ## Tremors that vary
 
-// A hand that takes 60 samples a second, and moves along a line at this angle to x.
-data Trial { steadier: Steadier = Steadier(far_middle), angle: F64 = 0.0, samples: Int = 0 }
-
-// What everyone would see after each sample.
-data Seen { xs: List<Int> = [], shakes: List<Int> = [] }
-
-const far_middle = Point { x: 4125, y: 4125 }
-
-// The path's time carries on from the last one's.
-fn Trial.follow(edit self, time: Duration, path: fn(F64) -> F64) -> Seen {
-  var seen = Seen {}
-  for _ in 0..time * 60 / 1s {
-    gap = 1ms * ((@samples + 1) * 1000 / 60 - @samples * 1000 / 60)
-    @samples += 1
-    distance = path(@seconds())
-    x = far_middle.x + (distance * @angle.cos()).round().to_int_clamped(-4000, 4000)
-    y = far_middle.y + (distance * @angle.sin()).round().to_int_clamped(-4000, 4000)
-    @steadier.add(Point { x, y }, gap)
-    seen.xs.push(@steadier.position().x - far_middle.x)
-    seen.shakes.push(@shake())
-  }
-
-  seen
-}
-
-fn Trial.seconds(self) -> F64 { F64(@samples) / 60.0 }
-fn Trial.shake(self) -> Int { @steadier.shake() }
-
-fn Trial.tremble(edit self, time: Duration, amplitude: Int, hertz: Int) {
-  _ = @follow(time, now => wave(amplitude, hertz, now))
-}
-
 test "a tremor that dies away over two seconds keeps most of its shake" {
   var trial = Trial {}
-  trial.tremble(4s, 40, 5)
-  _ = trial.follow(2s, time => wave(40, 5, time) * (6.0 - time) / 2.0)
+  trial.tremble(4s, usual)
+  _ = trial.follow(2s, time => usual.at(time) * (6.0 - time) / 2.0)
   expect trial.follow(2s, _ => 0.0).shakes.all(shake => shake >= 30)
 }
 
 test "a tremor that halves for a minute is measured at about its new size" {
   var trial = Trial {}
-  trial.tremble(4s, 40, 5)
-  trial.tremble(1m, 20, 5)
+  trial.tremble(4s, usual)
+  trial.tremble(1m, Rhythm(20, 5.0))
   expect 18 <= trial.shake() <= 25
 }
 
@@ -222,11 +231,11 @@ test "a tremor that halves for a minute is measured at about its new size" {
 fn draw_trial(least: Int, edit rng: random.Rng) -> Trial {
   var trial = Trial { angle: if rng.chance(0.3) { 0.0 } else { pi * rng.float() } }
   amplitude = least + rng.below(if rng.chance(0.5) { 5 } else { 101 - least })
-  trial.tremble(4s + 1ms * rng.below(1000), amplitude, draw_hertz(edit rng))
+  trial.tremble(4s + 1ms * rng.below(1000), Rhythm(amplitude, draw_hertz(edit rng)))
   trial
 }
 
-fn draw_hertz(edit rng: random.Rng) -> Int { 3 + rng.below(10) }
+fn draw_hertz(edit rng: random.Rng) -> F64 { F64(3 + rng.below(10)) }
 
 test "no wobble of up to 10 from end to end lowers a shake of 15 or more" (seed: u32) {
   expect_wobbles_to_be_rest(seed)
@@ -242,8 +251,8 @@ fn expect_wobbles_to_be_rest(seed: u32) {
   if shake < 15 { return }  // The samples missed its peaks.
 
   trial.angle = pi * F64(rng.below(4)) / 4.0
-  (amplitude, tenths_of_hertz) = (1 + rng.below(5), 1 + rng.below(each(25, 200)))
-  wobbling = trial.follow(10s, time => wave(amplitude, tenths_of_hertz, time / 10.0))
+  wobble = Rhythm(1 + rng.below(5), F64(1 + rng.below(each(25, 200))) / 10.0)
+  wobbling = trial.follow(10s, time => wobble.at(time))
   flickering = trial.follow(2s, _ => F64(rng.below(11) - 5))
   expect (wobbling.shakes + flickering.shakes).all(later => later >= shake)
 }
@@ -252,12 +261,12 @@ test "nothing lowers a shake of 15 or more by over a quarter in two seconds" (se
   var rng = random.new(seed), trial = draw_trial(15, edit rng)
   var shakes: List<Int> = [trial.shake()]
   for _ in 0..6 {
-    (amplitude, hertz) = (rng.below(15), draw_hertz(edit rng))
-    (stroke, noise) = ([0, 0, 30, 300][rng.below(4)], rng.below(5))
+    tremor = Rhythm(rng.below(15), draw_hertz(edit rng))
+    (stroke, noise) = (Rhythm([0, 0, 30, 300][rng.below(4)], 0.5), rng.below(5))
     trial.angle += if rng.chance(0.3) { rng.float() } else { 0.0 }
     seen = trial.follow(
       1ms * rng.below(3000),
-      time => wave(amplitude, hertz, time) + wave(stroke, 1, time / 2.0) + jitter(noise, edit rng),
+      time => tremor.at(time) + stroke.at(time) + jitter(noise, edit rng),
     )
     shakes.extend(seen.shakes)
   }
@@ -272,69 +281,54 @@ test "any tremor that stays smaller comes down to about its new size in a minute
   var rng = random.new(seed), trial = draw_trial(30, edit rng)
   amplitude = 10 + rng.below(20)
   trial.angle = pi * rng.float()
-  trial.tremble(1m, amplitude, draw_hertz(edit rng))
+  trial.tremble(1m, Rhythm(amplitude, draw_hertz(edit rng)))
   expect (trial.shake() - amplitude).abs() <= 1 + amplitude / 5
 }
 
 test "the pointer is still calm when a tremor returns from a calm moment" (seed: u32) {
   var rng = random.new(seed), trial = Trial {}
-  (amplitude, hertz) = (15 + rng.below(26), draw_hertz(edit rng))
-  trial.tremble(4s, amplitude, hertz)
-  trial.tremble(2s, rng.below(10), draw_hertz(edit rng))
-  expect trial.follow(2s, time => wave(amplitude, hertz, time)).range() <= 14
+  tremor = Rhythm(15 + rng.below(26), draw_hertz(edit rng))
+  trial.tremble(4s, tremor)
+  trial.tremble(2s, Rhythm(rng.below(10), draw_hertz(edit rng)))
+  expect trial.follow(2s, time => tremor.at(time)).range() <= 14
 }
 
 test "samples that are lost, singly or in gaps, hardly lower a shake" (hertz: Hertz, seed: u32) {
-  var rng = random.new(seed), steadier = Steadier(middle), time = 4s
-  _ = steadier.follow(time, now => wave(40, hertz, now))
+  var rng = random.new(seed), trial = Trial { pace: one_every(16ms) }, time = 4s
+  tremor = Rhythm(40, F64(hertz))
+  trial.tremble(time, tremor)
   while time < 10s {
     gap = if rng.chance(0.05) { 150ms } else if rng.chance(0.3) { 32ms } else { 16ms }
     time += gap
-    _ = steadier.follow(gap, _ => wave(40, hertz, time.float_seconds()), gap)
-    expect steadier.shake() >= 36
+    trial.add(tremor.at(time.float_seconds()), gap)
+    expect trial.shake() >= 36
   }
 }
 
-// How much x varies.
-fn Seen.range(self) -> Int {
-  xs = @xs.sorted()
-  xs[xs.size - 1] - xs[0]
-}
+// ## Lag and waving
 
-// Moves 400 in 0.2 seconds with this tremor, and counts the samples that show it over 12 short.
-fn Trial.lag(edit self, amplitude: Int = 0, hertz: Int = 0) -> Int {
-  began = @seconds()
-  @angle = 0.0
-  seen = @follow(8s, time => min(2000.0 * (time - began), 400.0) + wave(amplitude, hertz, time))
-  seen.xs.find_where(x => x >= 388) else seen.xs.size
-}
-
-// These are the lags that smoothing by the latest swings alone gives, with a sample for rounding.
+// Smoothing by the latest swings alone gives these lags. One more sample is allowed for rounding.
 test "a tremor with one rhythm has no more lag than it needs" {
+  // Each lag is in samples, of which there are 60 a second, at 3, 5, 8 and 12 Hz.
   (amplitude, lags) = each(
     (5, [32, 23, 18, 15]),
     (20, [66, 41, 30, 21]),
     (40, [90, 56, 40, 27]),
     (100, [146, 88, 61, 37]),
   )
-  for i, hertz in [3, 5, 8, 12] {
+  for i, hertz in [3.0, 5.0, 8.0, 12.0] {
+    tremor = Rhythm(amplitude, hertz)
     var trial = Trial {}
-    trial.tremble(4s, amplitude, hertz)
-    expect trial.lag(amplitude, hertz) <= lags[i] + 1
+    trial.tremble(4s, tremor)
+    expect trial.samples_of_lag(tremor) <= lags[i] + 1
   }
-}
-
-// One-second strokes of 600 along x.
-fn Trial.stroke(edit self, time: Duration) {
-  @angle = 0.0
-  _ = @follow(time, now => wave(300, 1, now / 2.0))
 }
 
 test "a second of wide waving doesn't slow a pointer for long" {
   var trial = Trial {}
-  trial.tremble(1s, each(800, 2000), 4)
-  _ = trial.follow(10s, _ => 0.0)
-  expect trial.lag() < 120
+  trial.tremble(1s, Rhythm(each(800, 2000), 4.0))
+  trial.rest(10s)
+  expect trial.samples_of_lag() < 120
 
   trial.stroke(1m)
   expect trial.shake() <= 40
@@ -344,14 +338,14 @@ test "no waving leaves more lag than a tremor of 100 at its rate, or fades later
   var rng = random.new(seed)
   (angle, hertz) = (pi * rng.float(), draw_hertz(edit rng))
   var waver = Trial { angle }, trembler = Trial { angle }
-  waver.tremble(1s * (1 + rng.below(4)), 100 + rng.below(3900), hertz)
-  trembler.tremble(4s, 100, hertz)
-  _ = waver.follow(10s, _ => 0.0)
-  _ = trembler.follow(10s, _ => 0.0)
+  waver.tremble(1s * (1 + rng.below(4)), Rhythm(100 + rng.below(3900), hertz))
+  trembler.tremble(4s, Rhythm(100, hertz))
+  waver.rest(10s)
+  trembler.rest(10s)
 
   // Samples may miss the tremor's peaks, so what it gets is scaled up to a shake of 100.
   shake = trembler.shake()
-  expect waver.lag() <= trembler.lag() * 100 / shake + 2
+  expect waver.samples_of_lag() <= trembler.samples_of_lag() * 100 / shake + 2
   for _ in 0..6 {
     waver.stroke(10s)
     trembler.stroke(10s)
@@ -362,23 +356,22 @@ test "no waving leaves more lag than a tremor of 100 at its rate, or fades later
 }
 
 test "a tremor of over 100 is still calmed, and isn't taken for a dash" (hertz: Hertz) {
+  tremor = Rhythm(250, F64(hertz))
   var trial = Trial {}
-  trial.tremble(6s, 250, hertz)
+  trial.tremble(6s, tremor)
   for _ in 0..60 {
-    trial.tremble(17ms, 250, hertz)
-    expect (trial.steadier.position().x - far_middle.x).abs() <= 7
-    expect not trial.steadier.is_far_behind(Point { ..far_middle, x: far_middle.x + 250 })
+    trial.tremble(17ms, tremor)
+    expect trial.x().abs() <= 7
+    expect not trial.steadier.is_far_behind(Point { ..middle, x: middle.x + 250 })
   }
 }
 
-data Rhythm { amplitude: Int, hertz: F64, phase: F64 }
-
-fn Rhythm.at(self, time: F64) -> F64 { F64(@amplitude) * (2.0 * pi * @hertz * time + @phase).sin() }
+// ## Two rhythms
 
 // Whole rates keep in step, and others drift through every phase.
 fn draw_rhythm(amplitude: Int, is_whole: Bool, edit rng: random.Rng) -> Rhythm {
-  hertz = if is_whole { F64(draw_hertz(edit rng)) } else { 3.0 + 9.0 * rng.float() }
-  Rhythm { amplitude, hertz, phase: 2.0 * pi * rng.float() }
+  hertz = if is_whole { draw_hertz(edit rng) } else { 3.0 + 9.0 * rng.float() }
+  Rhythm(amplitude, hertz, phase: 2.0 * pi * rng.float())
 }
 
 test "any two rhythms are calmed, and earn what the larger would alone" (
@@ -401,10 +394,10 @@ test "any two rhythms are calmed, and earn what the larger would alone" (
 }
 
 test "two slow rhythms are measured, however uneven they make the cycles" {
-  quicker = Rhythm { amplitude: 30, hertz: each(4.5, 7.0), phase: F64(each(0..12)) / 4.0 }
+  quicker = Rhythm(30, each(4.5, 7.0), phase: F64(each(0..12)) / 4.0)
   var trial = Trial {}
-  _ = trial.follow(4s, time => wave(40, 3, time) + quicker.at(time))
-  seen = trial.follow(4s, time => wave(40, 3, time) + quicker.at(time))
+  _ = trial.follow(4s, time => Rhythm(40, 3.0).at(time) + quicker.at(time))
+  seen = trial.follow(4s, time => Rhythm(40, 3.0).at(time) + quicker.at(time))
   expect seen.range() <= 14 and seen.shakes.all(shake => shake >= 40)
 }
 
@@ -412,15 +405,20 @@ test "two rhythms are still calm at the end of a drag" {
   var trial = Trial {}
   _ = trial.follow(
     8s,
-    time => 200.0 * (time - 4.0).clamp(0.0, 2.0) + wave(40, 3, time) + wave(25, 11, time),
+    time => 200.0 * (time - 4.0).clamp(0.0, 2.0)
+      + Rhythm(40, 3.0).at(time)
+      + Rhythm(25, 11.0).at(time),
   )
-  expect trial.follow(2s, time => 400.0 + wave(40, 3, time) + wave(25, 11, time)).range() <= 14
+  expect trial
+      .follow(2s, time => 400.0 + Rhythm(40, 3.0).at(time) + Rhythm(25, 11.0).at(time))
+      .range()
+    <= 14
 }
 
 test "a tremor is measured in a hand that never stops moving, and a dash doesn't add to it" {
   var trial = Trial {}
-  _ = trial.follow(4s, time => 300.0 * (time - 4.0) + wave(40, 5, time))
-  there = trial.follow(300ms, time => 500.0 + wave(40, 5, time))
-  back = trial.follow(2s, time => wave(40, 5, time))
+  _ = trial.follow(4s, time => 300.0 * (time - 4.0) + usual.at(time))
+  there = trial.follow(300ms, time => 500.0 + usual.at(time))
+  back = trial.follow(2s, time => usual.at(time))
   expect (there.shakes + back.shakes).all(shake => 38 <= shake <= 42)
 }
