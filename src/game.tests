@@ -16,14 +16,17 @@ fn Person.sample(self, time: Duration) -> Sample {
 
 data Family { game: Game, gran: Person, kid: Person }
 
-fn at(x: Coordinate) -> Point { Point { x, y: 200 } }
+// Every piece starts on this row, which is a row of spots.
+const row_y = 225
+
+fn at(x: Coordinate) -> Point { Point { x, y: row_y } }
 
 // Three pieces in a row, with Gran over the first and the kid over the last.
-fn Family.new(shake: tremor.Shake = 40) -> Family {
+fn Family.new(shake: tremor.Shake = 40, xs: [Coordinate] = [150, 400, 650]) -> Family {
   var family = Family {
-    game: Game(Board(Cut { columns: 3, rows: 1 }, [at(150), at(400), at(650)])),
-    gran: Person { name: "gran", shake: F64(shake), aim: at(150) },
-    kid: Person { name: "kid", shake: 0.0, aim: at(650) },
+    game: Game(Board(Cut { columns: 3, rows: 1 }, xs.map(at))),
+    gran: Person { name: "gran", shake: F64(shake), aim: at(xs[0]) },
+    kid: Person { name: "kid", shake: 0.0, aim: at(xs[2]) },
   }
 
   family.play(3s)
@@ -42,18 +45,46 @@ fn Family.play(edit self, time: Duration) {
   }
 }
 
-fn Family.gran_drags_to(edit self, x: Coordinate) {
-  @gran.is_pressed = true
-  @play(100ms)
+// Each action plays on afterward. For two at once, set the first in the Person.
+fn Family.gran_points_at(edit self, x: Coordinate, time: Duration) {
   @gran.aim = at(x)
-  @play(1500ms)
+  @play(time)
 }
 
-fn Family.kid_drags_to(edit self, x: Coordinate) {
+fn Family.gran_presses(edit self, time: Duration) {
+  @gran.is_pressed = true
+  @play(time)
+}
+
+fn Family.gran_lets_go(edit self, time: Duration) {
+  @gran.is_pressed = false
+  @play(time)
+}
+
+fn Family.kid_lets_go(edit self, time: Duration) {
+  @kid.is_pressed = false
+  @play(time)
+}
+
+fn Family.gran_drags_to(edit self, x: Coordinate) {
+  @gran_presses(100ms)
+  @gran_points_at(x, 1500ms)
+}
+
+// He goes straight to the piece, and keeps hold of it.
+fn Family.kid_drags(edit self, piece: Piece, to: Coordinate) {
   @kid.is_pressed = true
-  @play(20ms)
-  @kid.aim = at(x)
-  @play(20ms)
+  for aim in [@game.board.center(piece), at(to)] {
+    @kid.aim = aim
+    @play(tick_length)
+  }
+}
+
+// He lets go for just long enough to set it down, so it's still in its grace period.
+fn Family.kid_puts(edit self, piece: Piece, to: Coordinate) {
+  @kid_drags(piece, to)
+  @kid_lets_go(120ms)
+  expect @game.board.center(piece) == at(to)
 }
 
 // The kid clicks on a piece as fast as he can. Returns whether he got it.
@@ -72,8 +103,10 @@ fn Family.activity(self, name: Name) -> hand.Activity { @game.hands[name].activi
 
 fn Family.is_near(self, piece: Piece, x: Coordinate) -> Bool {
   center = @game.board.center(piece)
-  (center.x - x).abs() <= 4 and (center.y - 200).abs() <= 4
+  (center.x - x).abs() <= 4 and (center.y - row_y).abs() <= 4
 }
+
+// ## Hands
 
 test "a piece is calm in a shaking hand" {
   var family = Family()
@@ -87,32 +120,26 @@ test "a piece is calm in a shaking hand" {
 
 test "the same near miss picks up a piece for Gran, and not for the kid" {
   var family = Family()
-  family.gran.aim = at(235)
   family.kid.aim = at(565)
-  family.play(2s)
-  family.gran.is_pressed = true
+  family.gran_points_at(235, 2s)
   family.kid.is_pressed = true
-  family.play(100ms)
+  family.gran_presses(100ms)
   expect family.activity("gran") == :carrying(0) and family.is_near(0, 150)
   expect family.activity("kid") == :idle
 }
 
 test "a press that comes before the smoothed pointer arrives still finds its piece" {
   var family = Family()
-  family.gran.aim = at(270)
-  family.play(2s)
+  family.gran_points_at(270, 2s)
   family.gran.aim = at(400)
-  family.gran.is_pressed = true
-  family.play(500ms)
+  family.gran_presses(500ms)
   expect family.activity("gran") == :carrying(1)
 }
 
 test "a press that found nothing gives up, after a while or at a restart" {
   var family = Family()
-  family.gran.aim = at(270)
-  family.play(2s)
-  family.gran.is_pressed = true
-  family.play(tick_length)
+  family.gran_points_at(270, 2s)
+  family.gran_presses(tick_length)
   if each(true, false) { family.play(1s) } else { family.game.restart_clock("gran") }
   family.gran_drags_to(400)
   expect family.activity("gran") == :aiming(1)
@@ -121,20 +148,17 @@ test "a press that found nothing gives up, after a while or at a restart" {
 test "after a long slip, Gran's press goes back to her piece and not to a nearer one" {
   var family = Family()
   family.gran_drags_to(240)
-  family.gran.is_pressed = false
   family.gran.aim = at(325)
-  family.play(2s)
-  family.gran.is_pressed = true
-  family.play(100ms)
+  family.gran_lets_go(2s)
+  family.gran_presses(100ms)
   expect family.activity("gran") == :carrying(0)
 }
 
 test "a brief release is forgiven, even if the next press is over another piece" {
   var family = Family()
   family.gran_drags_to(200)
-  family.gran.is_pressed = false
   family.gran.aim = at(400)
-  family.play(600ms)
+  family.gran_lets_go(600ms)
   expect family.activity("gran") == :slipped(0) and family.is_near(0, 203)
   family.gran_drags_to(520)
   expect family.is_near(0, 520) and family.is_near(1, 400)
@@ -142,11 +166,9 @@ test "a brief release is forgiven, even if the next press is over another piece"
 
 test "a quick hand can drop one piece and take the next at once" {
   var family = Family()
-  family.kid_drags_to(600)
-  family.kid.is_pressed = false
-  family.play(100ms)
-  family.kid.aim = at(400)
-  family.kid_drags_to(400)
+  family.kid_drags(2, to: 600)
+  family.kid_lets_go(100ms)
+  family.kid_drags(1, to: 400)
   expect family.activity("kid") == :carrying(1) and family.game.board.center(2) == at(600)
 }
 
@@ -162,9 +184,8 @@ test "the kid can't have Gran's piece until her grace period is over" {
 test "picking up the wrong piece after a slip doesn't give the first one away" {
   var family = Family()
   family.gran_drags_to(200)
-  family.gran.is_pressed = false
   family.gran.aim = at(400)
-  family.play(1s)
+  family.gran_lets_go(1s)
   family.gran.is_pressed = true
   expect not family.kid_snatches(0, 1300ms)
   expect family.activity("gran") == :carrying(1)
@@ -189,8 +210,7 @@ test "a gap in Gran's connection is a slip" {
 test "a drag outlasts a restart of Gran's client, even in the middle of a slip" {
   var family = Family()
   family.gran_drags_to(200)
-  family.gran.is_pressed = each(true, false)
-  family.play(100ms)
+  if each(true, false) { family.gran_presses(100ms) } else { family.gran_lets_go(100ms) }
   family.game.restart_clock("gran")
   family.game.add_sample("gran", Sample { time: each(0s, 1h), position: at(200), is_pressed: true })
   expect family.activity("gran") == :carrying(0) and family.game.placements == Placements()
@@ -199,7 +219,7 @@ test "a drag outlasts a restart of Gran's client, even in the middle of a slip" 
 test "a release that arrives late or twice doesn't drop the piece" {
   var family = Family()
   stale = family.kid.sample(family.game.board.now)
-  family.kid_drags_to(600)
+  family.kid_drags(2, to: 600)
   family.game.add_sample("kid", stale)
   expect family.activity("kid") == :carrying(2)
 }
@@ -212,49 +232,79 @@ test "a player who leaves doesn't take their piece with them" {
   expect family.kid_snatches(0, 3s)
 }
 
+test "Gran's tap on a far piece doesn't drag away the one that she last pointed at" {
+  var family = Family()
+  family.gran.aim = at(650)
+  family.gran_drags_to(650)
+  expect family.activity("gran") == :carrying(2) and family.game.board.center(0) == at(150)
+}
+
+type TravelTicks = Int where 1 <= it <= 5
+
+test "a press picks up the piece that it's on and moves no other, however soon it comes" (
+  shake: tremor.Shake,
+  travel: TravelTicks,
+  pause: Ticks,
+) {
+  (from, to) = each((0, 2), (2, 0), (0, 1), (1, 2))
+  var family = Family(shake)
+  before = copy family.game.board
+  (start, end) = (before.center(from).x, before.center(to).x)
+  if (end - start).abs() < 4 * shake { return }  // One wide swing could pass for such a move.
+
+  family.gran_points_at(start, 3s + pause * tick_length)
+  for step in 1..travel {
+    family.gran_points_at(start + (end - start) * step / travel, tick_length)
+  }
+
+  family.gran.aim = at(end)
+  family.gran_drags_to(end)
+  expect family.activity("gran") == :carrying(to)
+  for piece in 0..3 {
+    moved = family.game.board.center(piece).offset_from(before.center(piece))
+    expect max(moved.x.abs(), moved.y.abs()) <= if piece == to { 20 + 2 * shake } else { 0 }
+  }
+}
+
+// ## Snapping
+
 test "the same gap snaps shut for Gran, and not for the kid" {
   var family = Family()
-  family.kid_drags_to(530)
-  family.kid.is_pressed = false
-  family.play(1s)
+  family.kid_drags(2, to: 530)
+  family.kid_lets_go(1s)
   expect family.game.board.cluster_count() == 3
-  family.kid_drags_to(650)
+  family.kid_drags(2, to: 650)
 
   family.gran_drags_to(270)
-  family.gran.is_pressed = false
-  family.play(1s)
+  family.gran_lets_go(1s)
   expect family.game.board.leaders == [1, 1, 2] and family.game.board.center(0) == at(300)
 }
 
 test "a slip on the way past a neighbor joins nothing" {
   var family = Family()
   family.gran_drags_to(300)
-  family.gran.is_pressed = false
-  family.play(300ms)
+  family.gran_lets_go(300ms)
   family.gran_drags_to(200)
   expect family.game.board.cluster_count() == 3
 }
 
 test "a slip beside a piece that's waiting to snap joins nothing" {
   var family = Family()
-  family.kid_drags_to(500)
-  family.gran.aim = at(400)
-  family.play(2s)
+  family.kid_drags(2, to: 500)
+  family.gran_points_at(400, 2s)
   family.gran_drags_to(400)
-  family.gran.is_pressed = false  // The middle piece now waits for the kid's.
   family.gran.aim = at(150)
-  family.play(2s)
+  family.gran_lets_go(2s)  // The middle piece now waits for the kid's.
 
   family.gran_drags_to(300)
-  family.gran.is_pressed = false
-  family.play(300ms)
+  family.gran_lets_go(300ms)
   family.gran_drags_to(200)
   expect family.game.board.cluster_count() == 3 and family.is_near(1, 400)
 }
 
 test "a drop that's undone within one tick doesn't make the next slip snap" {
   var family = Family()
-  family.kid_drags_to(500)
+  family.kid_drags(2, to: 500)
   now = family.game.board.now
   for (later, is_pressed) in [(0ms, false), (200ms, true), (210ms, false)] {
     family.game.add_sample("kid", Sample { time: now + later, position: at(500), is_pressed })
@@ -266,43 +316,37 @@ test "a drop that's undone within one tick doesn't make the next slip snap" {
 
 test "one piece bridges the gap between two clusters" {
   var family = Family()
-  family.kid_drags_to(355)
-  family.kid.is_pressed = false
-  family.kid.aim = at(440)
-  family.play(1s)
-  family.kid_drags_to(292)
-  family.kid.is_pressed = false
-  family.play(200ms)
+  family.kid_drags(2, to: 355)
+  family.kid_lets_go(1s)
+  family.kid_drags(1, to: 252)
+  family.kid_lets_go(200ms)
   expect family.game.board.cluster_count() == 1
 }
 
 test "two players who add to a cluster at once both get their join" {
   var family = Family()
   family.gran_drags_to(270)
-  family.kid_drags_to(505)
-  family.gran.is_pressed = false
-  family.play(each(0..50) * tick_length)
-  family.kid.is_pressed = false
-  family.play(3s)
+  family.kid_drags(2, to: 505)
+  family.gran_lets_go(each(0..50) * tick_length)
+  family.kid_lets_go(3s)
   expect family.game.board.leaders == [1, 1, 1]
 }
 
 test "the kid can't take Gran's piece by joining his own to it" {
   var family = Family()
-  family.gran.aim = at(400)
-  family.play(2s)
+  family.gran_points_at(400, 2s)
   family.gran_drags_to(400)
-  family.kid_drags_to(500)
+  family.kid_drags(2, to: 500)
   family.gran.is_pressed = false
-  family.kid.is_pressed = false
-  family.play(400ms)
+  family.kid_lets_go(400ms)
   expect family.game.board.cluster_count() == 3
 
   family.gran_drags_to(330)
-  family.gran.is_pressed = false
-  family.play(5s)
+  family.gran_lets_go(5s)
   expect family.game.board.cluster_count() == 3 and family.is_near(1, 330)
 }
+
+// ## Random games, which the referee checks
 
 // Few players and few places, so that random moves often collide.
 type Mover = ann | bo | cy
@@ -423,49 +467,14 @@ test "pieces stay where they're left, and only snap within their placer's tolera
   expect_to_settle(edit scramble.referee)
 }
 
-test "Gran's tap on a far piece doesn't drag away the one that she last pointed at" {
-  var family = Family()
-  family.gran.aim = at(650)
-  family.gran_drags_to(650)
-  expect family.activity("gran") == :carrying(2) and family.game.board.center(0) == at(150)
-}
-
-type TravelTicks = Int where 1 <= it <= 5
-
-test "a press picks up the piece that it's on and moves no other, however soon it comes" (
-  shake: tremor.Shake,
-  travel: TravelTicks,
-  pause: Ticks,
-) {
-  (from, to) = each((0, 2), (2, 0), (0, 1), (1, 2))
-  var family = Family(shake)
-  before = copy family.game.board
-  (start, end) = (before.center(from).x, before.center(to).x)
-  if (end - start).abs() < 4 * shake { return }  // One wide swing could pass for such a move.
-
-  family.gran.aim = at(start)
-  family.play(3s + pause * tick_length)
-  for step in 1..travel {
-    family.gran.aim = at(start + (end - start) * step / travel)
-    family.play(tick_length)
-  }
-
-  family.gran.aim = at(end)
-  family.gran_drags_to(end)
-  expect family.activity("gran") == :carrying(to)
-  for piece in 0..3 {
-    moved = family.game.board.center(piece).offset_from(before.center(piece))
-    expect max(moved.x.abs(), moved.y.abs()) <= if piece == to { 20 + 2 * shake } else { 0 }
-  }
-}
+// ## Changing jigsaws
 
 test "a game isn't at rest during a hold or its grace period" {
   var family = Family()
   expect family.game.is_at_rest()
   family.gran_drags_to(200)
   expect not family.game.is_at_rest()
-  family.gran.is_pressed = false
-  family.play(2400ms)
+  family.gran_lets_go(2400ms)
   expect not family.game.is_at_rest()
   family.play(200ms)
   expect family.game.is_at_rest()
@@ -473,10 +482,8 @@ test "a game isn't at rest during a hold or its grace period" {
 
 test "hands carry on at another board, where a button that's already down picks up nothing" {
   var family = Family()
-  family.gran.aim = at(270)
-  family.play(2s)
-  family.gran.is_pressed = true
-  family.play(each(tick_length, 1s))
+  family.gran_points_at(270, 2s)
+  family.gran_presses(each(tick_length, 1s))
 
   before = copy family.game
   family.game = before.with_board(Board(Cut { columns: 1, rows: 1 }, [at(270)]))
@@ -485,11 +492,10 @@ test "hands carry on at another board, where a button that's already down picks 
     expect hand.pointer == before.hands[name].pointer and hand.shake() == before.hands[name].shake()
   }
 
-  for is_pressed in [true, false] {
-    family.gran.is_pressed = is_pressed
-    family.play(1s)
-    expect family.activity("gran") == :aiming(0)
-  }
+  family.gran_presses(1s)
+  expect family.activity("gran") == :aiming(0)
+  family.gran_lets_go(1s)
+  expect family.activity("gran") == :aiming(0)
 
   family.gran_drags_to(270)
   expect family.activity("gran") == :carrying(0)
@@ -497,50 +503,24 @@ test "hands carry on at another board, where a button that's already down picks 
 
 // ## Spreading
 
-// Three pieces along a row of spots, with Gran over the first.
-fn family_with_pieces_at(xs: [Coordinate]) -> Family {
-  var family = Family()
-  centers = xs.map(x => Point { x, y: 225 })
-  family.game = family.game.with_board(Board(Cut { columns: 3, rows: 1 }, centers))
-  family.gran.aim = centers[0]
-  family.play(2s)
-  family
-}
-
-fn Family.gran_presses(edit self, is_pressed: Bool, time: Duration) {
-  @gran.is_pressed = is_pressed
-  @play(time)
-}
-
-fn Family.kid_puts(edit self, piece: Piece, x: Coordinate) {
-  @kid.aim = @game.board.center(piece)
-  @kid.is_pressed = true
-  @play(20ms)
-  @kid.aim = Point { x, y: 225 }
-  @play(20ms)
-  @kid.is_pressed = false
-  @play(120ms)
-  expect @game.board.center(piece) == @kid.aim
-}
-
 test "spreading leaves a piece alone while it's carried, slipped or in its grace period" {
-  var family = family_with_pieces_at([225, 230, 675])
-  family.gran_presses(true, 1s)
-  family.gran_presses(false, each(0s, 100ms, 2400ms))
+  var family = Family(xs: [225, 230, 675])
+  family.gran_presses(1s)
+  family.gran_lets_go(each(0s, 100ms, 2400ms))
   before = copy family.game
 
   family.game.spread()
   board = family.game.board
   expect board.center(0) == before.board.center(0) and board.hold(0) == before.board.hold(0)
-  expect board.center(1) == Point { x: 375, y: 225 } and board.hold(1) is none
+  expect board.center(1) == at(375) and board.hold(1) is none
   expect family.game.hands == before.hands
 }
 
 test "a piece that's waiting to snap isn't spread, and gets its join" {
-  var family = family_with_pieces_at([272, 525, 675])
-  family.gran_presses(true, 100ms)
-  family.gran_presses(false, 1s)
-  family.kid_puts(1, 365)
+  var family = Family(xs: [272, 525, 675])
+  family.gran_presses(100ms)
+  family.gran_lets_go(1s)
+  family.kid_puts(1, to: 365)
   family.play(600ms)
   expect family.game.placements.waiting.size == 1
 
@@ -552,14 +532,10 @@ test "a piece that's waiting to snap isn't spread, and gets its join" {
 
 test "a neighbor of any piece of a carried cluster stays, if it's within the carrier's tolerance" {
   x = each(413, 412)
-  var family = family_with_pieces_at([125, 675, x])
-  family.kid_puts(1, 225)
-  family.kid.is_pressed = true
-  for aim in [125, 225] {
-    family.kid.aim.x = aim
-    family.play(200ms)
-  }
-
+  var family = Family(xs: [125, 675, x])
+  family.kid_puts(1, to: 225)
+  family.kid_drags(0, to: 225)
+  family.play(200ms)
   expect family.activity("kid") == :carrying(0) and family.game.board.leaders == [0, 0, 2]
 
   family.game.spread()
@@ -568,10 +544,10 @@ test "a neighbor of any piece of a carried cluster stays, if it's within the car
 
 // The kid's piece 1 waits for Gran's grace period on 0, and 2 has just been spread to beside it.
 fn family_with_a_waiting_join() -> Family {
-  var family = family_with_pieces_at([175, 675, 280])
-  family.gran_presses(true, 100ms)
-  family.gran_presses(false, 1s)
-  family.kid_puts(1, 275)
+  var family = Family(xs: [175, 675, 280])
+  family.gran_presses(100ms)
+  family.gran_lets_go(1s)
+  family.kid_puts(1, to: 275)
   family.game.spread()
   expect family.game.board.fits(1, 2, 0) and family.game.board.cluster_count() == 3
   family
@@ -586,7 +562,7 @@ test "a join that's waiting is still made, but without a piece that's spread to 
 test "a join that's waiting no longer leaves a piece out once someone has set it down" {
   var family = family_with_a_waiting_join()
   expect family.game.placements.waiting[0].left_out.has(2)
-  family.kid_puts(2, 400)
+  family.kid_puts(2, to: 400)
   expect family.game.placements.waiting[0].left_out.is_empty()
 }
 
