@@ -102,6 +102,9 @@ pub fn Feed.start_round(edit self, board: Board) {
   @round += 1
   @revision += 1
   @entries.clear()
+
+  // Feed claims that some row has the latest revision, and that has to hold when `update` is
+  // called. Every jigsaw has a piece 0.
   @entries[0] = Entry { piece: 0, row: row_of(board, 0), revision: @revision }
   @update(board)
 }

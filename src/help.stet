@@ -8,9 +8,11 @@ pub fn reach(shake: Shake) -> Distance { 10 + shake }
 // A piece snaps to a neighbor from this far out of line.
 pub fn tolerance(shake: Shake) -> Distance { 12 + shake * 3 / 4 }
 
-// A release this brief is a slip, and the next press carries on with the same piece. It stops
-// growing before it could swallow a deliberate press on another piece.
-pub fn brief_release(shake: Shake) -> Duration { 80ms + 15ms * min(shake, 48) }
+// Forgiving a longer release could swallow a deliberate press on another piece.
+const longest_brief_release = 800ms
+
+// A release this brief is a slip, and the next press carries on with the same piece.
+pub fn brief_release(shake: Shake) -> Duration { min(80ms + 15ms * shake, longest_brief_release) }
 
 // Nobody else can take a piece for this long after a release.
 pub fn grace(shake: Shake) -> Duration {

@@ -3,6 +3,7 @@ import ./board { Board }
 import ./connected { includes_joins, is_connected, labels_neighbors_alike }
 import ./cutting { Cut, Piece }
 import ./geometry { Point }
+import ./player { Name }
 
 pub data Layout { cut: Cut, centers: List<Point>, leaders: List<Piece> }
   where centers.size == cut.piece_count() and leaders.size == cut.piece_count()
@@ -38,6 +39,10 @@ pub spec fn Layout.is_sound(self) -> Bool {
     }
 }
 
+// A join is made in a player's name, to check who holds the pieces. Nobody holds any on a new
+// board, and a join starts no hold, so any name will do, even one that a real player has.
+const anyone: Name = "server"
+
 // Makes each join again, so that even a saved jigsaw goes through the board's rules.
 pub fn Layout.to_board(self) -> Board {
   claim result.is_unheld() and result.now == 0s
@@ -58,7 +63,7 @@ pub fn Layout.to_board(self) -> Board {
         continue
       }
 
-      has_joined = board.join("server", piece, neighbor, 0)
+      has_joined = board.join(anyone, piece, neighbor, 0)
 
       // So a layout that this program saved never gets to the panic.
       prove if @is_sound() { has_joined }

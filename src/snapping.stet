@@ -31,7 +31,9 @@ pub spec fn Placements.has_one_by(self, player: Name) -> Bool {
   any placement in @waiting { placement.player == player }
 }
 
-// Whether this piece is waiting in this player's name and with this tolerance.
+// Whether this piece is waiting in this player's name and with this tolerance. Claims use it to say
+// that a placement is still the same one, so it ignores `left_out`, which changes during the wait
+// as other pieces are spread or set down.
 pub spec fn Placements.include(self, placement: Placement) -> Bool {
   any each in @waiting {
     each.piece == placement.piece

@@ -28,7 +28,7 @@ test "a piece that may not move is still in the way" {
   expect spread(pair, centers, [false, true]) == [at(225, 225), at(225, 75)]
 }
 
-// A plain account of spreading, from the ticket's words.
+// A plain account of spreading, from README.md.
 fn model_spread(cut: Cut, take centers: List<Point>, may_move: [Bool]) -> List<Point> {
   for piece in 0..centers.size {
     from = centers[piece]
