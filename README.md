@@ -1,33 +1,34 @@
 # Steady Family Jigsaw
 
-A UDP server for a shared jigsaw, where a grandparent with tremors can play alongside quick
-grandchildren. It measures the shake in each player's pointer, smooths it away, infers the piece that
-they mean, forgives brief releases and snaps pieces together within a personal tolerance. There's
+This is a server for a family who do a jigsaw together from different homes. It lets a grandparent
+with tremors play alongside quick grandchildren, without dropping pieces or losing them to faster
+hands.
+
+It measures the shake in each player's pointer, smooths it away, and works out which piece they mean.
+It forgives brief releases, and snaps pieces together from further away for a shakier hand. There's
 nothing to calibrate, and a steady hand isn't slowed down.
 
+The server only keeps the table. Each player needs a client, which draws the picture and talks to the
+server over UDP, as [the protocol](#the-protocol) describes. Apart from the small example below, no
+client is included.
+
 ## Running it
+
+Build the server and start it:
 
     stet build
     export FAMILY_KEY='our family loves jigsaws on sunday afternoons'
     tmp/main --listen 127.0.0.1:9000 --picture harbor --columns 8 --rows 6
 
-Choose a key of your own that's hard to guess, and give it to the family. It needs at least 32
-bytes, counting the spaces inside it. A key with a line break, or with white space at either end,
-lets nobody in. The server can't warn you of that, since it never reads the key's text. Don't begin a
-key with `hex:` or `base64:`. It would be taken as encoded, which can stop the server from starting.
+It prints this, and runs until you press Ctrl-C:
 
-Nothing is encrypted, so anyone who can watch the traffic can learn the key. A table seats 16, and a
-jigsaw is at most 40 by 40.
+    serving a jigsaw of 8 by 6 on 127.0.0.1:9000
 
-A shelf of up to 20 jigsaws is kept in `--data FOLDER` (`data` by default), and the players choose
-together which is on the table. A restart carries on with the same shelf and table. `--picture`
-(`first` by default), `--columns` and `--rows` only describe a new folder's jigsaw. A folder from
-before there was a shelf opens as `first`, and once it's saved again, older servers can't open it.
-
-The picture and the drawing are a client's job. This one, in Python, drags piece 0 to the middle:
+Now save this client as `drag.py`. It sits down as Gran, drags piece 0 to the middle of the table, and
+prints what the server says her hand is doing.
 
 ```python
-import os, socket
+import os, socket, sys
 
 server = socket.socket(socket.AF_INET, socket.SOCK_DGRAM)
 server.connect(("127.0.0.1", 9000))
@@ -36,14 +37,35 @@ def ask(request, start):
     server.send(request.encode())
     while True:
         for line in server.recv(1200).decode().splitlines():
+            if line.startswith("refused "):
+                sys.exit(line)
             if line.startswith(start):
                 return line.removeprefix(start)
 
 token = ask(f"join gran {os.environ['FAMILY_KEY']}", "seat ")
 place = ask(f"play {token} 0", "at 0 ")
 drag = f"play {token} 0\n0 {place} down\n500 900 675 down"
-print(ask(drag, "hand gran 900 675 0 "))  # carrying 0
+print(ask(drag, "hand gran 900 675 0 "))
 ```
+
+Leave the server running, and open a second terminal. The client needs the same key there:
+
+    export FAMILY_KEY='our family loves jigsaws on sunday afternoons'
+    python3 drag.py
+
+It prints:
+
+    carrying 0
+
+If you run it again within 10 seconds, it prints `refused name_in_use`, since Gran still has her seat.
+
+For your own family, choose a key that's hard to guess, and give it to each of them. It needs at least
+32 bytes, counting the spaces inside it. With a shorter key or none, the server says so and exits with
+code 2. To let other computers in, give `--listen` an address that they can reach.
+
+The server keeps a shelf of jigsaws in `--data FOLDER` (`data` by default), and the players choose
+together which is on the table. A restart carries on with the same shelf and table, so `--picture`
+(`first` by default), `--columns` and `--rows` only describe a new folder's jigsaw.
 
 ## The help that a player gets
 
@@ -58,26 +80,12 @@ A piece is 100 units across. *Shake* is how far a pointer strays to either side,
 
 A calm moment costs little help. With a shake of 15 or more, a wobble of up to 10 from end to end is
 rest, which doesn't lower it, and nothing else lowers it by over a quarter in two seconds. If a tremor
-stays smaller, the shake comes down to about its new size within a minute.
+stays smaller but is still wider than rest, the shake comes down to about its new size within a minute.
 
-A tremor may have two rhythms, each from 3 to 12 Hz. Once they've been measured, a held piece varies
-by at most 14 units, or by a sixth of their two sizes together if that's more. The shake is usually
-near that sum, and no less than the larger rhythm would earn alone, with these limits:
-- If the smaller is about 1.5 or 3 times as quick as the larger, it can flatten the larger's peaks.
-  The shake may then be up to a sixth less.
-- Rhythms that are under half a hertz apart are one tremor that waxes and wanes. Until it has waxed,
-  or if it wanes for many seconds, the shake may be much less.
-- Other mixes may fall 1 or 2 short, depending on which peaks the samples catch.
-
-At 30 samples a second, or with many lost, a very quick tremor can be taken for two rhythms, and get
-more lag.
-
-Waving the pointer counts as a tremor, since the server can't tell them apart. However wide it is, it
-leaves at most a shake of 100, and the lag of a tremor of 100 at the same rate. That falls to 40 or
-less after a minute of steady movement in any direction, and takes two or three minutes to fade away,
-or longer with only short, quick moves. It doesn't fade while the pointer rests.
-
-Carrying has no time limit, even for the main cluster.
+A tremor may have one rhythm or two, each from 3 to 12 Hz. Once two have been measured, a held piece
+varies by at most 14 units, or by a sixth of their two sizes together if that's more. The shake is
+usually near that sum, and no less than the larger rhythm would earn alone. The exceptions are under
+[Limits](#limits).
 
 ## The protocol
 
@@ -215,14 +223,61 @@ When it passes, the old jigsaw is shelved, and the chosen one returns as it was 
 A 21st displaces the finished one that was cut earliest. Seats, tokens, pointers and shakes carry on,
 and a button that's already down picks up nothing until it's pressed again.
 
+## Limits
+
+**Picking up and putting down**
+- Nothing protects a piece until it's picked up.
+- A press or a release that's made just as the hand arrives goes by the smoothed pointer, which lags. So
+  a press may get the piece that was just left, and a released piece may land short.
+- A gap in the connection can hide a release. If the button is down when the samples return within the
+  grace period, the drag carries on to where that next press is.
+- Carrying has no time limit, even for the main cluster.
+
+**Tremors**
+- A tremor that's much slower than 3 Hz may get no help.
+- Each new seat is measured afresh, which takes about a second.
+- A tremor with uneven swings is measured by its wider ones. If it's also quick, it may get a little
+  more lag.
+- At 30 samples a second, or with many lost, a very quick tremor can be taken for two rhythms, and get
+  more lag.
+- If the smaller of two rhythms is about 1.5 or 3 times as quick as the larger, it can flatten the
+  larger's peaks. The shake may then be up to a sixth less than the larger would earn alone. Other mixes
+  may fall 1 or 2 short, depending on which peaks the samples catch.
+- Rhythms that are under half a hertz apart are one tremor that waxes and wanes. Until it has waxed,
+  or if it wanes for many seconds, the shake may be much less.
+- Waving the pointer counts as a tremor, since the server can't tell them apart. However wide it is, it
+  leaves at most a shake of 100, and the lag of a tremor of 100 at the same rate. That falls to 40 or
+  less after a minute of steady movement in any direction, and takes two or three minutes to fade away,
+  or longer with only short, quick moves. It doesn't fade while the pointer rests.
+
+**Choosing a jigsaw**
+- A proposal that's already 20 seconds old can replace a picture as soon as it's finished and at rest.
+- A player who goes back to watching is still waited for.
+- The shelf holds 20 jigsaws. If all of them are unfinished, the only way to make room is to finish one.
+
+**The server**
+- A table seats 16, and a jigsaw is at most 40 by 40.
+- `spread` has no rate limit. On a jigsaw of 40 by 40, some hundreds of them a second delay everyone's
+  pointers by seconds.
+- Nothing is encrypted, so anyone who can watch the traffic can learn the key.
+- A key with a line break, or with white space at either end, lets nobody in. The server can't warn you
+  of that, since it never reads the key's text.
+- A key that begins with `hex:` or `base64:` is taken as encoded, which can stop the server from
+  starting.
+- A folder from before there was a shelf opens as `first`. Once it's saved again, older servers can't
+  open it.
+
 ## What's proved, and what's only tested
 
-**Clusters.** Proved of every operation on the board, which no other code can change:
+What's *proved* holds for every input, and `stet prove --thorough` checks it. What's *only tested* has
+been tried on chosen and random cases, which `stet test --thorough --scripts` runs.
+
+**Clusters.** These are proved of every operation on the board, which no other code can change:
 - Every piece is in exactly one cluster, and all of it is on the table.
 - Joined pieces never come apart.
 - Two clusters join only at pieces that share an edge in the picture, and they end up exactly in line.
 
-**Slips.** Proved of every sample, tick, client restart and departure:
+**Slips.** These are proved of every sample, tick, client restart and departure:
 - However a carried piece leaves a hand, it gets the whole grace period that the hand's measured
   shake earns. A release starts one, and so does a second of silence.
 - While a piece is carried or in its grace period, it stays its owner's. Nothing done in another
@@ -284,7 +339,7 @@ which finished jigsaw is displaced, and the text of `table` and `shelf` are only
 from its own address, that it's only lost by silence, and that a `join` changes nothing in the game.
 Checking the key, reading datagrams and passing each sample to its sender's hand are only tested.
 
-**A new address.** Proved of every `join` and `play`:
+**A new address.** These are proved of every `join` and `play`:
 - While you have a seat, nobody at another address can play in your name, or move your seat, without
   one of its tokens.
 - Moving your seat doesn't by itself change any piece, grace period, drag, clock or shake.
@@ -315,7 +370,12 @@ libraries work as they say.
 | snapping, game, ticking | Joining what's set down, and each tick of play |
 | spreading | Where piled pieces go |
 | layouts, shelf, proposals | The jigsaws that are kept, and choosing among them |
-| feed, protocol, seats, player | What's sent, and to whom |
+| feed, protocol, refusals, seats, player | What's sent, and to whom |
 | main, server, saving | The socket, the clock and the disk |
 | viewer | A client's table, and the proof that it's the server's |
 | referee.tests | A plain account of the rules, which checks each step of random games |
+| main.tests | Scenes that run the whole server on a simulated network. Its opening says which helper to use |
+| room.tests, client.tests, far_client.tests, rhythm.tests | Those helpers |
+| seat_model.tests, room_model.tests | Plain accounts of a seat and of choosing, which random scenes are checked against |
+
+test/run.stet plays the largest jigsaws with a full table, on the built server.
