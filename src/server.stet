@@ -225,6 +225,8 @@ fn Server.handle(edit self, datagram: [u8], sender: net.Peer) {
 }
 
 fn Server.join(edit self, name: Name, key: Str, sender: net.Peer) {
+  claim Udp.reply.calls.size <= 1
+
   // The network may repeat a `join` at any time, so it mustn't disturb play.
   claim identical(@game, old @game)
 
@@ -257,6 +259,8 @@ fn Server.join(edit self, name: Name, key: Str, sender: net.Peer) {
 }
 
 fn Server.play(edit self, token: Token, seen: Int, samples: [Sample], sender: net.Peer) {
+  claim Udp.reply.calls.size <= 1
+
   // Nobody can play in my name, or change anything about my seat, without my token.
   claim before Game.add_sample(_, name, _) {
     any seat in old @seats.all { seat.name == name and seat.accepts(sender, token) }
@@ -319,6 +323,7 @@ fn Server.list_shelf(self, token: Token, sender: net.Peer) {
 fn Server.choose(edit self, token: Token, number: Int, choice: Choice, sender: net.Peer) {
   proved require @has_saved_every_join()
   claim @has_saved_every_join()
+  claim Udp.reply.calls.size <= 1
 
   // Nobody can answer in my name without my current token, or from another address.
   claim before Proposals.choose(_, name, its_number, its_choice, _, _) {
