@@ -20,7 +20,8 @@ Build the server and start it:
     export FAMILY_KEY='our family loves jigsaws on sunday afternoons'
     tmp/main --listen 127.0.0.1:9000 --picture harbor --columns 8 --rows 6
 
-It prints this, and runs until you press Ctrl-C:
+After some notes about its new data folder and about backups, it prints this, and runs until you press
+Ctrl-C:
 
     serving a jigsaw of 8 by 6 on 127.0.0.1:9000
 
